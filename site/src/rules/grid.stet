@@ -1,0 +1,27 @@
+// A balloon is a grid of panels. Its upright segments go round it from left to right, as seen from
+// outside, and its rows go up from the mouth to the crown. The code counts both from 0.
+import json { Json }
+
+pub const min_segments = 8
+pub const max_segments = 72
+pub const min_rows = 6
+pub const max_rows = 24
+
+pub type SegmentCount = Int where min_segments <= it <= max_segments
+pub type RowCount = Int where min_rows <= it <= max_rows
+pub type Segment = Int where 0 <= it < max_segments
+pub type Row = Int where 0 <= it < max_rows
+
+pub data Panel { row: Row, segment: Segment }
+Panel is Json
+
+// I and O are left out, since they would be taken for digits in a label such as O10.
+const row_letters = "ABCDEFGHJKLMNPQRSTUVWXYZ"
+
+pub fn row_letter(row: Row) -> Text { row_letters[row..row + 1] }
+
+pub fn Panel.label(self) -> Text { "{row_letter(@row)}{@segment + 1}" }
+
+expect Panel { row: 0, segment: 0 }.label() == "A1"
+expect Panel { row: 8, segment: 9 }.label() == "J10"
+expect Panel { row: max_rows - 1, segment: max_segments - 1 }.label() == "Z72"
