@@ -1,0 +1,92 @@
+// The balloon's profile: one side of its outline, from the mouth up to the crown. In a point of it,
+// x is the distance from the axis and y is the height, for a balloon that is 1 tall.
+import json { Json }
+import vectors { Vec2, vec2 }
+
+pub type Point = Vec2<F64>
+pub type Percent = Int where 0 <= it <= 100
+
+pub data Shape {
+  width: Percent = 50,
+  belly: Percent = 70,
+  crown: Percent = 60,
+  taper: Percent = 45,
+  mouth: Percent = 15,
+}
+
+Shape is Json
+
+pub table Knob | label: Str     | least: Str | most: Str {
+  width        | "Width"        | "slim"     | "plump"
+  belly        | "Widest point" | "low"      | "high"
+  crown        | "Crown"        | "pointed"  | "flat"
+  taper        | "Taper"        | "pinched"  | "full"
+  mouth        | "Mouth"        | "small"    | "large"
+}
+
+// The segments stop short of the axis, where they would be too thin to cut, and a cap closes the
+// hole. This is its share of the balloon's width.
+const cap_share = 0.14
+const steps_per_curve = 400
+
+pub fn Shape.setting(self, knob: Knob) -> edit Percent {
+  match knob {
+    :width => @width
+    :belly => @belly
+    :crown => @crown
+    :taper => @taper
+    :mouth => @mouth
+  }
+}
+
+pub fn Shape.widest_point(self) -> Point {
+  vec2(between(0.26, 0.64, @width), between(0.32, 0.74, @belly))
+}
+
+pub fn Shape.profile(self) -> List<Point> {
+  var points = [@lower_curve().start].list()
+  for curve in [@lower_curve(), @upper_curve()] {
+    for step in 1..=steps_per_curve { points.push(curve.at(F64(step) / steps_per_curve)) }
+  }
+
+  points
+}
+
+// A cubic Bézier curve.
+data Curve { start: Point, leaving: Point, arriving: Point, end: Point }
+
+fn Curve.at(self, t: F64) -> Point {
+  middle = @leaving.mix(@arriving, t)
+  @start.mix(@leaving, t).mix(middle, t).mix(middle.mix(@arriving.mix(@end, t), t), t)
+}
+
+// Both curves are upright at the widest point, so they meet there without a corner.
+fn Shape.lower_curve(self) -> Curve {
+  widest = @widest_point()
+  mouth = widest.x * between(0.14, 0.62, @mouth)
+  Curve {
+    start: vec2(mouth, 0.0),
+    leaving: vec2(
+      mouth + (widest.x - mouth) * between(0.0, 0.8, @taper),
+      widest.y * between(0.58, 0.06, @taper),
+    ),
+    arriving: vec2(widest.x, widest.y * between(0.62, 0.45, @taper)),
+    end: widest,
+  }
+}
+
+fn Shape.upper_curve(self) -> Curve {
+  widest = @widest_point()
+  rise = 1.0 - widest.y
+  pointedness = between(1.0, 0.0, @crown).powi(3)
+  Curve {
+    start: widest,
+    leaving: vec2(widest.x, widest.y + rise * between(0.38, 0.7, @crown)),
+    arriving: vec2(widest.x * between(0.24, 0.88, @crown), 1.0 - rise * (0.01 + 0.5 * pointedness)),
+    end: vec2(widest.x * cap_share, 1.0),
+  }
+}
+
+fn between(least: F64, most: F64, percent: Percent) -> F64 {
+  least + (most - least) * F64(percent) / 100.0
+}
