@@ -1,0 +1,105 @@
+// A layer is one color rule. It gives some panels a tissue, and lets the rest show what's beneath.
+import json { Json }
+import ./grid { Row, RowCount, SegmentCount }
+import ./level { Span, row_at }
+import ./repeat { Repeats }
+import ./tissue { Tissue }
+
+pub table Motif | label: Str | has_repeats: Bool | has_lean: Bool | has_gap: Bool {
+  spiral        | "Spiral"   | true              | true           | false
+  chevrons      | "Chevrons" | true              | true           | true
+  diamonds      | "Diamonds" | true              | true           | false
+  stripes       | "Stripes"  | true              | false          | false
+  checks        | "Checks"   | true              | false          | false
+  bands         | "Bands"    | false             | false          | true
+}
+
+Motif is Json
+
+pub const max_tissues = 6
+pub const max_thickness = 8
+pub const max_gap = 24
+pub const max_lean = 4
+
+pub type Tissues = List<Tissue> where 1 <= it.size <= max_tissues
+pub type Thickness = Int where 1 <= it <= max_thickness
+pub type Gap = Int where 0 <= it <= max_gap
+
+// How far a pattern moves sideways across the widest row, in halves of a segment.
+pub type Lean = Int where 1 <= it <= max_lean
+
+pub data Layer {
+  motif: Motif,
+  tissues: Tissues,
+  // This is the count that was asked for. It's snapped as it's used, so it isn't lost by a pass
+  // through some awkward number of segments.
+  repeats: Repeats = 4,
+  thickness: Thickness = 1,
+  gap: Gap = 0,
+  lean: Lean = 2,
+  is_flipped: Bool = false,
+  span: Span = Span {},
+}
+
+Layer is Json
+
+// What a layer needs to know of the balloon. `heights` has one for each row (see narrowing.stet).
+pub data Cloth { segments: SegmentCount, rows: RowCount, heights: List<F64> }
+  where heights.size == rows
+
+pub fn Layer.tissue_at(self, cloth: Cloth, row: Row, segment: Size) -> Tissue? {
+  first_row = row_at(@span.low, cloth.rows)
+  if row < first_row or row > row_at(@span.high, cloth.rows) { return none }
+
+  period = repeat.period(@repeats, cloth.segments)
+  shift = @shift_at(cloth.heights[row]) - @shift_at(cloth.heights[first_row])
+  @tissues.get(@color_number(Place {
+    period,
+    across: segment % period,
+    up: row - first_row,
+    shift,
+  }))
+}
+
+// Carried on past the closing seam, a pattern would give each panel the color that it already has.
+// So that seam never shows as a break.
+pub proof fn meets_itself(layer: Layer, cloth: Cloth, row: Row, segment: u8) {
+  claim layer.tissue_at(cloth, row, segment + cloth.segments)
+    == layer.tissue_at(cloth, row, segment)
+}
+
+// A panel's place in one repeat. `shift` is how far the layer has leaned since its first row.
+data Place { period: Int, across: Int, up: Int, shift: Int }
+
+// This rounds a little off center. Half steps would otherwise fall on the very point of rounding,
+// and make uneven stairs.
+fn Layer.shift_at(self, height: F64) -> Int {
+  (height * F64(@lean) / 2.0 + 0.4).floor().to_int() else panic("a row has no height")
+}
+
+// Which of the layer's tissues goes here. A number past the last leaves the panel bare.
+fn Layer.color_number(self, place: Place) -> Int {
+  Place { period, across, up, shift } = place
+  direction = if @is_flipped { -1 } else { 1 }
+  cycle = @tissues.size * @thickness + @gap
+  match @motif {
+    :spiral => (across - direction * shift).floor_mod(period) / @thickness
+    :chevrons => (shift - zigzag(across, period)).floor_mod(cycle) / @thickness
+    :diamonds => (zigzag(across, period) + zigzag(shift - @diamond_reach(), period)) / @thickness
+    :stripes => across / @thickness
+    :bands => up % cycle / @thickness
+    :checks => {
+      colors = max(2, @tissues.size)
+      (across * colors / period + up / @thickness) % colors
+    }
+  }
+}
+
+// How far a diamond's tip is from its center.
+fn Layer.diamond_reach(self) -> Int { @tissues.size * @thickness - 1 }
+
+// The distance to the nearest multiple of `period`.
+fn zigzag(position: Int, period: Int) -> Int {
+  past = position.floor_mod(period)
+  min(past, period - past)
+}

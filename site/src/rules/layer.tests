@@ -1,0 +1,97 @@
+const even_heights: List<F64> = [0.0, 1.0, 2.0, 3.0, 4.0, 5.0]
+
+// Twelve segments and six rows, with the crown's row first. A tissue shows as its initial.
+fn picture(layer: Layer, heights: List<F64> = even_heights) -> List<Text> {
+  cloth = Cloth { segments: 12, rows: 6, heights }
+  List.filled_by(6, line => {
+    List.filled_by(12, segment => initial(layer.tissue_at(cloth, 5 - line, segment))).join("")
+  })
+}
+
+fn initial(tissue: Tissue?) -> Text { (tissue?.label else ".")[..1] }
+
+test "a spiral climbs to the right, and five repeats snap to four" {
+  expect picture(Layer { motif: :spiral, tissues: [:cherry, :lemon], repeats: 5 }) == [
+    "L.CL.CL.CL.C",
+    ".CL.CL.CL.CL",
+    "CL.CL.CL.CL.",
+    "L.CL.CL.CL.C",
+    ".CL.CL.CL.CL",
+    "CL.CL.CL.CL.",
+  ]
+}
+
+test "a flipped spiral climbs to the left, by longer steps where the rows are narrow" {
+  layer = Layer { motif: :spiral, tissues: [:navy], repeats: 1, thickness: 2, is_flipped: true }
+  expect picture(layer, heights: [-5.2, -3.1, -1.1, 0.0, 1.0, 2.1]) == [
+    ".....NN.....",
+    "......NN....",
+    ".......NN...",
+    "........NN..",
+    "..........NN",
+    "NN..........",
+  ]
+}
+
+test "the least lean takes a step on every second row" {
+  layer = Layer { motif: :spiral, tissues: [:navy], repeats: 2, lean: 1 }
+  expect picture(layer, heights: [-2.04, -1.01, 0.0, 1.01, 2.04, 3.1]) == [
+    "..N.....N...",
+    "..N.....N...",
+    ".N.....N....",
+    ".N.....N....",
+    "N.....N.....",
+    "N.....N.....",
+  ]
+}
+
+test "chevrons zigzag round the balloon, with a gap between sets" {
+  expect picture(Layer { motif: :chevrons, tissues: [:cherry, :lemon], repeats: 2, gap: 3 }) == [
+    "C.....C.....",
+    "...L.....L..",
+    "..LCL...LCL.",
+    ".LC.CL.LC.CL",
+    "LC...CLC...C",
+    "C.....C.....",
+  ]
+}
+
+test "diamonds stand on the layer's first row, with the first color at their centers" {
+  span = Span.of_rows(1, 4, 6)
+  expect picture(Layer { motif: :diamonds, tissues: [:cherry, :lemon], repeats: 2, span }) == [
+    "............",
+    "............",
+    "L.....L.....",
+    "CL...LCL...L",
+    "L.....L.....",
+    "............",
+  ]
+}
+
+test "stripes run straight up" {
+  layer = Layer { motif: :stripes, tissues: [:teal, :ivory], repeats: 2, thickness: 2 }
+  expect picture(layer) == List.filled(6, "TTII..TTII..")
+}
+
+test "checks of one color alternate with what's beneath" {
+  expect picture(Layer { motif: :checks, tissues: [:black], repeats: 3, thickness: 2 }) == [
+    "BB..BB..BB..",
+    "BB..BB..BB..",
+    "..BB..BB..BB",
+    "..BB..BB..BB",
+    "BB..BB..BB..",
+    "BB..BB..BB..",
+  ]
+}
+
+test "bands keep within the layer's rows" {
+  span = Span.of_rows(1, 4, 6)
+  expect picture(Layer { motif: :bands, tissues: [:rose, :violet], gap: 1, span }) == [
+    "............",
+    "RRRRRRRRRRRR",
+    "............",
+    "VVVVVVVVVVVV",
+    "RRRRRRRRRRRR",
+    "............",
+  ]
+}

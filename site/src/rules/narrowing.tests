@@ -1,0 +1,24 @@
+import ./grid { RowCount }
+import ./shape { Shape }
+import ./template { edge_length, templates }
+
+test "a line on the map keeps its slant on the paper, from the mouth to the crown" {
+  envelope = Envelope(Shape {}, 80, 48, 18)
+  heights = mercator_heights(envelope)
+  flat = templates(envelope)
+
+  // Between the middles of two rows, this is how far the line goes sideways for each step upward.
+  slants = List.filled_by(17, row => {
+    sideways = (heights[row + 1] - heights[row]) * edge_length(flat[row].top())
+    sideways / ((edge_length(flat[row].left) + edge_length(flat[row + 1].left)) / 2.0)
+  })
+
+  for slant in slants { expect (slant / slants[8]).is_near(1.0, 0.04) }
+  expect heights[1] - heights[0] > 1.7
+}
+
+test "on any shape, the rows climb, and one of them is at 0" (shape: Shape, rows: RowCount) {
+  heights = mercator_heights(Envelope(shape, 80, 24, rows))
+  expect heights.has(0.0)
+  for row in 1..rows { expect heights[row] - heights[row - 1] > 0.95 }
+}
