@@ -1,0 +1,38 @@
+fn picture(text: Str) -> List<Text> {
+  columns = spell(text).columns
+  List.filled_by(
+    5,
+    line => columns.map(column => if column[4 - line] { "#" } else { " " }).join(""),
+  )
+}
+
+test "letters are one column apart, and words are three" {
+  expect picture("UP 7!") == [
+    "# # ###   ### #",
+    "# # # #     # #",
+    "# # ###     # #",
+    "# # #      #   ",
+    "### #      #  #",
+  ]
+}
+
+test "case, accents and extra spaces make no difference" {
+  expect spell("  zoë   ❤️ ") == spell("ZOE ♥")
+  expect spell("   ") == Spelling {}
+}
+
+test "a character that the alphabet lacks is reported once, and leaves no gap" {
+  expect spell("🎈 H@I @") == Spelling { columns: spell("HI").columns, missing: ["🎈", "@"] }
+}
+
+test "every glyph is a rectangle of five lines" {
+  for character in "ABCDEFGHIJKLMNOPQRSTUVWXYZ0123456789!?.,:'-+&♥".chars {
+    lines = (glyph(character) else "").split(' ').list()
+    expect lines.size == letter_rows and lines.all(line => line.size == lines[0].size)
+  }
+}
+
+test "any text begins and ends with ink" (text: Text) {
+  columns = spell(text).columns
+  expect columns.first() != blank_column and columns.last() != blank_column
+}

@@ -1,0 +1,91 @@
+// Places a message on the panels, and says whether it can be read there.
+import json { Json }
+import ./font { Column, letter_rows }
+import ./grid { Row, RowCount, SegmentCount }
+import ./level { Level, row_at }
+import ./repeat
+import ./tissue { Tissue }
+
+// Someone looking at a balloon sees half of it, but its edges are too foreshortened to read.
+pub const readable_degrees = 150
+
+// Copies of a message have to be at least as far apart as its words are.
+const gap_between_copies = 3
+
+pub const max_copies = 4
+pub const max_bytes = 120
+
+pub type Copies = Int where 1 <= it <= max_copies
+pub type Words = Text where it.size <= max_bytes
+
+pub data Message {
+  words: Words = "",
+  ink: Tissue = :navy,
+  banner: Tissue? = none,
+  level: Level = 520,
+  copies: Copies = 1,
+}
+
+Message is Json
+
+// The row that the letters stand on. They're kept whole, however high or low the level is.
+pub fn Message.first_row(self, rows: RowCount) -> Row {
+  claim result + letter_rows <= rows
+
+  (row_at(@level, rows) - letter_rows / 2).clamp(0, rows - letter_rows)
+}
+
+// A message as it lies on the balloon. Each column takes one segment, and each copy is centered in
+// its own `period` of segments, so none crosses the closing seam.
+pub data Lettering { columns: List<Column>, first_row: Row, segments: SegmentCount, period: Int }
+  where 1 <= period <= segments
+
+// `stroke` is how many segments each column of the alphabet is spread over.
+pub fn Message.lay_out(self, segments: SegmentCount, rows: RowCount, stroke: Size) -> Lettering {
+  Lettering {
+    columns: font.spell(@words).columns.flat_map(column => List.filled(stroke, column)),
+    first_row: @first_row(rows),
+    segments,
+    period: repeat.period(@copies, segments),
+  }
+}
+
+pub fn Lettering.width(self) -> Size { @columns.size }
+pub fn Lettering.copies(self) -> Int { @segments / @period }
+
+// The most segments that a readable message can take.
+pub fn Lettering.room(self) -> Int {
+  max(0, min(@segments * readable_degrees / 360, @period - gap_between_copies))
+}
+
+pub fn Lettering.is_too_wide(self) -> Bool {
+  spec wraps_out_of_sight = @columns.size * 360 > 150 * @segments
+  spec crowds_next_copy = @columns.size > 0 and @columns.size + 3 > @period
+  claim result == (wraps_out_of_sight or crowds_next_copy)
+
+  @width() > @room()
+}
+
+// The segment where the first copy begins. One that's wider than its period loses its end.
+pub fn Lettering.start(self) -> Size { max(0, (@period - @width()) / 2) }
+
+pub fn Lettering.has_ink(self, row: Row, segment: Size) -> Bool {
+  column = @columns.get(segment % @period - @start()) else return false
+  column.get(row - @first_row) else false
+}
+
+// Nobody prints a message with a piece missing and no warning.
+pub proof fn is_whole_unless_flagged(lettering: Lettering, row: Row, x: u8) {
+  claim if not lettering.is_too_wide() and x < lettering.columns.size {
+    lettering.start() + x < lettering.segments and every y in 0..letter_rows {
+      if row == lettering.first_row + y {
+        lettering.has_ink(row, lettering.start() + x) == lettering.columns[x][y]
+      }
+    }
+  }
+}
+
+// The banner goes all the way round, with a row to spare above and below the letters.
+pub fn Lettering.has_banner(self, row: Row) -> Bool {
+  @width() > 0 and @first_row - 1 <= row <= @first_row + letter_rows
+}
