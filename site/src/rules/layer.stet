@@ -29,6 +29,7 @@ pub type Gap = Int where 0 <= it <= max_gap
 pub type Lean = Int where 1 <= it <= max_lean
 
 pub data Layer {
+  key id: u8 = 0,
   motif: Motif,
   tissues: Tissues,
   // This is the count that was asked for. It's snapped as it's used, so it isn't lost by a pass

@@ -1,0 +1,94 @@
+// Turns a design into a balloon, on which each panel has one tissue.
+import palette
+import ./design { Design }
+import ./envelope { Envelope }
+import ./font { letter_rows }
+import ./grid { Panel, SegmentCount, max_segments }
+import ./layer { Cloth }
+import ./message { Lettering }
+import ./narrowing
+import ./tissue { Tissue }
+
+const max_stroke = 3
+
+// Below this ratio of brightness, letters are hard to tell from what's behind them.
+const least_contrast = 1.6
+
+// `tissues` is indexed by row and then by segment. `stroke` is how many segments wide the strokes
+// of the letters are.
+pub type Balloon {
+  pub readonly envelope: Envelope,
+  pub readonly lettering: Lettering,
+  pub readonly stroke: Size,
+  pub readonly tissues: List<List<Tissue>>,
+}
+  claim @tissues.size == @envelope.rows
+  claim every row in @tissues { row.size == @envelope.segments }
+
+pub fn Balloon.new(design: Design) -> Balloon {
+  claim result.envelope.segments == design.segments and result.envelope.rows == design.rows
+
+  (segments, rows) = (design.segments, design.rows)
+  envelope = Envelope(design.shape, design.height_cm, segments, rows)
+  cloth = Cloth { segments, rows, heights: row_heights(design, envelope) }
+  stroke = letter_stroke(design, envelope)
+  lettering = design.message.lay_out(segments, rows, stroke)
+  tissues = List.filled_by(rows, row => {
+    List.filled_by(segments, segment => choose_tissue(design, cloth, lettering, Panel {
+      row,
+      segment,
+    }))
+  })
+
+  Balloon { envelope, lettering, stroke, tissues }
+}
+
+fn row_heights(design: Design, envelope: Envelope) -> List<F64> {
+  if not design.compensates { return narrowing.plain_heights(envelope) }
+  narrowing.mercator_heights(envelope)
+}
+
+// Letters on rows that are half as wide take twice the segments, so that they aren't pinched.
+fn letter_stroke(design: Design, envelope: Envelope) -> Size {
+  if not design.compensates { return 1 }
+  middle_row = design.message.first_row(design.rows) + letter_rows / 2
+  narrowing.pinch(envelope, middle_row).round().to_int_clamped(1, max_stroke)
+}
+
+fn choose_tissue(design: Design, cloth: Cloth, lettering: Lettering, panel: Panel) -> Tissue {
+  if lettering.has_ink(panel.row, panel.segment) { return design.message.ink }
+  if lettering.has_banner(panel.row) and design.message.banner is some(banner) { return banner }
+  for layer in design.layers {
+    if layer.tissue_at(cloth, panel.row, panel.segment) is some(tissue) { return tissue }
+  }
+
+  design.base
+}
+
+pub fn Balloon.tissue_of(self, panel: Panel) -> Tissue { @tissues[panel.row][panel.segment] }
+pub fn Balloon.panel_count(self) -> Int { @envelope.rows * @envelope.segments }
+
+// Whether some panel of a letter is much like a panel beside it that isn't part of one.
+pub fn Balloon.has_faint_letters(self) -> Bool {
+  for row, tissues in @tissues {
+    for segment in 1..tissues.size {
+      if @lettering.has_ink(row, segment - 1) == @lettering.has_ink(row, segment) { continue }
+      contrast = palette.contrast(tissues[segment - 1].color(), tissues[segment].color())
+      if contrast < least_contrast { return true }
+    }
+  }
+
+  false
+}
+
+// The fewest segments on which the message could be read, with as many copies as were asked for.
+pub fn segments_needed(design: Design, stroke: Size) -> SegmentCount? {
+  for segments in design.segments..=max_segments {
+    lettering = design.message.lay_out(segments, design.rows, stroke)
+    if lettering.copies() == design.message.copies and not lettering.is_too_wide() {
+      return segments
+    }
+  }
+
+  none
+}

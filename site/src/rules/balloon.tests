@@ -1,0 +1,65 @@
+import ./layer { Layer }
+import ./level { Span }
+import ./message { Message }
+
+fn picture(design: Design) -> List<Text> {
+  Balloon(design).tissues.reversed().map(row => row.map(tissue => tissue.label[..1]).join(""))
+}
+
+const stripes = Layer { id: 1, motif: :stripes, tissues: [:cherry], repeats: 6 }
+const band = Layer { id: 2, motif: :bands, tissues: [:teal], span: Span.of_rows(0, 2, 9) }
+
+test "letters cover the banner, which covers the layers in order, which cover the base" {
+  message = Message { words: "T", ink: :navy, banner: :lemon, level: 999 }
+  design = Design { segments: 12, rows: 10, layers: [band, stripes], message, compensates: false }
+  expect picture(design) == [
+    "LLLLNNNLLLLL",
+    "LLLLLNLLLLLL",
+    "LLLLLNLLLLLL",
+    "LLLLLNLLLLLL",
+    "LLLLLNLLLLLL",
+    "LLLLLLLLLLLL",
+    "CICICICICICI",
+    "TTTTTTTTTTTT",
+    "TTTTTTTTTTTT",
+    "TTTTTTTTTTTT",
+  ]
+}
+
+// How many segments a single spiral moves between this row and the next.
+fn stride(design: Design, row: Int) -> Int {
+  tissues = Balloon(design).tissues
+  (tissues[row + 1].find(:navy) else 0) - (tissues[row].find(:navy) else 0)
+}
+
+test "a spiral takes longer steps at the mouth, unless compensation is off" {
+  spiral = Layer { motif: :spiral, tissues: [:navy], repeats: 1 }
+  design = Design { segments: 48, rows: 18, layers: [spiral] }
+  expect stride(design, 0) == 2 and stride(design, 9) == 1
+  expect stride(Design { ..design, compensates: false }, 0) == 1
+}
+
+test "letters near the mouth are spread over more segments, unless compensation is off" {
+  design = Design { segments: 48, rows: 18, message: Message { words: "HI" } }
+  low = Design { ..design, message: Message { words: "HI", level: 200 } }
+  expect Balloon(design).lettering.width() == 7
+  expect Balloon(low).lettering.width() == 14
+  expect Balloon(Design { ..low, compensates: false }).lettering.width() == 7
+}
+
+test "letters are faint on a color like their own, and clear on a banner" {
+  message = Message { words: "HI", ink: :magenta }
+  expect Balloon(Design { layers: [stripes], message }).has_faint_letters()
+  on_banner = Message { ..message, banner: :ivory }
+  expect not Balloon(Design { layers: [stripes], message: on_banner }).has_faint_letters()
+}
+
+test "a message that is too wide needs more segments, if any number will do" {
+  expect segments_needed(Design { message: Message { words: "HELLO" } }, 1) == 46
+  expect segments_needed(Design { message: Message { words: "HELLO", copies: 3 } }, 1) == 66
+  expect segments_needed(Design { message: Message { words: "HAPPY BIRTHDAY" } }, 1) is none
+}
+
+test "any design can be built" (design: Design) {
+  expect Balloon(design).tissues.sum(row => row.size) == design.rows * design.segments
+}
