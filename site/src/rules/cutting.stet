@@ -1,0 +1,78 @@
+// The cutting list gathers the panels into lots, each of which is cut from one tissue with one
+// template.
+import ./balloon { Balloon }
+import ./grid { Panel, Row }
+import ./tissue { Tissue }
+
+pub data Lot { tissue: Tissue, row: Row, panels: List<Panel> }
+
+spec fn times_listed(lots: [Lot], panel: Panel) -> Int {
+  lots.sum(lot => lot.panels.count(listed => listed == panel))
+}
+
+spec fn is_on(balloon: Balloon, panel: Panel) -> Bool {
+  panel.row < balloon.envelope.rows and panel.segment < balloon.envelope.segments
+}
+
+spec fn is_cut_rightly(lot: Lot, balloon: Balloon) -> Bool {
+  lot.panels.size > 0 and every panel in lot.panels {
+    is_on(balloon, panel)
+      and panel.row == lot.row
+      and balloon.tissues[panel.row][panel.segment] == lot.tissue
+  }
+}
+
+// The lots come a row at a time, from the mouth up.
+pub fn cutting_list(balloon: Balloon) -> List<Lot> {
+  // Every panel of the balloon is listed exactly once, and nothing else is listed.
+  claim every panel: Panel {
+    times_listed(result, panel) == if is_on(balloon, panel) { 1 } else { 0 }
+  }
+
+  // Nobody cuts a panel in the wrong color or the wrong shape.
+  claim every lot in result { is_cut_rightly(lot, balloon) }
+
+  var lots = List<Lot>()
+  for row in 0..balloon.envelope.rows {
+    invariant is_listed_up_to(lots, balloon, row, 0)
+
+    for segment in 0..balloon.envelope.segments {
+      invariant is_listed_up_to(lots, balloon, row, segment)
+
+      next = Panel { row, segment }
+      add_to_lot(edit lots, next, balloon.tissue_of(next))
+    }
+  }
+
+  lots
+}
+
+spec fn is_listed_up_to(lots: [Lot], balloon: Balloon, row: Int, segment: Int) -> Bool {
+  every panel: Panel {
+    is_done = panel.row < row or (panel.row == row and panel.segment < segment)
+    times_listed(lots, panel) == if is_on(balloon, panel) and is_done { 1 } else { 0 }
+  }
+}
+
+fn add_to_lot(edit lots: List<Lot>, panel: Panel, tissue: Tissue) {
+  if lots.find_last_where(lot => lot.row == panel.row and lot.tissue == tissue) is some(at) {
+    lots[at].panels.push(panel)
+  } else {
+    lots.push(Lot { tissue, row: panel.row, panels: [panel] })
+  }
+}
+
+// The lot's segments as a person counts them, with runs shortened, as in "1–3, 7".
+pub fn Lot.segment_list(self) -> Text {
+  var runs = List<(Int, Int)>()
+  for panel in @panels {
+    number = panel.segment + 1
+    if runs.last() is some((first, last)) and last + 1 == number {
+      runs[runs.size - 1] = (first, number)
+    } else {
+      runs.push((number, number))
+    }
+  }
+
+  runs.map(((first, last)) => if first == last { "{first}" } else { "{first}–{last}" }).join(", ")
+}
