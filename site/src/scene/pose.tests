@@ -1,0 +1,32 @@
+import ../rules/shape { Shape }
+import ../rules/template { edge_length, templates }
+
+const pose = Pose { front: 0.5, center: vec2(300.0, 200.0), size: vec2(600.0, 400.0) }
+
+fn small_envelope() -> Envelope { Envelope(Shape {}, 60, 12, 6) }
+
+test "laid flat, each panel is drawn once, in the shape of its template, inside the frame" {
+  figure = Pose { ..pose, front: 0.1, flatness: 1.0 }.figure(small_envelope())
+  flat = templates(small_envelope())
+  expect figure.faces.size == 72 and Set.of(figure.faces.map(face => face.panel)).size == 72
+  for face in figure.faces {
+    expect face.is_outside
+    for i, rung in face.rungs {
+      diagonal = edge_length([flat[face.panel.row].left[0], flat[face.panel.row].right[i]])
+      expect ((rung.right - face.rungs[0].left).length() / figure.scale).is_near(diagonal, 0.01)
+      expect 0.0 <= rung.left.x < rung.right.x <= 600.0 and 0.0 <= rung.left.y <= 400.0
+    }
+  }
+}
+
+test "on a whole balloon, the near half shows, from left to right, with no gaps" {
+  faces =
+    pose.figure(small_envelope()).faces.filter(face => face.is_outside and face.panel.row == 2)
+  expect faces.map(face => face.panel.segment) == [3, 4, 5, 6, 7, 8]
+  for i in 1..faces.size {
+    for step, rung in faces[i].rungs {
+      expect rung.left.x < rung.right.x
+      expect (rung.left - faces[i - 1].rungs[step].right).length() < 0.001
+    }
+  }
+}
