@@ -1,0 +1,61 @@
+// Paints the panels of a balloon.
+import browser
+import vectors { Vec3, vec3 }
+import ../rules/balloon { Balloon }
+import ../rules/tissue { Tissue }
+import ./pen { Pen }
+import ./pose { Face, Figure, Rung }
+
+type Rgb = Vec3<F64>
+
+const toward_sun = vec3(-0.52, 0.25, 0.82)
+const in_sun = vec3(1.06, 1.04, 1.0)
+const in_shade = vec3(0.56, 0.55, 0.68)
+
+const tissue_colors: List<Rgb> = Tissue.all.map(tissue => {
+  color = tissue.color()
+  vec3(F64(color.red()), F64(color.green()), F64(color.blue()))
+})
+
+// The light fades as the balloon is laid flat, to leave each tissue its own color.
+pub data Light { flatness: F64 = 0.0 }
+
+pub fn paint_panels(pen: Pen, figure: Figure, balloon: Balloon, light: Light) {
+  pen.line_join = :round
+  pen.line_width = min(0.8, figure.scale * balloon.envelope.radius() / 200.0)
+  pen.stroke_style = "rgb(45 25 45 / 0.4)"
+  for face in figure.faces {
+    color = tissue_colors[Int(balloon.tissue_of(face.panel))]
+    (low, high) = (face.rungs[0], face.rungs[face.rungs.size - 1])
+    shading = pen.create_linear_gradient(low.left.x, low.left.y, high.left.x, high.left.y)
+    shading.add_color_stop(0, css_color(light.falling_on(color, low)))
+    shading.add_color_stop(1, css_color(light.falling_on(color, high)))
+    pen.fill_style = shading
+    trace_face(pen, face)
+    pen.fill()
+    pen.stroke()
+  }
+}
+
+pub fn trace_face(pen: Pen, face: Face) {
+  pen.begin_path()
+  for rung in face.rungs { pen.line_to(rung.left.x, rung.left.y) }
+  for rung in reverse face.rungs { pen.line_to(rung.right.x, rung.right.y) }
+  pen.close_path()
+}
+
+fn Light.falling_on(self, color: Rgb, rung: Rung) -> Rgb {
+  sunlit(color, rung).mix(color, @flatness)
+}
+
+fn sunlit(color: Rgb, rung: Rung) -> Rgb {
+  // Tissue lets light through, so the shade comes on gently.
+  sun = ((rung.facing.dot(toward_sun) + 0.35) / 1.35).clamp(0.0, 1.0)
+  sheen = vec3(26.0, 22.0, 16.0) * sun.powi(8)
+  color.times(in_shade.mix(in_sun, sun)) + sheen
+}
+
+fn css_color(color: Rgb) -> Text {
+  channels = [color.x, color.y, color.z].map(channel => channel.round().to_int_clamped(0, 255))
+  "rgb({channels[0]},{channels[1]},{channels[2]})"
+}
