@@ -1,5 +1,39 @@
 @import "stet/look";
 
-/* The build works out the page's colors from this one. `stet doc PAGE-PARTS.look` has the other settings, and the classes. */
-@palette { color: #2a5bd7 }
-#stage { display: block; width: 100%; height: 100dvh }
+@palette { color: #c2353f; gray: warm }
+
+:root {
+  --font-heading: "Iowan Old Style", "Palatino Linotype", Palatino, Georgia, serif;
+  --linen: light-dark(#fbf6ec, #201c1b);
+  --thread: light-dark(#d9b9a3, #5c4a42);
+  --mat: #24534b;
+}
+
+.room { display: grid; grid-template: auto minmax(0, 1fr) / minmax(0, 1fr); height: 100dvh; background: var(--linen) }
+
+.masthead {
+  display: flex;
+  flex-wrap: wrap;
+  align-items: center;
+  justify-content: space-between;
+  gap: 0.5rem 1rem;
+  padding: 0.6rem 1.25rem;
+}
+.masthead h1 { font-size: 1.55rem; line-height: 1.15 }
+.masthead p { margin: 0 }
+
+.workbench { display: grid; grid-template: minmax(0, 1fr) / minmax(0, 1fr) 24.5rem }
+
+.drawer { display: flex; flex-direction: column; min-height: 0 }
+.drawer-panel { display: grid; grid-auto-rows: max-content; gap: 0.7rem; padding: 1rem 1.25rem 1.5rem; overflow-y: auto; flex: 1 }
+
+/* A line of running stitch follows each heading. */
+.drawer h2 { display: flex; align-items: center; gap: 0.7rem; font: 700 1.2rem var(--font-heading) }
+.drawer h2::after { content: ""; flex: 1; border-top: 2px dashed var(--thread) }
+
+.hint { color: var(--muted-foreground); font-size: 0.82rem }
+
+@media screen and (max-width: 52rem) {
+  .room, .workbench { display: block; height: auto }
+  .room { min-height: 100dvh }
+}

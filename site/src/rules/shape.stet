@@ -9,19 +9,19 @@ pub type Percent = Int where 0 <= it <= 100
 pub data Shape {
   width: Percent = 50,
   belly: Percent = 70,
-  crown: Percent = 60,
-  taper: Percent = 45,
+  shoulders: Percent = 60,
+  waist: Percent = 45,
   mouth: Percent = 15,
 }
 
 Shape is Json
 
-pub table Knob | label: Str     | least: Str | most: Str {
-  width        | "Width"        | "slim"     | "plump"
-  belly        | "Widest point" | "low"      | "high"
-  crown        | "Crown"        | "pointed"  | "flat"
-  taper        | "Taper"        | "pinched"  | "full"
-  mouth        | "Mouth"        | "small"    | "large"
+pub table Knob | label: Str {
+  width        | "Width"
+  belly        | "Widest point"
+  shoulders    | "Shoulders"
+  waist        | "Waist"
+  mouth        | "Mouth"
 }
 
 // The segments stop short of the axis, where they would be too thin to cut, and a cap closes the
@@ -33,8 +33,8 @@ pub fn Shape.setting(self, knob: Knob) -> edit Percent {
   match knob {
     :width => @width
     :belly => @belly
-    :crown => @crown
-    :taper => @taper
+    :shoulders => @shoulders
+    :waist => @waist
     :mouth => @mouth
   }
 }
@@ -67,10 +67,10 @@ fn Shape.lower_curve(self) -> Curve {
   Curve {
     start: vec2(mouth, 0.0),
     leaving: vec2(
-      mouth + (widest.x - mouth) * between(0.0, 0.8, @taper),
-      widest.y * between(0.58, 0.06, @taper),
+      mouth + (widest.x - mouth) * between(0.0, 0.8, @waist),
+      widest.y * between(0.58, 0.06, @waist),
     ),
-    arriving: vec2(widest.x, widest.y * between(0.62, 0.45, @taper)),
+    arriving: vec2(widest.x, widest.y * between(0.62, 0.45, @waist)),
     end: widest,
   }
 }
@@ -78,15 +78,53 @@ fn Shape.lower_curve(self) -> Curve {
 fn Shape.upper_curve(self) -> Curve {
   widest = @widest_point()
   rise = 1.0 - widest.y
-  pointedness = between(1.0, 0.0, @crown).powi(3)
+  pointedness = between(1.0, 0.0, @shoulders).powi(3)
   Curve {
     start: widest,
-    leaving: vec2(widest.x, widest.y + rise * between(0.38, 0.7, @crown)),
-    arriving: vec2(widest.x * between(0.24, 0.88, @crown), 1.0 - rise * (0.01 + 0.5 * pointedness)),
+    leaving: vec2(widest.x, widest.y + rise * between(0.38, 0.7, @shoulders)),
+    arriving: vec2(
+      widest.x * between(0.24, 0.88, @shoulders),
+      1.0 - rise * (0.01 + 0.5 * pointedness),
+    ),
     end: vec2(widest.x * cap_share, 1.0),
   }
 }
 
 fn between(least: F64, most: F64, percent: Percent) -> F64 {
   least + (most - least) * F64(percent) / 100.0
+}
+
+// The places where the outline can be pulled.
+pub type Handle = mouth | waist | belly | shoulders
+
+pub fn Shape.position_of(self, handle: Handle) -> Point {
+  match handle {
+    :mouth => @lower_curve().start
+    :waist => @lower_curve().at(0.4)
+    :belly => @widest_point()
+    :shoulders => @upper_curve().at(0.6)
+  }
+}
+
+// Brings a handle as near to `target` as its knobs allow.
+pub fn Shape.pull(edit self, handle: Handle, target: Point) {
+  knobs: List<Knob> = match handle {
+    :mouth => [:mouth]
+    :waist => [:waist]
+    :belly => [:width, :belly]
+    :shoulders => [:shoulders]
+  }
+
+  for knob in knobs { @setting(knob) = @best_setting(knob, handle, target) }
+}
+
+fn Shape.best_setting(self, knob: Knob, handle: Handle, target: Point) -> Percent {
+  var trial = copy self, best: Percent = 0, least_miss = F64.infinity()
+  for percent in 0..=100 {
+    trial.setting(knob) = percent
+    miss = (trial.position_of(handle) - target).length()
+    if miss < least_miss { (best, least_miss) = (percent, miss) }
+  }
+
+  best
 }
