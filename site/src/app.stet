@@ -1,22 +1,66 @@
+import icons { Icon }
+import widgets/shortcuts
+import widgets/tooltips
 import ./studio
 import ./views/shape_panel { ShapePanel }
 import ./views/stage { Stage }
 
+type Command = undo | redo
+
+const commands = [
+  shortcuts.Command { id: Command.undo, label: "Undo", keys: "mod+z" },
+  shortcuts.Command { id: Command.redo, label: "Redo", keys: "mod+shift+z" },
+]
+
+fn run(command: Command) {
+  match command {
+    :undo => studio.step_back()
+    :redo => studio.step_forward()
+  }
+}
+
 view Page() {
-  <div class="room">
-    <header class="masthead">
-      <hgroup>
-        <h1>"The Balloon Sewing Room"</h1>
-        <Summary/>
-      </hgroup>
-    </header>
+  var keys = shortcuts.Listener()
+
+  <div class="room" on.keydown={if @keys.press(event, commands) is some(command) { run(command) }}>
+    <Masthead/>
     <main class="workbench">
       <Stage/>
-      <aside class="drawer" aria-label="Design">
+      <aside class="drawer" aria-label="Design" on.change={studio.settle()}>
         <div class="drawer-panel"><ShapePanel/></div>
       </aside>
     </main>
+    <tooltips.Tooltips/>
   </div>
+}
+
+view Masthead() {
+  <header class="masthead">
+    <hgroup>
+      <h1>"The Balloon Sewing Room"</h1>
+      <Summary/>
+    </hgroup>
+    <div class="row">
+      <button
+        class="ghost icon"
+        aria-label="Undo"
+        data-tip="Undo"
+        disabled={not studio.can_undo}
+        on.click={run(:undo)}
+      >
+        <Icon name={icons.undo_2}/>
+      </button>
+      <button
+        class="ghost icon"
+        aria-label="Redo"
+        data-tip="Redo"
+        disabled={not studio.can_redo}
+        on.click={run(:redo)}
+      >
+        <Icon name={icons.redo_2}/>
+      </button>
+    </div>
+  </header>
 }
 
 view Summary() {

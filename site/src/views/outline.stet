@@ -36,7 +36,10 @@ pub view Outline() {
     studio.adjust(design => design.shape.pull(handle, under_pointer(event)))
   }
 
-  fn let_go() { @held = none }
+  fn let_go() {
+    @held = none
+    studio.settle()
+  }
 
   <svg
     id="outline"
