@@ -25,11 +25,26 @@
 .workbench { display: grid; grid-template: minmax(0, 1fr) / minmax(0, 1fr) 24.5rem }
 
 .drawer { display: flex; flex-direction: column; min-height: 0 }
+.drawer [role=tablist] { flex: none; margin: 0 1.25rem }
+.drawer [role=tab] { flex: 1; justify-content: center }
 .drawer-panel { display: grid; grid-auto-rows: max-content; gap: 0.7rem; padding: 1rem 1.25rem 1.5rem; overflow-y: auto; flex: 1 }
 
 /* A line of running stitch follows each heading. */
 .drawer h2 { display: flex; align-items: center; gap: 0.7rem; font: 700 1.2rem var(--font-heading) }
 .drawer h2::after { content: ""; flex: 1; border-top: 2px dashed var(--thread) }
+
+/* A name, a control and a reading, lined up with those above and below. */
+.setting {
+  display: grid;
+  grid-template-columns: 5.6rem minmax(0, 1fr) 3.6rem;
+  align-items: center;
+  gap: 0.5rem;
+  min-height: 1.9rem;
+  font-weight: 400;
+}
+.setting > * { grid-column: auto }
+.setting > .row { grid-column: 2 / -1; --gap: 0.3rem }
+.reading { color: var(--muted-foreground); font-variant-numeric: tabular-nums; text-align: end; white-space: nowrap }
 
 .hint { color: var(--muted-foreground); font-size: 0.82rem }
 

@@ -2,7 +2,7 @@ import icons { Icon }
 import widgets/shortcuts
 import widgets/tooltips
 import ./studio
-import ./views/shape_panel { ShapePanel }
+import ./views/drawer { Drawer }
 import ./views/stage { Stage }
 
 type Command = undo | redo
@@ -26,9 +26,7 @@ view Page() {
     <Masthead/>
     <main class="workbench">
       <Stage/>
-      <aside class="drawer" aria-label="Design" on.change={studio.settle()}>
-        <div class="drawer-panel"><ShapePanel/></div>
-      </aside>
+      <Drawer/>
     </main>
     <tooltips.Tooltips/>
   </div>

@@ -18,6 +18,7 @@ const least_contrast = 1.6
 // of the letters are.
 pub type Balloon {
   pub readonly envelope: Envelope,
+  pub readonly cloth: Cloth,
   pub readonly lettering: Lettering,
   pub readonly stroke: Size,
   pub readonly tissues: List<List<Tissue>>,
@@ -40,7 +41,7 @@ pub fn Balloon.new(design: Design) -> Balloon {
     }))
   })
 
-  Balloon { envelope, lettering, stroke, tissues }
+  Balloon { envelope, cloth, lettering, stroke, tissues }
 }
 
 fn row_heights(design: Design, envelope: Envelope) -> List<F64> {

@@ -2,7 +2,8 @@
 import json { Json }
 import ./envelope { HeightCm }
 import ./grid { RowCount, SegmentCount }
-import ./layer { Layer }
+import ./layer { Layer, Motif }
+import ./level { Span }
 import ./message { Message }
 import ./shape { Shape }
 import ./tissue { Tissue }
@@ -25,3 +26,21 @@ pub data Design {
 }
 
 Design is Json
+
+// Puts a new layer on top, if there's room for one.
+pub fn Design.add_layer(edit self, motif: Motif) {
+  if @layers.size == max_layers { return }
+  var id: u8 = 0
+  while @layers.any(layer => layer.id == id) { id += 1 }
+  @layers.insert(0, Layer { ..starting_layer(motif), id })
+}
+
+// Each leaves some panels bare, so that it's plain how layers pile up.
+table starting_layer(motif: Motif) -> Layer {
+  :spiral   => Layer { motif, tissues: [:ivory, :magenta], thickness: 2, is_flipped: true }
+  :chevrons => Layer { motif, tissues: [:ivory, :cobalt], repeats: 8, gap: 4 }
+  :diamonds => Layer { motif, tissues: [:cherry, :lemon, :ivory], repeats: 6 }
+  :stripes  => Layer { motif, tissues: [:ivory], repeats: 12 }
+  :checks   => Layer { motif, tissues: [:black, :ivory], repeats: 12, span: Span { high: 200 } }
+  :bands    => Layer { motif, tissues: [:ivory], gap: 2 }
+}

@@ -62,6 +62,19 @@ pub fn Layer.tissue_at(self, cloth: Cloth, row: Row, segment: Size) -> Tissue? {
   }))
 }
 
+// The tissues that get no panel, because the repeats are too narrow or the rows too few.
+pub fn Layer.crowded_out(self, cloth: Cloth) -> List<Tissue> {
+  var unplaced: List<Tissue> = @tissues
+  for row in 0..cloth.rows {
+    for segment in 0..repeat.period(@repeats, cloth.segments) {
+      placed = @tissue_at(cloth, row, segment)
+      unplaced.retain(tissue => tissue != placed)
+    }
+  }
+
+  unplaced
+}
+
 // Carried on past the closing seam, a pattern would give each panel the color that it already has.
 // So that seam never shows as a break.
 pub proof fn meets_itself(layer: Layer, cloth: Cloth, row: Row, segment: u8) {

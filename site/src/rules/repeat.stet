@@ -3,6 +3,9 @@ import ./grid { SegmentCount, max_segments }
 
 pub type Repeats = Int where 1 <= it <= max_segments
 
+// The page offers no more than this, at which a repeat is two segments wide at most.
+pub const most_wanted = max_segments / 2
+
 // Returns the count nearest to `wanted` that divides the segments. Of two that are equally near, it
 // takes the smaller, which leaves each repeat more panels to be drawn with.
 pub fn snap(wanted: Repeats, segments: SegmentCount) -> Repeats {
