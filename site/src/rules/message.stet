@@ -55,8 +55,12 @@ pub fn Lettering.copies(self) -> Int { @segments / @period }
 
 // The most segments that a readable message can take.
 pub fn Lettering.room(self) -> Int {
-  max(0, min(@segments * readable_degrees / 360, @period - gap_between_copies))
+  max(0, min(@segments_in_view(), @period - gap_between_copies))
 }
+
+pub fn Lettering.is_limited_by_copies(self) -> Bool { @room() < @segments_in_view() }
+
+fn Lettering.segments_in_view(self) -> Int { @segments * readable_degrees / 360 }
 
 pub fn Lettering.is_too_wide(self) -> Bool {
   spec wraps_out_of_sight = @columns.size * 360 > 150 * @segments

@@ -2,6 +2,7 @@
 // a pattern can be read in black and white.
 import colors { Color }
 import json { Json }
+import palette
 
 pub table Tissue | label: Str | symbol: Str | hex: Literal {
   cherry         | "Cherry"   | "●"         | "#d92b3a"
@@ -25,6 +26,12 @@ pub table Tissue | label: Str | symbol: Str | hex: Literal {
 Tissue is Json
 
 pub fn Tissue.color(self) -> Color { colors.parse(@hex) else panic("{@hex} isn't a color") }
+
+// A tissue that shows clearly on this one.
+pub fn Tissue.contrasting(self) -> Tissue {
+  on_dark = palette.contrast(@color(), Tissue.navy.color())
+  if on_dark > palette.contrast(@color(), Tissue.ivory.color()) { :navy } else { :ivory }
+}
 
 test "no two tissues look alike, in color or in black and white" {
   expect Set.of(Tissue.all.map(tissue => tissue.color().rgba)).size == Tissue.all.size

@@ -1,9 +1,10 @@
-import test_tabs { BrowserTab, css, open_tab, role }
+import test_tabs { BrowserTab, css, role }
+import ../helpers { open_room }
 
 with test_tabs
 
 fn open_colors() -> BrowserTab {
-  tab = open_tab("/")
+  tab = open_room()
   tab.click("Colors")
   tab
 }
@@ -31,7 +32,7 @@ test "layers are added on top, edited one at a time, reordered and removed" {
   tab.type("Thickness", "5")
   tab.click(css(".layer", text: "Spiral"))
   expect tab.value("Thickness") == "2"
-  tab.press_in(css(".layers li:first-child button:not(.layer, .icon)"), "space")
+  tab.press_in("Move Bands", "space")
   tab.press("down")
   tab.press("space")
   expect tab.texts(css(".layer")) == ["Spiral", "Bands"] and tab.value("Thickness") == "5"

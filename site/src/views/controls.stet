@@ -52,3 +52,8 @@ pub view TissuePicker(name: Str, chosen: Tissue, on.pick: Tissue, children: view
     children()
   </menus.Popover>
 }
+
+// The reading for a count that may have snapped to another.
+pub fn snap_reading(wanted: Int, snapped: Int) -> Text {
+  if snapped == wanted { "{wanted}" } else { "{wanted} → {snapped}" }
+}

@@ -2,11 +2,13 @@
 import widgets/tabs
 import ../studio
 import ./colors_panel { ColorsPanel }
+import ./message_panel { MessagePanel }
 import ./shape_panel { ShapePanel }
 
 table Part | label: Str {
   shape    | "Shape"
   colors   | "Colors"
+  message  | "Message"
 }
 
 var open_part = Part.shape
@@ -21,12 +23,18 @@ pub view Drawer() {
       selected={@open_part}
       on.select={@open_part = value}
     >
-      view label(part) { {part.label} }
+      view label(part) {
+        {part.label}
+        if part == :message and studio.balloon.lettering.is_too_wide() {
+          <span class="badge danger">"Too wide"</span>
+        }
+      }
     </tabs.Tabs>
     <tabs.Panel id="parts" class="drawer-panel">
       match @open_part {
         :shape => <ShapePanel/>
         :colors => <ColorsPanel/>
+        :message => <MessagePanel/>
       }
     </tabs.Panel>
   </aside>

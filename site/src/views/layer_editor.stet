@@ -13,9 +13,7 @@ import ./controls { Slider, Switch, TissuePicker }
 fn adjust(id: u8, change: fn(edit Layer)) {
   studio.adjust(design => {
     at = design.layers.find_where(layer => layer.id == id) else return
-    var changed = design.layers[at]
-    change(edit changed)
-    design.layers[at] = changed
+    change(edit design.layers[at])
   })
 }
 
@@ -126,7 +124,7 @@ view Repeats(layer: Layer) {
     now={layer.repeats}
     min={1}
     max={repeat.most_wanted}
-    reading={if @snapped == layer.repeats { "{@snapped}" } else { "{layer.repeats} → {@snapped}" }}
+    reading={controls.snap_reading(layer.repeats, @snapped)}
     on.slide={adjust(layer.id, it => it.repeats = value)}
   />
   <p class="hint" id="snap">

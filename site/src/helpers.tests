@@ -1,0 +1,14 @@
+// What the page tests share.
+import json
+import test_tabs { BrowserTab, open_blank_tab }
+import ./rules/design { Design }
+import ./rules/gallery
+
+// Opens the page on a saved design. It gets few frames, since each paints the whole balloon.
+pub fn open_room(design: Design = gallery.fiesta) -> BrowserTab {
+  tab = open_blank_tab()
+  tab.store(:local, "design", json.encode(design))
+  tab.visit("/")
+  tab.set_frame_rate(4)
+  tab
+}

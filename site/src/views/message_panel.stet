@@ -1,0 +1,145 @@
+// The controls for the message, and the page's verdict on it.
+import ../rules/balloon { segments_needed }
+import ../rules/font { letter_rows }
+import ../rules/grid { row_letter }
+import ../rules/level { level_of }
+import ../rules/message { Lettering, Message, max_bytes, max_copies }
+import ../rules/tissue { Tissue }
+import ../studio
+import ./controls { Slider, Switch, TissuePicker }
+
+live current: Message = studio.design.message
+live lettering: Lettering = studio.balloon.lettering
+
+pub fn describe_width(placed: Lettering) -> Text {
+  taken = "It takes {placed.width().with_noun("segment", "segments")}"
+  if placed.is_limited_by_copies() {
+    "{taken}, and each of {placed.copies()} copies has room for {placed.room()}."
+  } else {
+    "{taken}, and {placed.room()} can be read from one side."
+  }
+}
+
+pub view MessagePanel() {
+  <h2>"Message"</h2>
+
+  // No character that the browser counts as one has more than three bytes.
+  <input
+    class="words"
+    aria-label="Your message"
+    placeholder="A name, or a short word"
+    autocomplete="off"
+    maxlength={max_bytes / 3}
+    value={@current.words}
+    on.input={studio.adjust(design => design.message.words = value.first_bytes(max_bytes))}
+  />
+  <div class="stack" role="status" id="verdict"><Verdict/></div>
+  <h2>"Lettering"</h2>
+  <Colors/>
+  <Placing/>
+}
+
+view Verdict() {
+  live missing = font.spell(@current.words).missing
+
+  if @lettering.width() == 0 {
+    <p class="hint">"Each square of a letter is one panel, so short words work best."</p>
+  } else if @lettering.is_too_wide() {
+    <TooWide/>
+  } else {
+    <meter aria-label="Room used" max={@lettering.room()} value={@lettering.width()}></meter>
+    <p><strong>"It fits. "</strong>{describe_width(@lettering)}</p>
+  }
+  if studio.balloon.stroke > 1 and @lettering.width() > 0 {
+    <p class="hint">
+      "These rows are narrow, so each stroke is {studio.balloon.stroke} segments wide."
+    </p>
+  }
+  if not @missing.is_empty() {
+    <p class="alert warning">
+      "Left out: {@missing.join(" ")}. The alphabet has A to Z, digits and ♥ ! ? & + - ' : , ."
+    </p>
+  }
+  if studio.balloon.has_faint_letters() {
+    <p class="alert warning">
+      "Some letters are faint against what's behind them. Try other colors, or a banner."
+    </p>
+  }
+}
+
+view TooWide() {
+  <p class="alert danger">
+    <span><strong>"Too wide to read. "</strong>{describe_width(@lettering)}</span>
+  </p>
+  if segments_needed(studio.design, studio.balloon.stroke) is some(segments) {
+    <div class="row">
+      <button class="small" on.click={studio.revise(design => design.segments = segments)}>
+        "Use {segments} segments"
+      </button>
+      <span class="hint">"or shorten it."</span>
+    </div>
+  } else if @current.copies > 2 {
+    <p class="hint">"More segments wouldn't be enough. Shorten it, or make fewer copies."</p>
+  } else {
+    <p class="hint">"More segments wouldn't be enough. Shorten it."</p>
+  }
+}
+
+view Colors() {
+  fn set_banner(is_on: Bool) {
+    banner: Tissue? = if is_on { @current.ink.contrasting() } else { none }
+    studio.revise(design => design.message.banner = banner)
+  }
+
+  <div class="setting">
+    <span>"Letters"</span>
+    <div class="row">
+      <TissuePicker
+        name="Letters"
+        chosen={@current.ink}
+        on.pick={studio.revise(design => design.message.ink = value)}
+      />
+    </div>
+  </div>
+  <div class="setting">
+    <Switch label="Banner" is_on={@current.banner is not none} on.switch={set_banner(value)}/>
+    if @current.banner is some(banner) {
+      <div class="row">
+        <TissuePicker
+          name="Banner"
+          chosen={banner}
+          on.pick={studio.revise(design => design.message.banner = value)}
+        />
+      </div>
+    }
+  </div>
+}
+
+view Placing() {
+  live rows = studio.design.rows
+  live first_row = @lettering.first_row
+
+  fn stand_on(row: Int) {
+    middle = level_of(row + letter_rows / 2, @rows)
+    studio.adjust(design => design.message.level = middle)
+  }
+
+  <div>
+    <Slider
+      label="Position"
+      now={@first_row}
+      min={0}
+      max={@rows - letter_rows}
+      reading="{row_letter(@first_row)} to {row_letter(@first_row + letter_rows - 1)}"
+      on.slide={stand_on(value)}
+    />
+    <Slider
+      label="Copies"
+      now={@current.copies}
+      min={1}
+      max={max_copies}
+      reading={controls.snap_reading(@current.copies, @lettering.copies())}
+      on.slide={studio.adjust(design => design.message.copies = value)}
+    />
+  </div>
+}
