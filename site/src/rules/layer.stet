@@ -48,18 +48,26 @@ Layer is Json
 pub data Cloth { segments: SegmentCount, rows: RowCount, heights: List<F64> }
   where heights.size == rows
 
+fn Cloth.row_height(self, row: Row) -> F64 {
+  (below, above) = (max(row - 1, 0), min(row + 1, @rows - 1))
+  (@heights[above] - @heights[below]) / F64(above - below)
+}
+
 pub fn Layer.tissue_at(self, cloth: Cloth, row: Row, segment: Size) -> Tissue? {
   first_row = row_at(@span.low, cloth.rows)
   if row < first_row or row > row_at(@span.high, cloth.rows) { return none }
 
   period = repeat.period(@repeats, cloth.segments)
-  shift = @shift_at(cloth.heights[row]) - @shift_at(cloth.heights[first_row])
-  @tissues.get(@color_number(Place {
+  slant = F64(@lean) / 2.0
+  place = Place {
     period,
     across: segment % period,
     up: row - first_row,
-    shift,
-  }))
+    shift: whole(cloth.heights[row] * slant) - whole(cloth.heights[first_row] * slant),
+    stride: cloth.row_height(row) * slant,
+  }
+
+  @tissues.get(@color_number(place))
 }
 
 // The tissues that get no panel, because the repeats are too narrow or the rows too few.
@@ -82,24 +90,32 @@ pub proof fn meets_itself(layer: Layer, cloth: Cloth, row: Row, segment: u8) {
     == layer.tissue_at(cloth, row, segment)
 }
 
-// A panel's place in one repeat. `shift` is how far the layer has leaned since its first row.
-data Place { period: Int, across: Int, up: Int, shift: Int }
+// A panel's place in one repeat. A slanting line has moved `shift` segments sideways since the
+// layer's first row, and moves `stride` segments in crossing this one.
+data Place { period: Int, across: Int, up: Int, shift: Int, stride: F64 }
+
+// How many rows a zigzag has climbed from its lowest point. Zigzags are flattened on narrow rows
+// and not hurried along as a spiral is, which would skip whole bands of color.
+fn Place.climb(self) -> Int { whole(F64(zigzag(@across, @period)) / @stride) }
 
 // This rounds a little off center. Half steps would otherwise fall on the very point of rounding,
 // and make uneven stairs.
-fn Layer.shift_at(self, height: F64) -> Int {
-  (height * F64(@lean) / 2.0 + 0.4).floor().to_int() else panic("a row has no height")
+fn whole(steps: F64) -> Int {
+  (steps + 0.4).floor().to_int() else panic("a row has no height")
 }
 
 // Which of the layer's tissues goes here. A number past the last leaves the panel bare.
 fn Layer.color_number(self, place: Place) -> Int {
-  Place { period, across, up, shift } = place
+  Place { period, across, up, shift, .. } = place
   direction = if @is_flipped { -1 } else { 1 }
   cycle = @tissues.size * @thickness + @gap
   match @motif {
     :spiral => (across - direction * shift).floor_mod(period) / @thickness
-    :chevrons => (shift - zigzag(across, period)).floor_mod(cycle) / @thickness
-    :diamonds => (zigzag(across, period) + zigzag(shift - @diamond_reach(), period)) / @thickness
+    :chevrons => (up - place.climb()).floor_mod(cycle) / @thickness
+    :diamonds => {
+      rows_apart = max(1, period * 2 / @lean)
+      (place.climb() + zigzag(up - @diamond_reach(), rows_apart)) / @thickness
+    }
     :stripes => across / @thickness
     :bands => up % cycle / @thickness
     :checks => {

@@ -56,6 +56,18 @@ test "chevrons zigzag round the balloon, with a gap between sets" {
   ]
 }
 
+test "on rows that are half as wide, a chevron takes two segments to climb a row" {
+  layer = Layer { motif: :chevrons, tissues: [:cherry, :lemon], repeats: 1, gap: 9 }
+  expect picture(layer, heights: [0.0, 2.0, 4.0, 6.0, 8.0, 10.0]) == [
+    "............",
+    "......L.....",
+    "....LLCLL...",
+    "..LLCC.CCLL.",
+    "LLCC.....CCL",
+    "CC.........C",
+  ]
+}
+
 test "diamonds stand on the layer's first row, with the first color at their centers" {
   span = Span.of_rows(1, 4, 6)
   expect picture(Layer { motif: :diamonds, tissues: [:cherry, :lemon], repeats: 2, span }) == [
