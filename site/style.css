@@ -30,7 +30,8 @@
 .drawer-panel { display: grid; grid-auto-rows: max-content; gap: 0.7rem; padding: 1rem 1.25rem 1.5rem; overflow-y: auto; flex: 1 }
 
 /* A line of running stitch follows each heading. */
-.drawer h2 { display: flex; align-items: center; gap: 0.7rem; font: 700 1.2rem var(--font-heading) }
+.drawer h2 { display: flex; margin: 0; align-items: center; gap: 0.7rem; font: 700 1.2rem var(--font-heading) }
+.drawer-panel > h2:not(:first-child) { margin-top: 0.5rem }
 .drawer h2::after { content: ""; flex: 1; border-top: 2px dashed var(--thread) }
 
 /* A name, a control and a reading, lined up with those above and below. */

@@ -29,3 +29,13 @@ pub fn Scene.paint(self, pen: Pen, balloon: Balloon) {
   paint_basket(pen, figure, balloon.envelope)
   paint_panels(pen, figure, balloon, Light {})
 }
+
+// Paints just the balloon, at the canvas's own size. That needn't be on the screen.
+pub fn paint_portrait(canvas: HTMLCanvasElement, balloon: Balloon) {
+  pen = canvas.get_context("2d") else return
+  size = vec2(F64(canvas.width), F64(canvas.height))
+  figure = Scene { size }.pose(balloon).figure(balloon.envelope)
+  pen.clear_rect(0, 0, size.x, size.y)
+  paint_basket(pen, figure, balloon.envelope)
+  paint_panels(pen, figure, balloon, Light {})
+}

@@ -2,6 +2,7 @@
 import widgets/tabs
 import ../studio
 import ./colors_panel { ColorsPanel }
+import ./gallery_panel { GalleryPanel }
 import ./message_panel { MessagePanel }
 import ./shape_panel { ShapePanel }
 
@@ -9,6 +10,7 @@ table Part | label: Str {
   shape    | "Shape"
   colors   | "Colors"
   message  | "Message"
+  gallery  | "Gallery"
 }
 
 var open_part = Part.shape
@@ -35,6 +37,7 @@ pub view Drawer() {
         :shape => <ShapePanel/>
         :colors => <ColorsPanel/>
         :message => <MessagePanel/>
+        :gallery => <GalleryPanel/>
       }
     </tabs.Panel>
   </aside>

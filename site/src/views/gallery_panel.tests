@@ -1,0 +1,13 @@
+import test_tabs { css }
+import ../helpers { open_room }
+
+test "an example replaces the design, and one undo brings that back" with test_tabs {
+  tab = open_room()
+  tab.click("Shape")
+  tab.type("Rows", "10")
+  tab.click("Gallery")
+  tab.double_click("First flight")
+  expect tab.texts(css("#summary")) == ["A tissue model of 48 panels, 40 cm tall and 36 cm wide"]
+  tab.click("Undo")
+  expect tab.texts(css("#summary")) == ["A tissue model of 480 panels, 80 cm tall and 72 cm wide"]
+}
