@@ -22,7 +22,7 @@
 .masthead h1 { font-size: 1.55rem; line-height: 1.15 }
 .masthead p { margin: 0 }
 
-.workbench { display: grid; grid-template: minmax(0, 1fr) / minmax(0, 1fr) 24.5rem }
+.workbench { display: grid; grid-template: minmax(0, 1fr) / minmax(0, 1fr) min(24.5rem, 50%) }
 
 .drawer { display: flex; flex-direction: column; min-height: 0 }
 .drawer [role=tablist] { flex: none; margin: 0 1.25rem }
@@ -49,7 +49,7 @@
 
 .hint { color: var(--muted-foreground); font-size: 0.82rem }
 
-@media screen and (max-width: 52rem) {
+@media screen and (max-width: 52rem) and (orientation: portrait) {
   .room, .workbench { display: block; height: auto }
   .room { min-height: 100dvh }
 }

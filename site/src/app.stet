@@ -3,7 +3,7 @@ import widgets/shortcuts
 import widgets/tooltips
 import ./studio
 import ./views/drawer { Drawer }
-import ./views/stage { Stage }
+import ./views/showroom { Showroom }
 
 type Command = undo | redo
 
@@ -25,7 +25,7 @@ view Page() {
   <div class="room" on.keydown={if @keys.press(event, commands) is some(command) { run(command) }}>
     <Masthead/>
     <main class="workbench">
-      <Stage/>
+      <Showroom/>
       <Drawer/>
     </main>
     <tooltips.Tooltips/>

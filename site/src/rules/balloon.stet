@@ -66,6 +66,10 @@ fn choose_tissue(design: Design, cloth: Cloth, lettering: Lettering, panel: Pane
   design.base
 }
 
+pub fn Balloon.has(self, panel: Panel) -> Bool {
+  panel.row < @envelope.rows and panel.segment < @envelope.segments
+}
+
 pub fn Balloon.tissue_of(self, panel: Panel) -> Tissue { @tissues[panel.row][panel.segment] }
 pub fn Balloon.panel_count(self) -> Int { @envelope.rows * @envelope.segments }
 

@@ -2,6 +2,7 @@
 import browser
 import vectors { Vec3, vec3 }
 import ../rules/balloon { Balloon }
+import ../rules/grid { Panel }
 import ../rules/tissue { Tissue }
 import ./pen { Pen }
 import ./pose { Face, Figure, Rung }
@@ -23,7 +24,14 @@ pub data Light { flatness: F64 = 0.0 }
 pub fn paint_panels(pen: Pen, figure: Figure, balloon: Balloon, light: Light) {
   pen.line_join = :round
   pen.line_width = min(0.8, figure.scale * balloon.envelope.radius() / 200.0)
-  pen.stroke_style = "rgb(45 25 45 / 0.4)"
+
+  // On the mat, a pale edge keeps dark tissues from getting lost.
+  pen.stroke_style = if light.flatness > 0.8 {
+    "rgb(255 255 255 / 0.3)"
+  } else {
+    "rgb(45 25 45 / 0.4)"
+  }
+
   for face in figure.faces {
     color = tissue_colors[Int(balloon.tissue_of(face.panel))]
     (low, high) = (face.rungs[0], face.rungs[face.rungs.size - 1])
@@ -37,7 +45,17 @@ pub fn paint_panels(pen: Pen, figure: Figure, balloon: Balloon, light: Light) {
   }
 }
 
-pub fn trace_face(pen: Pen, face: Face) {
+pub fn outline_panel(pen: Pen, figure: Figure, panel: Panel) {
+  face = figure.faces.last_where(face => face.panel == panel) else return
+  trace_face(pen, face)
+  for (color, width) in [("#1c1420", 4.0), ("white", 2.0)] {
+    pen.stroke_style = color
+    pen.line_width = width
+    pen.stroke()
+  }
+}
+
+fn trace_face(pen: Pen, face: Face) {
   pen.begin_path()
   for rung in face.rungs { pen.line_to(rung.left.x, rung.left.y) }
   for rung in reverse face.rungs { pen.line_to(rung.right.x, rung.right.y) }

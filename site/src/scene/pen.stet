@@ -40,3 +40,11 @@ pub fn paint_glow(pen: Pen, center: Point, radius: F64, rgb: Str, strength: F64)
   pen.arc(center.x, center.y, radius, 0, tau)
   pen.fill()
 }
+
+pub fn faded(pen: Pen, opacity: F64, paint: fn()) {
+  if opacity <= 0.0 { return }
+  pen.save()
+  pen.global_alpha = pen.global_alpha * opacity
+  paint()
+  pen.restore()
+}

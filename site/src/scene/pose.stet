@@ -133,3 +133,31 @@ fn split_by_side(panel: Panel, rungs: [Rung]) -> List<Face> {
 
   faces
 }
+
+// The panel whose outside shows at this point of the screen.
+pub fn Figure.panel_at(self, point: Point) -> Panel? {
+  @faces.last_where(face => face.is_outside and face.covers(point))?.panel
+}
+
+fn Face.covers(self, point: Point) -> Bool {
+  for i in 1..@rungs.size {
+    (low, high) = (@rungs[i - 1], @rungs[i])
+    if is_left_of(point, low.left, low.right)
+        and is_left_of(point, low.right, high.right)
+        and is_left_of(point, high.right, high.left)
+        and is_left_of(point, high.left, low.left) {
+      return true
+    }
+  }
+
+  false
+}
+
+fn is_left_of(point: Point, from: Point, to: Point) -> Bool {
+  (to - from).cross(point - from) <= 0.0
+}
+
+pub fn Face.middle(self) -> Point {
+  rung = @rungs[@rungs.size / 2]
+  rung.left.mix(rung.right, 0.5)
+}

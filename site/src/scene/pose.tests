@@ -30,3 +30,13 @@ test "on a whole balloon, the near half shows, from left to right, with no gaps"
     }
   }
 }
+
+test "a point on the screen finds the panel that's drawn there" {
+  figure = Pose { ..pose, flatness: each(0.0, 0.5, 1.0) }.figure(small_envelope())
+  expect figure.panel_at(vec2(1.0, 1.0)) is none
+  for face in figure.faces {
+    if face.is_outside and face.rungs.size > 2 {
+      expect figure.panel_at(face.middle()) == face.panel
+    }
+  }
+}

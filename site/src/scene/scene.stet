@@ -1,41 +1,60 @@
-// Puts the whole picture together.
-import browser
+// How the balloon is being looked at, and how that changes with time.
 import vectors { vec2 }
 import ../rules/balloon { Balloon }
 import ../rules/shape { Point }
-import ./basket { paint_basket }
-import ./panels { Light, paint_panels }
-import ./pen { Pen }
-import ./pose { Pose }
-import ./sky { paint_sky }
+import ./pose { Figure, Pose, ease }
 
-// All that a picture depends on, apart from the balloon. `turn` is how far the viewer has gone
-// round from the message, in whole turns.
-pub data Scene { size: Point = vec2(1.0, 1.0), seconds: F64 = 0.0, turn: F64 = 0.0 }
+const seconds_per_turn = 50.0
+const seconds_to_lay_flat = 2.4
+const turns_per_second_to_message = 0.6
 
-pub fn Scene.pose(self, balloon: Balloon) -> Pose {
-  message_middle = 0.5 / F64(balloon.lettering.copies())
-  bob = 0.008 * (@seconds * 0.7).sin()
-  Pose {
-    front: (message_middle + @turn).floor_mod(1.0),
-    center: @size.times(vec2(0.5, 0.43 + bob)),
-    size: @size.times(vec2(0.86, 0.7)),
+pub type Motion = drifting | turning_to_message | still
+
+// `turn` is how far the viewer has gone round from the message, in whole turns.
+pub data Scene {
+  size: Point = vec2(1.0, 1.0),
+  motion: Motion = :drifting,
+  seconds: F64 = 0.0,
+  turn: F64 = 0.0,
+  flatness: F64 = 0.0,
+}
+
+// With `skips_ahead`, each change of view is finished at once.
+pub fn Scene.advance(edit self, seconds: F64, is_flat: Bool, skips_ahead: Bool) {
+  progress = if skips_ahead { F64.infinity() } else { seconds }
+  @flatness = approach(@flatness, if is_flat { 1.0 } else { 0.0 }, progress / seconds_to_lay_flat)
+  if @flatness > 0.0 { return }
+
+  match @motion {
+    :drifting => {
+      @seconds += seconds
+      @turn += seconds / seconds_per_turn
+    }
+    :turning_to_message => {
+      @turn = approach(@turn, @turn.round(), progress * turns_per_second_to_message)
+      if @turn == @turn.round() { @motion = :still }
+    }
+    :still => {}
   }
 }
 
-pub fn Scene.paint(self, pen: Pen, balloon: Balloon) {
-  figure = @pose(balloon).figure(balloon.envelope)
-  paint_sky(pen, @size, @seconds)
-  paint_basket(pen, figure, balloon.envelope)
-  paint_panels(pen, figure, balloon, Light {})
+fn approach(now: F64, goal: F64, step: F64) -> F64 { goal.clamp(now - step, now + step) }
+
+pub fn Scene.turn_by(edit self, turns: F64) {
+  if @flatness > 0.0 { return }
+  @turn += turns
+  @motion = :still
 }
 
-// Paints just the balloon, at the canvas's own size. That needn't be on the screen.
-pub fn paint_portrait(canvas: HTMLCanvasElement, balloon: Balloon) {
-  pen = canvas.get_context("2d") else return
-  size = vec2(F64(canvas.width), F64(canvas.height))
-  figure = Scene { size }.pose(balloon).figure(balloon.envelope)
-  pen.clear_rect(0, 0, size.x, size.y)
-  paint_basket(pen, figure, balloon.envelope)
-  paint_panels(pen, figure, balloon, Light {})
+// Aloft, the balloon leaves room for its basket.
+pub fn Scene.figure(self, balloon: Balloon) -> Figure {
+  message_middle = 0.5 / F64(balloon.lettering.copies())
+  bob = 0.008 * (@seconds * 0.7).sin()
+  landed = ease(0.0, 1.0, @flatness)
+  Pose {
+    front: (message_middle + @turn).floor_mod(1.0),
+    flatness: @flatness,
+    center: @size.times(vec2(0.5, 0.45 + bob).mix(vec2(0.508, 0.5), landed)),
+    size: @size.times(vec2(0.86, 0.68).mix(vec2(0.92, 0.72), landed)),
+  }.figure(balloon.envelope)
 }

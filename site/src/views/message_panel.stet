@@ -7,6 +7,7 @@ import ../rules/message { Lettering, Message, max_bytes, max_copies }
 import ../rules/tissue { Tissue }
 import ../studio
 import ./controls { Slider, Switch, TissuePicker }
+import ./stage
 
 live current: Message = studio.design.message
 live lettering: Lettering = studio.balloon.lettering
@@ -21,6 +22,12 @@ pub fn describe_width(placed: Lettering) -> Text {
 }
 
 pub view MessagePanel() {
+  task face_the_writer {
+    restart on @current
+
+    stage.turn_to_message()
+  }
+
   <h2>"Message"</h2>
 
   // No character that the browser counts as one has more than three bytes.

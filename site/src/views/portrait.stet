@@ -1,7 +1,7 @@
 // A still picture of a balloon, with nothing behind it.
 import browser
 import ../rules/balloon { Balloon }
-import ../scene/scene { paint_portrait }
+import ../scene/picture { paint_portrait }
 
 // `pixels` is how many the canvas has across. It's shown as wide as its parent.
 pub view Portrait(balloon: Balloon, pixels: Int) {

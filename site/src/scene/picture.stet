@@ -1,0 +1,30 @@
+// Puts whole pictures together.
+import browser
+import vectors { vec2 }
+import ../rules/balloon { Balloon }
+import ./basket { paint_basket }
+import ./mat { paint_labels, paint_mat }
+import ./panels { Light, paint_panels }
+import ./pen { Pen, faded }
+import ./pose { Figure, ease }
+import ./scene { Scene }
+import ./sky { paint_sky }
+
+pub fn paint_scene(pen: Pen, scene: Scene, figure: Figure, balloon: Balloon) {
+  flatness = scene.flatness
+  if flatness < 1.0 { paint_sky(pen, scene.size, scene.seconds) }
+  faded(pen, ease(0.15, 0.8, flatness), () => paint_mat(pen, scene.size))
+  faded(pen, 1.0 - ease(0.0, 0.12, flatness), () => paint_basket(pen, figure, balloon.envelope))
+  paint_panels(pen, figure, balloon, Light { flatness })
+  faded(pen, ease(0.9, 1.0, flatness), () => paint_labels(pen, figure, balloon.envelope))
+}
+
+// Paints just the balloon, at the canvas's own size. That needn't be on the screen.
+pub fn paint_portrait(canvas: HTMLCanvasElement, balloon: Balloon) {
+  pen = canvas.get_context("2d") else return
+  size = vec2(F64(canvas.width), F64(canvas.height))
+  figure = Scene { size }.figure(balloon)
+  pen.clear_rect(0, 0, size.x, size.y)
+  paint_basket(pen, figure, balloon.envelope)
+  paint_panels(pen, figure, balloon, Light {})
+}

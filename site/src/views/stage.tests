@@ -1,0 +1,92 @@
+import test_tabs { BrowserTab, TestColor, css, wait }
+import ../helpers { open_room }
+import ../rules/design { Design }
+import ../rules/layer { Layer }
+
+with test_tabs
+
+// Segments 1, 4 and 7 are cherry, the next ones lemon, and the rest cobalt. The fifth faces front.
+const striped = Design {
+  height_cm: 40,
+  segments: 9,
+  rows: 6,
+  layers: [Layer { motif: :stripes, tissues: [:cherry, :lemon, :cobalt], repeats: 3 }],
+}
+
+fn open_still() -> BrowserTab {
+  tab = open_room(design: striped)
+  tab.click("Hold still")
+  tab
+}
+
+fn tag_at(tab: BrowserTab, x: F64, y: F64) -> Text {
+  tab.point_at(css("#stage"), x, y)
+  wait(500ms)
+  tab.texts(css("#tag"))[0]
+}
+
+test "the balloon shows its tissues, and names the panel under the pointer" {
+  tab = open_still()
+  expect tag_at(tab, 20.0, 300.0) == "Drag to turn"
+  expect tag_at(tab, 444.0, 210.0).starts_with("D5, Lemon")
+  expect tag_at(tab, 300.0, 210.0).starts_with("D4, Cherry")
+  (left, right) =
+    (tab.color_at(css("#stage"), 300.0, 210.0), tab.color_at(css("#stage"), 590.0, 210.0))
+  expect left.r > 190 and left.b < 90
+  expect right.r < 50 and right.b > 150
+}
+
+test "a drag or an arrow key turns the balloon, and the message's tab turns it back" {
+  tab = open_still()
+  tab.point_at(css("#stage"), 444.0, 210.0)
+  tab.pointer_down()
+  tab.point_at(css("#stage"), 284.0, 210.0)
+  tab.pointer_up()
+  expect tag_at(tab, 444.0, 210.0).starts_with("D6")
+  tab.press_in(css("#stage"), "left")
+  expect tag_at(tab, 444.0, 210.0).starts_with("D7")
+  tab.click("Message")
+  wait(1s)
+  expect tag_at(tab, 444.0, 210.0).starts_with("D5")
+}
+
+test "the balloon drifts round only while it's let" {
+  tab = open_still()
+  wait(5s)
+  expect tag_at(tab, 444.0, 210.0).starts_with("D5")
+  tab.click("Let it drift")
+  wait(5s)
+  expect tag_at(tab, 444.0, 210.0).starts_with("D6")
+}
+
+test "an interrupted touch doesn't leave the balloon stuck to the pointer" {
+  tab = open_still()
+  tab.finger_down(css("#stage"), 100.0, 210.0)
+  tab.cancel_touch()
+  expect tag_at(tab, 444.0, 210.0).starts_with("D5")
+}
+
+test "laid flat, the segments are in order, in their tissues' own colors" {
+  tab = open_room(design: striped)
+  tab.click("Laid flat")
+  wait(3s)
+  colors = [(0xd9, 0x2b, 0x3a), (0xff, 0xd5, 0x30), (0x20, 0x63, 0xcf)]
+  for segment in 0..9 {
+    (r, g, b) = colors[segment % 3]
+    expect tab.color_at(css("#stage"), 88.0 + 90.8 * F64(segment), 330.0)
+      == TestColor { r, g, b, a: 255 }
+  }
+
+  // The mouth's radius is 38.2 mm, and a side of a nonagon is 0.684 of its radius.
+  expect tag_at(tab, 88.0, 540.0).starts_with("A1, Cherry")
+  expect tab.has_text(css("#tag"), "bottom 26,")
+}
+
+test "for someone who avoids motion, the balloon is still, and is laid flat at once" {
+  tab = open_room(design: striped)
+  tab.set_reduced_motion(true)
+  tab.reload()
+  expect tab.is_visible("Let it drift")
+  tab.click("Laid flat")
+  expect tag_at(tab, 88.0, 540.0).starts_with("A1")
+}
