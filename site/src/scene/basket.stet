@@ -2,20 +2,23 @@
 import browser
 import vectors { vec2 }
 import ../rules/envelope { Envelope }
-import ./pen { Pen, trace_line }
+import ./pen { Pen, paint_glow, trace_line }
 import ./pose { Figure }
 
 // Here, lengths are in hundredths of the balloon's height, from the middle of its mouth.
+const burner = 6.4
 const rim = 12.5
 const floor = 19.0
 
-pub fn paint_basket(pen: Pen, figure: Figure, envelope: Envelope) {
+// `flame` is how high the burner is turned up, from 0 to 1.
+pub fn paint_basket(pen: Pen, figure: Figure, envelope: Envelope, flame: F64 = 0.0) {
   unit = envelope.crown().y / 100.0
   pen.save()
   pen.translate(figure.mouth.x, figure.mouth.y)
   pen.scale(unit * figure.scale, unit * figure.scale)
   paint_ropes(pen, envelope.mouth().x / unit)
   paint_wicker(pen)
+  if flame > 0.0 { paint_flame(pen, flame) }
   pen.restore()
 }
 
@@ -29,7 +32,7 @@ fn paint_ropes(pen: Pen, mouth_radius: F64) {
 
   pen.fill_style = "#55525c"
   pen.fill_rect(-2.7, 7.6, 5.4, 0.7)
-  pen.fill_rect(-1.1, 6.4, 2.2, 1.5)
+  pen.fill_rect(-1.1, burner, 2.2, 1.5)
 }
 
 fn paint_wicker(pen: Pen) {
@@ -54,4 +57,16 @@ fn paint_wicker(pen: Pen) {
   pen.begin_path()
   pen.round_rect(-4.9, rim - 0.5, 9.8, 1.2, 0.6)
   pen.fill()
+}
+
+fn paint_flame(pen: Pen, flame: F64) {
+  paint_glow(pen, vec2(0.0, burner - 3.0), 13.0, "255 180 80", 0.7 * flame)
+  for (color, size) in [("#ff9a2e", flame), ("#fff3c4", 0.62 * flame)] {
+    pen.fill_style = color
+    pen.begin_path()
+    pen.move_to(0, burner)
+    pen.quadratic_curve_to(-3.6 * size, burner - 3.0 * size, 0, burner - 13.0 * size)
+    pen.quadratic_curve_to(3.6 * size, burner - 3.0 * size, 0, burner)
+    pen.fill()
+  }
 }

@@ -11,6 +11,7 @@ type Rgb = Vec3<F64>
 
 const toward_sun = vec3(-0.52, 0.25, 0.82)
 const in_sun = vec3(1.06, 1.04, 1.0)
+const in_firelight = vec3(1.1, 0.94, 0.76)
 const in_shade = vec3(0.56, 0.55, 0.68)
 
 const tissue_colors: List<Rgb> = Tissue.all.map(tissue => {
@@ -19,7 +20,7 @@ const tissue_colors: List<Rgb> = Tissue.all.map(tissue => {
 })
 
 // The light fades as the balloon is laid flat, to leave each tissue its own color.
-pub data Light { flatness: F64 = 0.0 }
+pub data Light { flatness: F64 = 0.0, darkness: F64 = 0.0, flame: F64 = 1.0 }
 
 pub fn paint_panels(pen: Pen, figure: Figure, balloon: Balloon, light: Light) {
   pen.line_join = :round
@@ -63,7 +64,18 @@ fn trace_face(pen: Pen, face: Face) {
 }
 
 fn Light.falling_on(self, color: Rgb, rung: Rung) -> Rgb {
-  sunlit(color, rung).mix(color, @flatness)
+  sunlit(color, rung).mix(firelit(color, rung, @flame), @darkness).mix(color, @flatness)
+}
+
+// The glow is brightest just above the flame, and where the viewer looks straight through the
+// paper.
+fn firelit(color: Rgb, rung: Rung, flame: F64) -> Rgb {
+  distance = rung.rise - 0.25
+  glow = flame * (1.0 - distance * distance) * (0.3 + 0.7 * rung.facing.z.abs())
+
+  // Even a dark tissue shines with its own hue.
+  backlit = color * (255.0 / color.max_abs_component()).sqrt()
+  backlit.times(in_firelight) * (0.2 + glow)
 }
 
 fn sunlit(color: Rgb, rung: Rung) -> Rgb {

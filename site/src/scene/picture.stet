@@ -5,18 +5,35 @@ import ../rules/balloon { Balloon }
 import ./basket { paint_basket }
 import ./mat { paint_labels, paint_mat }
 import ./panels { Light, paint_panels }
-import ./pen { Pen, faded }
+import ./pen { Pen, faded, paint_glow }
 import ./pose { Figure, ease }
 import ./scene { Scene }
-import ./sky { paint_sky }
+import ./sky { paint_dawn, paint_night }
 
 pub fn paint_scene(pen: Pen, scene: Scene, figure: Figure, balloon: Balloon) {
   flatness = scene.flatness
-  if flatness < 1.0 { paint_sky(pen, scene.size, scene.seconds) }
+  if flatness < 1.0 { paint_sky(pen, scene) }
   faded(pen, ease(0.15, 0.8, flatness), () => paint_mat(pen, scene.size))
-  faded(pen, 1.0 - ease(0.0, 0.12, flatness), () => paint_basket(pen, figure, balloon.envelope))
-  paint_panels(pen, figure, balloon, Light { flatness })
+  faded(
+    pen,
+    1.0 - ease(0.0, 0.12, flatness),
+    () => paint_basket(pen, figure, balloon.envelope, flame: scene.darkness * scene.flame()),
+  )
+  paint_panels(pen, figure, balloon, Light {
+    flatness,
+    darkness: scene.darkness,
+    flame: scene.flame(),
+  })
+
   faded(pen, ease(0.9, 1.0, flatness), () => paint_labels(pen, figure, balloon.envelope))
+}
+
+fn paint_sky(pen: Pen, scene: Scene) {
+  if scene.darkness < 1.0 { paint_dawn(pen, scene.size, scene.seconds) }
+  faded(pen, scene.darkness, () => {
+    paint_night(pen, scene.size, scene.seconds)
+    paint_glow(pen, scene.size / 2.0, scene.size.y * 0.6, "255 150 70", 0.42 * scene.flame())
+  })
 }
 
 // Paints just the balloon, at the canvas's own size. That needn't be on the screen.

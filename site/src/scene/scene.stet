@@ -6,7 +6,14 @@ import ./pose { Figure, Pose, ease }
 
 const seconds_per_turn = 50.0
 const seconds_to_lay_flat = 2.4
+const seconds_to_darken = 0.9
 const turns_per_second_to_message = 0.6
+
+pub table Sight | label: Str {
+  aloft         | "Aloft"
+  night         | "Night glow"
+  flat          | "Laid flat"
+}
 
 pub type Motion = drifting | turning_to_message | still
 
@@ -17,12 +24,16 @@ pub data Scene {
   seconds: F64 = 0.0,
   turn: F64 = 0.0,
   flatness: F64 = 0.0,
+  darkness: F64 = 0.0,
 }
 
 // With `skips_ahead`, each change of view is finished at once.
-pub fn Scene.advance(edit self, seconds: F64, is_flat: Bool, skips_ahead: Bool) {
+pub fn Scene.advance(edit self, seconds: F64, sight: Sight, skips_ahead: Bool) {
   progress = if skips_ahead { F64.infinity() } else { seconds }
-  @flatness = approach(@flatness, if is_flat { 1.0 } else { 0.0 }, progress / seconds_to_lay_flat)
+  @flatness =
+    approach(@flatness, if sight == :flat { 1.0 } else { 0.0 }, progress / seconds_to_lay_flat)
+  @darkness =
+    approach(@darkness, if sight == :night { 1.0 } else { 0.0 }, progress / seconds_to_darken)
   if @flatness > 0.0 { return }
 
   match @motion {
@@ -39,6 +50,11 @@ pub fn Scene.advance(edit self, seconds: F64, is_flat: Bool, skips_ahead: Bool) 
 }
 
 fn approach(now: F64, goal: F64, step: F64) -> F64 { goal.clamp(now - step, now + step) }
+
+// The burner flickers a little below its full strength of 1.
+pub fn Scene.flame(self) -> F64 {
+  0.94 + 0.04 * (@seconds * 2.1).sin() + 0.02 * (@seconds * 7.3).sin()
+}
 
 pub fn Scene.turn_by(edit self, turns: F64) {
   if @flatness > 0.0 { return }

@@ -1,6 +1,7 @@
 // The large part of the page, with a tab for each way of looking at the design.
 import widgets/tabs
-import ./stage { Sight, Stage }
+import ../scene/scene { Sight }
+import ./stage { Stage }
 
 pub view Showroom() {
   <section class="showroom">

@@ -9,14 +9,9 @@ import ../rules/template { edge_length, templates }
 import ../scene/panels { outline_panel }
 import ../scene/pen { pen_for, size_of }
 import ../scene/picture { paint_scene }
-import ../scene/scene { Scene }
+import ../scene/scene { Scene, Sight }
 import ../studio
 import ./controls { Swatch }
-
-pub table Sight | label: Str {
-  aloft         | "Aloft"
-  flat          | "Laid flat"
-}
 
 pub var sight = Sight.aloft
 
@@ -44,7 +39,7 @@ fn animate(canvas: HTMLCanvasElement) {
 
     // A hidden tab gets no frames, so a long gap counts as a short one.
     now = await Window.next_frame()
-    @scene.advance(min(now - last_frame, 250.0) / 1000.0, @sight == :flat, avoids_motion())
+    @scene.advance(min(now - last_frame, 250.0) / 1000.0, @sight, avoids_motion())
     last_frame = now
   }
 }

@@ -90,3 +90,14 @@ test "for someone who avoids motion, the balloon is still, and is laid flat at o
   tab.click("Laid flat")
   expect tag_at(tab, 88.0, 540.0).starts_with("A1")
 }
+
+test "at night the sky is dark and the balloon glows, until day is chosen again" {
+  tab = open_still()
+  tab.click("Night glow")
+  wait(2s)
+  expect tab.color_at(css("#stage"), 5.0, 100.0).b < 70
+  expect tab.color_at(css("#stage"), 444.0, 300.0).r > 240
+  tab.click("Aloft")
+  wait(2s)
+  expect tab.color_at(css("#stage"), 5.0, 100.0).b > 200
+}
