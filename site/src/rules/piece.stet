@@ -1,0 +1,75 @@
+// A piece is a template as it's printed, with a line to cut on outside the line to join on.
+import vectors { vec2 }
+import ./envelope { Envelope, steps_per_row }
+import ./grid { Row }
+import ./shape { Point }
+import ./template { cap_outline, templates }
+
+pub const allowance_mm = 5
+
+// A piece's box has room for a caption above it.
+const caption_size = vec2(24.0, 6.0)
+
+pub type Outline = List<Point>
+pub data Extent { width: Size, height: Size } where width > 0 and height > 0
+
+// Points are in millimeters, right and down from the corner of the piece's box. The cap has no row.
+pub data Piece { row: Row?, seam: Outline, cut: Outline, notches: List<Point>, box: Extent }
+
+// Returns a piece for each row from the mouth up, and then the cap.
+pub fn pieces(envelope: Envelope) -> List<Piece> {
+  var all = List<Piece>()
+  for row, template in templates(envelope) {
+    middle = steps_per_row / 2
+    notches = [template.left[middle].point(), template.right[middle].point()]
+    all.push(on_paper(row, template.outline(), notches))
+  }
+
+  all.push(on_paper(none, cap_outline(envelope), []))
+  all
+}
+
+pub fn Piece.center(self) -> Point {
+  (low, high) = bounds(@seam)
+  low.mix(high, 0.5)
+}
+
+fn on_paper(row: Row?, seam: [Point], notches: [Point]) -> Piece {
+  cut = with_allowance(seam)
+  (low, high) = bounds(cut)
+  size = vec2(max(high.x - low.x, caption_size.x), high.y - low.y + caption_size.y)
+  origin = vec2((size.x - low.x - high.x) / 2.0, caption_size.y + high.y)
+  Piece {
+    row,
+    seam: flipped_onto(origin, seam),
+    cut: flipped_onto(origin, cut),
+    notches: flipped_onto(origin, notches),
+    box: Extent { width: rounded_up(size.x), height: rounded_up(size.y) },
+  }
+}
+
+fn flipped_onto(origin: Point, points: [Point]) -> List<Point> {
+  points.map(point => origin + vec2(point.x, -point.y))
+}
+
+fn rounded_up(length: F64) -> Int { length.ceil().to_int() else panic("a piece has no size") }
+
+// Moves each edge of a counterclockwise outline outward, and finds where the moved edges meet.
+fn with_allowance(outline: [Point]) -> Outline {
+  List.filled_by(outline.size, i => {
+    before = outward(outline[(i - 1).floor_mod(outline.size)], outline[i])
+    after = outward(outline[i], outline[(i + 1) % outline.size])
+    outline[i] + (before + after) * (F64(allowance_mm) / (1.0 + before.dot(after)))
+  })
+}
+
+fn outward(from: Point, to: Point) -> Point {
+  vec2(to.y - from.y, from.x - to.x).normalize_or_zero()
+}
+
+fn bounds(points: [Point]) -> (Point, Point) {
+  var low = points[0], high = points[0]
+  for point in points { (low, high) = (low.min(point), high.max(point)) }
+
+  (low, high)
+}

@@ -1,0 +1,38 @@
+type Side = Int where 1 <= it <= 500
+
+// How many square millimeters two placed boxes share.
+fn overlap(one: Placement, one_box: Extent, other: Placement, other_box: Extent) -> Int {
+  across = min(one.x + one_box.width, other.x + other_box.width) - max(one.x, other.x)
+  down = min(one.y + one_box.height, other.y + other_box.height) - max(one.y, other.y)
+  max(across, 0) * max(down, 0)
+}
+
+test "all of every piece is printed once, and none covers another" (sides: List<(Side, Side)>) {
+  shrink = each(1, 4)
+  boxes = sides.map(((width, height)) => Extent {
+    width: width.ceil_div(shrink),
+    height: height.ceil_div(shrink),
+  })
+
+  (corner, paper) = (Placement { piece: 0, x: 0, y: 0 }, Extent { width: 180, height: 222 })
+  var printed = List.filled(boxes.size, 0)
+  for sheet in arrange(boxes) {
+    expect not sheet.placements.is_empty()
+    for i, one in sheet.placements {
+      printed[one.piece] += overlap(one, boxes[one.piece], corner, paper)
+      for other in sheet.placements[..i] {
+        expect overlap(one, boxes[one.piece], other, boxes[other.piece]) == 0
+      }
+    }
+  }
+
+  expect printed == boxes.map(box => box.width * box.height)
+}
+
+test "a piece that just fits has one sheet, and a larger one is tiled" {
+  sheets = arrange([Extent { width: 180, height: 222 }, Extent { width: 200, height: 244 }])
+  expect sheets.map(sheet => (sheet.placements[0].x, sheet.placements[0].y))
+    == [(0, 0), (80, 100), (-100, 100), (80, -122), (-100, -122)]
+  expect sheets[0].tile is none
+  expect sheets[2].tile == Tile { column: 1, line: 0, columns: 2, lines: 2 }
+}
