@@ -62,7 +62,7 @@ view Masthead() {
 }
 
 view Summary() {
-  live width_cm = studio.balloon.envelope.radius() / 5.0
+  live width_cm = studio.balloon.envelope.width_cm()
 
   <p id="summary">
     "A tissue model of {studio.balloon.panel_count().with_commas()} panels, "

@@ -54,10 +54,16 @@ fn point_at(wanted: F64, profile: [Point], progress: [F64]) -> Point {
 // Half of the angle that one segment covers, seen from the axis.
 pub fn Envelope.half_angle(self) -> F64 { pi / F64(@segments) }
 
+// The distance round the paper, where the seams are this far from the axis.
+pub fn Envelope.girth(self, radius: F64) -> F64 {
+  F64(@segments) * 2.0 * radius * @half_angle().sin()
+}
+
 pub fn Envelope.mouth(self) -> Point { @seam[0] }
 pub fn Envelope.crown(self) -> Point { @seam[@seam.size - 1] }
 
 pub fn Envelope.radius(self) -> F64 { @seam[@widest_step()].x }
+pub fn Envelope.width_cm(self) -> F64 { 2.0 * @radius() / 10.0 }
 
 pub fn Envelope.widest_step(self) -> Int {
   var widest = 0

@@ -13,6 +13,7 @@ pub table Sight | label: Str {
   aloft         | "Aloft"
   night         | "Night glow"
   flat          | "Laid flat"
+  pattern       | "Pattern"
 }
 
 pub type Motion = drifting | turning_to_message | still

@@ -1,6 +1,6 @@
 @media screen {
   .showroom { position: relative; overflow: hidden; border-start-end-radius: 0.9rem; background: var(--mat) }
-  .sight { position: absolute; inset: 0; margin: 0; padding: 0 }
+  .sight { position: absolute; inset: 0; margin: 0; padding: 0; overflow-y: auto }
 }
 
 .sights {

@@ -1,5 +1,6 @@
 // The large part of the page, with a tab for each way of looking at the design.
 import widgets/tabs
+import ../pattern/booklet { Booklet }
 import ../scene/scene { Sight }
 import ./stage { Stage }
 
@@ -15,6 +16,8 @@ pub view Showroom() {
     >
       view label(sight) { {sight.label} }
     </tabs.Tabs>
-    <tabs.Panel id="sights" class="sight"><Stage/></tabs.Panel>
+    <tabs.Panel id="sights" class="sight">
+      if stage.sight == :pattern { <Booklet/> } else { <Stage/> }
+    </tabs.Panel>
   </section>
 }

@@ -1,0 +1,14 @@
+.leaf { background: white; color: #222126; font-size: 10pt; line-height: 1.4; print-color-adjust: exact }
+.leaf :global(:is(h2, h3)) { margin: 0 0 2mm; font: 700 17pt/1.15 var(--font-heading); break-after: avoid }
+.leaf :global(h3) { margin-top: 6mm; padding-bottom: 1mm; border-bottom: 1.5px dashed #b99b88; font-size: 13pt }
+.leaf :global(h2 + p) { margin-bottom: 3mm }
+
+@media screen {
+  .booklet { display: grid; grid-template-columns: minmax(0, 206mm); justify-content: center; gap: 1rem; padding: 4.2rem 0.75rem 2rem }
+  .leaf { padding: min(13mm, 4vw); border-radius: 2px; box-shadow: 0 2px 14px rgb(0 0 0 / 0.4) }
+}
+
+@media print {
+  .leaf { width: 180mm; margin: 0 auto }
+  .leaf + .leaf { break-before: page }
+}

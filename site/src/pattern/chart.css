@@ -1,0 +1,16 @@
+figure { margin: 0 0 6mm; break-inside: avoid }
+figcaption { color: #5d5651; font-size: 9pt; text-align: center }
+svg { display: block; width: 100% }
+rect, circle { stroke: #4a4440; stroke-width: 0.025 }
+circle { fill: none }
+text { font-size: 0.58px; text-anchor: middle; dominant-baseline: central; text-rendering: geometricPrecision }
+.edge { font-size: 0.44px; font-weight: 700 }
+
+.symbol {
+  display: inline-block;
+  flex: none;
+  width: 1.4em;
+  box-shadow: inset 0 0 0 0.5px #4a4440;
+  line-height: 1.4;
+  text-align: center;
+}
