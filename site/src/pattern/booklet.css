@@ -1,3 +1,4 @@
+.booklet { background: none }
 .leaf { background: white; color: #222126; font-size: 10pt; line-height: 1.4; print-color-adjust: exact }
 .leaf :global(:is(h2, h3)) { margin: 0 0 2mm; font: 700 17pt/1.15 var(--font-heading); break-after: avoid }
 .leaf :global(h3) { margin-top: 6mm; padding-bottom: 1mm; border-bottom: 1.5px dashed #b99b88; font-size: 13pt }

@@ -68,3 +68,13 @@ test "the pattern follows the design as that shrinks" {
   tab.type("Rows", "6")
   expect without_spaces(tab.texts(css(".chart-row")))[4..] == ["B○○■■■○○○B", "A●○○○●○○○A"]
 }
+
+test "each symbol is drawn in the middle of its own square" {
+  tab = open_pattern(sampler)
+  squares = tab.bounding_boxes(css(".chart-row rect"))
+  for i, symbol in tab.bounding_boxes(css(".chart-row rect + text:not(.edge)")) {
+    square = squares[i]
+    expect (symbol.x + symbol.width / 2.0).is_near(square.x + square.width / 2.0, 3.0)
+    expect (symbol.y + symbol.height / 2.0).is_near(square.y + square.height / 2.0, 3.0)
+  }
+}

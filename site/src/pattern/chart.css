@@ -1,10 +1,10 @@
 figure { margin: 0 0 6mm; break-inside: avoid }
 figcaption { color: #5d5651; font-size: 9pt; text-align: center }
 svg { display: block; width: 100% }
-rect, circle { stroke: #4a4440; stroke-width: 0.025 }
+rect, circle { stroke: #4a4440; stroke-width: 0.5 }
 circle { fill: none }
-text { font-size: 0.58px; text-anchor: middle; dominant-baseline: central; text-rendering: geometricPrecision }
-.edge { font-size: 0.44px; font-weight: 700 }
+text { font-size: 12px; text-anchor: middle }
+.edge { font-size: 9px; font-weight: 700 }
 
 .symbol {
   display: inline-block;

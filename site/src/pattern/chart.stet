@@ -6,6 +6,11 @@ import ../studio
 // A wider chart is split into blocks, so that its squares stay large enough to read.
 const most_columns = 24
 
+// A square's side, and where its text stands, in the drawing's units.
+const side = 20
+const middle = side / 2
+const baseline = 14
+
 pub view Chart() {
   live segments = studio.design.segments
   live blocks = @segments.ceil_div(most_columns)
@@ -19,7 +24,7 @@ pub view Chart() {
   }
 }
 
-// The drawing's unit is one square, and the top left one is at the origin.
+// The top left square is at the origin.
 view Block(first: Int, end: Int) {
   live rows = studio.design.rows
   live columns = end - first
@@ -27,24 +32,24 @@ view Block(first: Int, end: Int) {
 
   <figure>
     <svg
-      viewBox="-1 -0.2 {max(@columns, 14) + 2} {@rows + 2}"
+      viewBox="{-side} -1 {(@columns + 2) * side} {(@rows + 2) * side}"
       style.max-height="{(@rows + 2) * 8}mm"
       role="img"
       aria-label="Chart of segments {first + 1} to {end}"
     >
       for row in reverse 0..@rows {
-        <g class="chart-row" transform="translate(0 {@rows - 1 - row})">
-          <text class="edge" x="-0.5" y="0.5">{row_letter(row)}</text>
+        <g class="chart-row" transform="translate(0 {(@rows - 1 - row) * side})">
+          <text class="edge" x={-middle} y={baseline}>{row_letter(row)}</text>
           for column, tissue in studio.balloon.tissues[row][first..end] key column {
-            <Square tissue={tissue} x={column}/>
+            <Square tissue={tissue} x={column * side}/>
           }
-          <text class="edge" x={F64(@columns) + 0.5} y="0.5">{row_letter(row)}</text>
+          <text class="edge" x={@columns * side + middle} y={baseline}>{row_letter(row)}</text>
         </g>
       }
       for column in 0..@columns {
-        <g transform="translate({column} {@rows})">
-          <text class="edge chart-number" x="0.5" y="0.5">"{first + column + 1}"</text>
-          <circle cx="0.5" cy="1.25" r="0.25"/>
+        <g transform="translate({column * side} {@rows * side})">
+          <text class="edge chart-number" x={middle} y={baseline}>"{first + column + 1}"</text>
+          <circle cx={middle} cy={side + 5} r="5"/>
         </g>
       }
     </svg>
@@ -55,8 +60,8 @@ view Block(first: Int, end: Int) {
 }
 
 view Square(tissue: Tissue, x: Int) {
-  <rect x={x} width="1" height="1" fill={tissue.hex}/>
-  <text x={F64(x) + 0.5} y="0.5" fill={tissue.contrasting().hex}>{tissue.symbol}</text>
+  <rect x={x} width={side} height={side} fill={tissue.hex}/>
+  <text x={x + middle} y={baseline} fill={tissue.contrasting().hex}>{tissue.symbol}</text>
 }
 
 // One square by itself, to go beside a tissue's name.
