@@ -1,10 +1,25 @@
 // The sewing pattern, as it's previewed and printed.
+import ../rules/piece
+import ../rules/sheets { arrange }
+import ../studio
 import ./chart { Chart }
 import ./cover { Cover }
+import ./lists { CuttingList, SeamLengths }
+import ./template_sheets { TemplateSheet }
 
 pub view Booklet() {
+  live pieces = piece.pieces(studio.balloon.envelope)
+  live arranged = arrange(@pieces.map(it => it.box))
+
   <div class="booklet light">
     <article class="leaf"><Cover/></article>
     <article class="leaf"><Chart/></article>
+    <article class="leaf"><CuttingList/></article>
+    <article class="leaf"><SeamLengths/></article>
+    for i, sheet in @arranged key i {
+      <article class="leaf">
+        <TemplateSheet sheet={sheet} pieces={@pieces} number={i + 1} count={@arranged.size}/>
+      </article>
+    }
   </div>
 }

@@ -5,6 +5,7 @@ import ../rules/layer { Layer }
 import ../rules/level { Span }
 import ../rules/message { Message }
 import ../rules/shape { Shape }
+import ../rules/tissue { Tissue }
 
 with test_tabs
 
@@ -77,4 +78,65 @@ test "each symbol is drawn in the middle of its own square" {
     expect (symbol.x + symbol.width / 2.0).is_near(square.x + square.width / 2.0, 3.0)
     expect (symbol.y + symbol.height / 2.0).is_near(square.y + square.height / 2.0, 3.0)
   }
+}
+
+test "the cutting list says how many of each tissue to cut for each row, and where they go" {
+  tab = open_pattern(sampler)
+  expect tab.texts(css(".cutting tbody tr")) == [
+    "● Cherry A 2 1, 5",
+    "○ Lemon A 6 2–4, 6–8",
+    "○ Lemon B 5 1–2, 6–8",
+    "○ Lemon C 7 1–2, 4–8",
+    "○ Lemon D 7 1–2, 4–8",
+    "○ Lemon E 7 1–2, 4–8",
+    "○ Lemon F 7 1–2, 4–8",
+    "■ Navy B 3 3–5",
+    "■ Navy C 1 3",
+    "■ Navy D 1 3",
+    "■ Navy E 1 3",
+    "■ Navy F 1 3",
+  ]
+}
+
+test "the longest cutting list shows every line, however it's sorted" {
+  // Every row of this has all 16 tissues.
+  layers: List<Layer> = [
+    Layer { id: 0, motif: :stripes, tissues: Tissue.all[..3], repeats: 1 },
+    Layer { id: 1, motif: :stripes, tissues: Tissue.all[3..9], repeats: 2 },
+    Layer { id: 2, motif: :stripes, tissues: [:black], repeats: 9 },
+    Layer { id: 3, motif: :checks, tissues: Tissue.all[9..15], repeats: 4 },
+  ]
+
+  tab = open_pattern(Design { segments: 72, rows: 24, layers })
+  tab.click(css(".cutting th button", text: "Row"))
+  counts = tab.texts(css(".cutting tbody td:nth-child(3)")).filter_map(count => count.to_int())
+  expect counts.size == 24 * 16 and counts.sum() == 24 * 72
+  expect tab.has_text(css("#cutting-total"), "Cut 1,728 panels")
+}
+
+test "the seam lengths that are shown match from row to row" {
+  tab = open_pattern(sampler)
+  lines =
+    tab.texts(css(".seams tbody tr")).map(line => line.split(' ').list().map(cell => "{cell}"))
+  expect lines.map(line => line[0]).join("") == "ABCDEF"
+  expect lines[0][1] == "61.7" and lines[5][2] == "13.9"
+  for row in 1..6 {
+    expect lines[row][1] == lines[row - 1][2] and lines[row][3] == lines[row][4]
+  }
+}
+
+test "there is a template for each row, and one for the cap" {
+  expect open_pattern(sampler).texts(css(".caption")).join("; ")
+    == "Row A, cut 8; Row B, cut 8; Row C, cut 8; Row D, cut 8; Row E, cut 8; Row F, cut 8; Cap, cut 1"
+}
+
+test "a template that is larger than the paper says how its sheets go together" {
+  // The cap is 0.14 of the width, which is 269 mm, so it needs two sheets each way.
+  tab = open_pattern(Design { shape: Shape { width: 100 }, height_cm: 150, segments: 72, rows: 24 })
+  expect tab.texts(css(".tiling")).map(text => "{text.cut('.').0}") == [
+    "Cap: this sheet is 1 of 2 across, and 1 of 2 down",
+    "Cap: this sheet is 2 of 2 across, and 1 of 2 down",
+    "Cap: this sheet is 1 of 2 across, and 2 of 2 down",
+    "Cap: this sheet is 2 of 2 across, and 2 of 2 down",
+  ]
 }

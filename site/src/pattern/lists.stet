@@ -1,0 +1,89 @@
+// The pattern's two tables. They can be sorted but not filtered, so a printout has every line.
+import fields
+import extra/data_table
+import ../rules/cutting { Lot, cutting_list }
+import ../rules/grid { Row, row_letter }
+import ../rules/template { Template, edge_length, templates }
+import ../rules/tissue { Tissue }
+import ../studio
+import ./chart { Symbol }
+
+pub data CuttingLine { tissue: Tissue, row: Text, count: Int, segments: Text }
+pub CuttingLine is fields.Fields
+
+fn CuttingLine.new(lot: Lot) -> CuttingLine {
+  CuttingLine {
+    tissue: lot.tissue,
+    row: row_letter(lot.row),
+    count: lot.panels.size,
+    segments: lot.segment_list(),
+  }
+}
+
+pub view CuttingList() {
+  live lines = cutting_list(studio.balloon).map(lot => CuttingLine(lot))
+  live columns = [
+    data_table.column("tissue", "Tissue"),
+    data_table.column("row", "Row"),
+    data_table.column("count", "Cut", numeric: true),
+    data_table.column("segments", "For segments", sortable: false),
+  ]
+  var query = one_page
+  live table = data_table.table(
+    @lines,
+    line => "{line.row} {line.tissue.name}",
+    @columns,
+    @query,
+    default_sort: "tissue",
+    on.query: @query = value,
+  )
+
+  <h2>"Cutting list"</h2>
+  <p id="cutting-total">
+    "Cut {@lines.sum(line => line.count).with_commas()} panels in all, each with the template for its row."
+  </p>
+  <data_table.Table class="cutting" table={@table} label="Cutting list" cards={false}>
+    view cell(line, field) {
+      if field == "tissue" {
+        <Symbol tissue={line.tissue}/>" {line.tissue.label}"
+      } else {
+        {@table.cell_text(line, field)}
+      }
+    }
+  </data_table.Table>
+}
+
+// No balloon has more lines than this.
+const one_page = data_table.Query { page_size: grid.max_rows * Tissue.all.size }
+
+pub data SeamLine { row: Text, bottom: Text, top: Text, left: Text, right: Text }
+pub SeamLine is fields.Fields
+
+fn SeamLine.new(row: Row, template: Template) -> SeamLine {
+  SeamLine {
+    row: row_letter(row),
+    bottom: edge_length(template.bottom()).to_fixed(1),
+    top: edge_length(template.top()).to_fixed(1),
+    left: edge_length(template.left).to_fixed(1),
+    right: edge_length(template.right).to_fixed(1),
+  }
+}
+
+pub view SeamLengths() {
+  live flat = templates(studio.balloon.envelope)
+  live lines = List.filled_by(@flat.size, row => SeamLine(row, @flat[row]))
+  live columns = [
+    data_table.column("row", "Row", sortable: false),
+    data_table.column("bottom", "Bottom", sortable: false, numeric: true),
+    data_table.column("top", "Top", sortable: false, numeric: true),
+    data_table.column("left", "Left", sortable: false, numeric: true),
+    data_table.column("right", "Right", sortable: false, numeric: true),
+  ]
+  live table = data_table.table(@lines, line => line.row, @columns, one_page)
+
+  <h2>"Seam lengths"</h2>
+  <p>
+    "These are in millimeters, along the dashed lines. Each row's top matches the next row's bottom, and each panel's right edge matches its neighbor's left."
+  </p>
+  <data_table.Table class="seams" table={@table} label="Seam lengths" cards={false}/>
+}
