@@ -49,6 +49,13 @@
 
 .hint { color: var(--muted-foreground); font-size: 0.82rem }
 
+@page { size: portrait; margin: 12mm }
+
+@media print {
+  .room, .workbench { display: block; height: auto; background: none }
+  .masthead, .drawer { display: none }
+}
+
 @media screen and (max-width: 52rem) and (orientation: portrait) {
   .room, .workbench { display: block; height: auto }
   .room { min-height: 100dvh }

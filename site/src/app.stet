@@ -1,33 +1,47 @@
 import icons { Icon }
+import widgets/dialog
 import widgets/shortcuts
 import widgets/tooltips
+import ./printing
 import ./studio
 import ./views/drawer { Drawer }
 import ./views/showroom { Showroom }
 
-type Command = undo | redo
+// The page prints a message that's too wide only if the person has been asked, and has agreed.
+claim before Window.print() {
+  printing.is_message_too_wide returned false or dialog.confirm returned true
+}
+
+type Command = undo | redo | print
 
 const commands = [
   shortcuts.Command { id: Command.undo, label: "Undo", keys: "mod+z" },
   shortcuts.Command { id: Command.redo, label: "Redo", keys: "mod+shift+z" },
+  shortcuts.Command { id: Command.print, label: "Print", keys: "mod+p" },
 ]
 
 fn run(command: Command) {
   match command {
     :undo => studio.step_back()
     :redo => studio.step_forward()
+    :print => printing.print_pattern()
   }
 }
 
 view Page() {
   var keys = shortcuts.Listener()
 
-  <div class="room" on.keydown={if @keys.press(event, commands) is some(command) { run(command) }}>
+  <div
+    class="room"
+    on.mount={printing.show_pattern_when_printed()}
+    on.keydown={if @keys.press(event, commands) is some(command) { run(command) }}
+  >
     <Masthead/>
     <main class="workbench">
       <Showroom/>
       <Drawer/>
     </main>
+    <dialog.ConfirmDialog/>
     <tooltips.Tooltips/>
   </div>
 }
@@ -57,6 +71,7 @@ view Masthead() {
       >
         <Icon name={icons.redo_2}/>
       </button>
+      <button class="primary" on.click={run(:print)}><Icon name={icons.printer}/>"Print"</button>
     </div>
   </header>
 }

@@ -14,8 +14,7 @@ pub view Booklet() {
   <div class="booklet light">
     <article class="leaf"><Cover/></article>
     <article class="leaf"><Chart/></article>
-    <article class="leaf"><CuttingList/></article>
-    <article class="leaf"><SeamLengths/></article>
+    <article class="leaf"><CuttingList/><SeamLengths/></article>
     for i, sheet in @arranged key i {
       <article class="leaf">
         <TemplateSheet sheet={sheet} pieces={@pieces} number={i + 1} count={@arranged.size}/>

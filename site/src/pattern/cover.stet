@@ -4,6 +4,7 @@ import ../rules/grid { row_letter }
 import ../rules/piece { allowance_mm }
 import ../rules/tissue { Tissue }
 import ../studio
+import ../views/message_panel { describe_width }
 import ../views/portrait { Portrait }
 import ./chart { Symbol }
 
@@ -11,8 +12,13 @@ pub view Cover() {
   live design = studio.design
   live envelope = studio.balloon.envelope
 
+  if studio.balloon.lettering.is_too_wide() {
+    <p id="too-wide">
+      <b>"The message is too wide to read. "</b>{describe_width(studio.balloon.lettering)}
+    </p>
+  }
   <div class="front">
-    <div><Portrait balloon={studio.balloon} pixels={840}/></div>
+    <div><Portrait balloon={studio.balloon} pixels={630}/></div>
     <div>
       <p class="maker">"The Balloon Sewing Room"</p>
       <h2>"A tissue balloon to hang from the ceiling"</h2>

@@ -81,7 +81,7 @@ pub view SeamLengths() {
   ]
   live table = data_table.table(@lines, line => line.row, @columns, one_page)
 
-  <h2>"Seam lengths"</h2>
+  <h3>"Seam lengths"</h3>
   <p>
     "These are in millimeters, along the dashed lines. Each row's top matches the next row's bottom, and each panel's right edge matches its neighbor's left."
   </p>

@@ -24,13 +24,13 @@ pub view TemplateSheet(sheet: Sheet, pieces: [Piece], number: Int, count: Int) {
     role="img"
     aria-label="Template sheet {number}"
   >
-    if sheet.tile is not none {
-      <rect class="frame" width={sheet_width} height={sheet_height}/>
-    }
     for placement in sheet.placements key placement.piece {
       <g transform="translate({placement.x} {placement.y})">
         <Drawing piece={pieces[placement.piece]}/>
       </g>
+    }
+    if sheet.tile is not none {
+      <rect class="frame" width={sheet_width} height={sheet_height}/>
     }
   </svg>
 }

@@ -15,6 +15,11 @@ table Part | label: Str {
 
 var open_part = Part.shape
 
+pub fn open_message() {
+  @open_part = :message
+  Window.focus("words")
+}
+
 pub view Drawer() {
   // A slider or a text field sends `change` when the person has finished with it.
   <aside class="drawer" aria-label="Design" on.change={studio.settle()}>

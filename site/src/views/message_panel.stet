@@ -32,7 +32,7 @@ pub view MessagePanel() {
 
   // No character that the browser counts as one has more than three bytes.
   <input
-    class="words"
+    id="words"
     aria-label="Your message"
     placeholder="A name, or a short word"
     autocomplete="off"

@@ -23,3 +23,8 @@
   .sights { inset: 0.4rem auto auto 50%; translate: -50%; width: max-content }
   .sights :global([role=tab]) { height: 1.75rem; padding: 0 0.65rem; font-size: 0.85rem }
 }
+
+@media print {
+  .sights { display: none }
+  .sight { margin: 0; padding: 0 }
+}

@@ -1,0 +1,31 @@
+// Printing the pattern, by the page's button or by the browser's own command.
+import browser
+import widgets/dialog
+import ./studio
+import ./views/drawer
+import ./views/message_panel { describe_width }
+import ./views/stage
+
+pub action print_pattern() {
+  skip if running
+
+  if is_message_too_wide() {
+    is_wanted = await dialog.confirm(
+      "Your message is too wide to read",
+      detail: describe_width(studio.balloon.lettering),
+      accept: "Print anyway",
+      decline: "Fix the message",
+    )
+
+    if not is_wanted { return drawer.open_message() }
+  }
+
+  stage.show(:pattern)
+  await next_draw()
+  Window.print()
+}
+
+pub fn is_message_too_wide() -> Bool { studio.balloon.lettering.is_too_wide() }
+
+// The browser's menu can't be stopped for a question, so the pattern's cover has the warning too.
+pub fn show_pattern_when_printed() { window.on_beforeprint(_ => stage.show(:pattern)) }

@@ -1,0 +1,47 @@
+import test_tabs { css }
+import ./helpers { open_room }
+import ./rules/design { Design }
+import ./rules/message { Message }
+import ./rules/shape { Shape }
+
+with test_tabs
+
+const plain = Design { shape: Shape { width: 0 }, height_cm: 50, segments: 12, rows: 6 }
+const wordy = Design { ..plain, message: Message { words: "HI" } }
+
+test "a balloon with nothing wrong goes straight to the printer" {
+  tab = open_room(design: plain)
+  tab.click("Print")
+  expect not tab.is_visible(css("dialog")) and not tab.is_visible(css("#too-wide"))
+  expect tab.is_visible("Assembly chart")
+}
+
+test "a message that is too wide is flagged first, by the button or by the keys" {
+  tab = open_room(design: wordy)
+  if each(true, false) { tab.click("Print") } else { tab.press("ctrl+p") }
+  expect tab.has_text(css("dialog"), "It takes 7 segments, and 5 can be read from one side.")
+  tab.click("Fix the message")
+  expect tab.is_focused("Your message") and not tab.is_visible("Assembly chart")
+  tab.click("Print")
+  tab.click("Print anyway")
+  expect tab.is_visible("Assembly chart") and tab.is_visible(css("#too-wide"))
+}
+
+test "the browser's own command prints the pattern and its warning, and no controls" {
+  tab = open_room(design: wordy)
+  expect tab.is_visible("Undo") and tab.is_visible("Segments") and tab.is_visible("Aloft")
+  tab.set_printing(true)
+  expect tab.has_text(css("#too-wide"), "The message is too wide to read.")
+  expect not (tab.is_visible("Undo") or tab.is_visible("Segments") or tab.is_visible("Aloft"))
+}
+
+test "templates print at true size, even from a phone" {
+  tab = open_room(design: plain)
+  tab.resize(each(390, 1280), 800)
+  tab.set_printing(true)
+  cap = tab.bounding_boxes(css(".seam-line")).last() else panic("there are no templates")
+
+  // The cap's corners are 18.2 mm from its center, so it's 35.16 mm across its flats. Its box may
+  // take in the line's own 0.25 mm.
+  expect 35.1 < cap.width * 25.4 / 96.0 < 35.5
+}
