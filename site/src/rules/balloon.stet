@@ -57,6 +57,7 @@ fn letter_stroke(design: Design, envelope: Envelope) -> Size {
 }
 
 fn choose_tissue(design: Design, cloth: Cloth, lettering: Lettering, panel: Panel) -> Tissue {
+  if design.patches.get(panel) is some(patch) { return patch }
   if lettering.has_ink(panel.row, panel.segment) { return design.message.ink }
   if lettering.has_banner(panel.row) and design.message.banner is some(banner) { return banner }
   for layer in design.layers {

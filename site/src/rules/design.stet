@@ -1,7 +1,7 @@
 // A design is everything that a person chooses. All else is worked out from it.
 import json { Json }
 import ./envelope { HeightCm }
-import ./grid { RowCount, SegmentCount }
+import ./grid { Panel, RowCount, SegmentCount }
 import ./layer { Layer, Motif }
 import ./level { Span }
 import ./message { Message }
@@ -22,6 +22,8 @@ pub data Design {
   base: Tissue = :ivory,
   layers: Layers = [],
   message: Message = Message {},
+  // These are painted by hand. Any that are off the balloon wait for it to grow again.
+  patches: Map<Panel, Tissue> = Map(),
   compensates: Bool = true,
 }
 

@@ -139,6 +139,18 @@ pub fn Figure.panel_at(self, point: Point) -> Panel? {
   @faces.last_where(face => face.is_outside and face.covers(point))?.panel
 }
 
+// The panels that a straight stroke crosses. It's sampled every two pixels.
+pub fn Figure.panels_along(self, from: Point, to: Point) -> List<Panel> {
+  steps = ((to - from).length() / 2.0).ceil().to_int_clamped(1, 1000)
+  var crossed = List<Panel>()
+  for step in 0..=steps {
+    panel = @panel_at(from.mix(to, F64(step) / F64(steps))) else continue
+    if crossed.last() != panel { crossed.push(panel) }
+  }
+
+  crossed
+}
+
 fn Face.covers(self, point: Point) -> Bool {
   for i in 1..@rungs.size {
     (low, high) = (@rungs[i - 1], @rungs[i])

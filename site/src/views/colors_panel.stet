@@ -5,6 +5,7 @@ import widgets/menus
 import ../rules/design { max_layers }
 import ../rules/layer { Layer, Motif }
 import ../studio
+import ./brush { PatchCount }
 import ./controls { Swatch, Switch, TissuePicker }
 import ./layer_editor { LayerEditor }
 
@@ -71,6 +72,8 @@ pub view ColorsPanel() {
     "Toward the mouth and the crown, slanting patterns take longer steps to keep their angle, and "
     "letters spread over more segments."
   </p>
+  <h2>"By hand"</h2>
+  <PatchCount/>
 }
 
 view LayerRow(layer: Layer) {

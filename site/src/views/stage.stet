@@ -11,6 +11,7 @@ import ../scene/pen { pen_for, size_of }
 import ../scene/picture { paint_scene }
 import ../scene/scene { Scene, Sight }
 import ../studio
+import ./brush { BrushTools }
 import ./controls { Swatch }
 
 pub var sight = Sight.aloft
@@ -19,7 +20,7 @@ var scene = Scene { motion: if avoids_motion() { :still } else { :drifting } }
 var pointer: Point? = none
 var pointed_panel: Panel? = none
 
-// The id of the pointer that's down. Any other finger is ignored meanwhile.
+// The id of the pointer that went down last, until it lifts. Any other is ignored meanwhile.
 var dragger: Int? = none
 
 pub fn show(chosen: Sight) { @sight = chosen }
@@ -55,7 +56,9 @@ fn paint(canvas: HTMLCanvasElement) {
 fn press(event: PointerEvent) {
   if event.button != 0 { return }
   @dragger = event.id
-  @pointer = vec2(event.x, event.y)
+  @pointer = none
+  studio.settle()
+  follow(event)
 }
 
 fn follow(event: PointerEvent) {
@@ -63,11 +66,19 @@ fn follow(event: PointerEvent) {
   to = vec2(event.x, event.y)
   from = replace(edit @pointer, to) else to
   if @dragger is none { return }
-  @scene.turn_by((from.x - to.x) / (2.0 * min(event.width, event.height)))
+
+  if brush.tool is none {
+    @scene.turn_by((from.x - to.x) / (2.0 * min(event.width, event.height)))
+  } else {
+    @scene.motion = :still
+    brush.apply(@scene.figure(studio.balloon).panels_along(from, to))
+  }
 }
 
 fn release(event: PointerEvent) {
-  if @dragger == event.id { @dragger = none }
+  if @dragger != event.id { return }
+  @dragger = none
+  studio.settle()
 }
 
 pub view Stage() {
@@ -75,7 +86,8 @@ pub view Stage() {
 
   <canvas
     id="stage"
-    class.turnable={@sight != :flat}
+    class.turnable={@sight != :flat and brush.tool is none}
+    class.paintable={brush.tool is not none}
     role="img"
     tabindex="0"
     aria-label={
@@ -96,6 +108,7 @@ pub view Stage() {
   ></canvas>
   <Tag/>
   <div class="tools">
+    <BrushTools/>
     if @sight != :flat { <PlayButton/> }
   </div>
 }
@@ -111,6 +124,8 @@ view Tag() {
       "Top {edge_length(template.top()).to_fixed(0)}, "
       "bottom {edge_length(template.bottom()).to_fixed(0)}, "
       "sides {edge_length(template.left).to_fixed(0)} mm"
+    } else if brush.tool is some(tool) {
+      {tool.hint}
     } else if @sight == :flat {
       "Point at a panel to measure it"
     } else {

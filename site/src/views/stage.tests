@@ -101,3 +101,43 @@ test "at night the sky is dark and the balloon glows, until day is chosen again"
   wait(2s)
   expect tab.color_at(css("#stage"), 5.0, 100.0).b > 200
 }
+
+test "a quick stroke paints each panel that it crosses, and can be erased, undone and cut" {
+  tab = open_room(design: striped)
+  tab.click("Colors")
+  tab.click("Paint panels")
+  tab.click("Brush: Lemon")
+  tab.click("Violet")
+  tab.point_at(css("#stage"), 300.0, 210.0)
+  tab.pointer_down()
+  tab.point_at(css("#stage"), 590.0, 210.0)
+  tab.pointer_up()
+  expect tag_at(tab, 444.0, 320.0).starts_with("C5, Lemon")
+  expect tab.texts(css("#patches")) == ["3 panels are painted by hand."]
+
+  tab.click("Erase painting")
+  tab.point_at(css("#stage"), 444.0, 210.0)
+  tab.pointer_down()
+  tab.pointer_up()
+  tab.click("Pattern")
+  expect tab.texts(css(".cutting tr", showing: "Violet")) == ["★ Violet D 2 4, 6"]
+  tab.click("Undo")
+  expect tab.texts(css(".cutting tr", showing: "Violet")) == ["★ Violet D 3 4–6"]
+  tab.click("Undo")
+  expect tab.count(css("#patches")) == 0 and tab.is_disabled("Undo")
+}
+
+test "a painted panel that is resized away isn't counted, but comes back" {
+  var design = striped
+  design.patches[Panel { row: 0, segment: 8 }] = :black
+  design.patches[Panel { row: 0, segment: 9 }] = :black
+  tab = open_room(design: design)
+  tab.click("Colors")
+  expect tab.texts(css("#patches")) == ["1 panel is painted by hand."]
+  tab.click("Shape")
+  tab.type("Segments", "10")
+  tab.click("Colors")
+  expect tab.texts(css("#patches")) == ["2 panels are painted by hand."]
+  tab.click("Clear them")
+  expect tab.count(css("#patches")) == 0
+}
