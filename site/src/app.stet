@@ -1,8 +1,10 @@
 import icons { Icon }
 import widgets/dialog
 import widgets/shortcuts
+import widgets/toasts
 import widgets/tooltips
 import ./printing
+import ./sharing
 import ./studio
 import ./views/drawer { Drawer }
 import ./views/showroom { Showroom }
@@ -42,6 +44,7 @@ view Page() {
       <Drawer/>
     </main>
     <dialog.ConfirmDialog/>
+    <toasts.ToastList/>
     <tooltips.Tooltips/>
   </div>
 }
@@ -70,6 +73,9 @@ view Masthead() {
         on.click={run(:redo)}
       >
         <Icon name={icons.redo_2}/>
+      </button>
+      <button class="ghost" on.click={sharing.copy_link()}>
+        <Icon name={icons.link}/>"Copy link"
       </button>
       <button class="primary" on.click={run(:print)}><Icon name={icons.printer}/>"Print"</button>
     </div>

@@ -1,4 +1,5 @@
 // A design is everything that a person chooses. All else is worked out from it.
+import codec
 import json { Json }
 import ./envelope { HeightCm }
 import ./grid { Panel, RowCount, SegmentCount }
@@ -45,4 +46,12 @@ table starting_layer(motif: Motif) -> Layer {
   :stripes  => Layer { motif, tissues: [:ivory], repeats: 12 }
   :checks   => Layer { motif, tissues: [:black, :ivory], repeats: 12, span: Span { high: 200 } }
   :bands    => Layer { motif, tissues: [:ivory], gap: 2 }
+}
+
+// The design as text that can go in a link.
+pub fn Design.to_code(self) -> Text { codec.base64_url(json.encode(self)) }
+
+pub fn Design.from_code(code: Str) -> Design? {
+  bytes = try codec.from_base64_exact(code, codec.base64_url_safe)
+  json.try_decode<Design>(try bytes.utf8())
 }

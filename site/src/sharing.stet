@@ -1,0 +1,47 @@
+// A link holds a whole design, after its #.
+import browser
+import router
+import widgets/dialog
+import widgets/toasts
+import ./rules/design { Design }
+import ./rules/gallery
+import ./studio
+
+const prefix = "balloon="
+
+pub action copy_link() {
+  skip if running
+
+  link = "{window.origin}{router.url.cut('#').0}#{prefix}{studio.design.to_code()}"
+  if await Clipboard.write(link) {
+    toasts.show("A link to this balloon has been copied.", kind: :success)
+  } else {
+    toasts.show("This browser wouldn't copy the link.", kind: :error)
+  }
+}
+
+task open_link {
+  restart on router.fragment()
+
+  fragment = router.fragment()
+  code = fragment.strip_prefix(prefix) else return
+  if Design.from_code(code) is some(shared) {
+    if await may_replace_with(shared) { studio.revise(it => it = copy shared) }
+  } else {
+    toasts.show("That link is damaged, so its balloon can't be opened.", kind: :error)
+  }
+
+  // If the link stayed in the address, a reload would open it over any changes.
+  router.replace("/")
+}
+
+fn may_replace_with(shared: Design) -> Bool {
+  current = studio.design
+  if current == shared or gallery.examples.any(example => example.design == current) { return true }
+  await dialog.confirm(
+    "Open the balloon from this link?",
+    detail: "It replaces the one that you've been designing. Undo brings yours back until you leave the page.",
+    accept: "Open it",
+    decline: "Keep mine",
+  )
+}
