@@ -84,6 +84,12 @@ fn release(event: PointerEvent) {
 pub view Stage() {
   live one_segment = 1.0 / F64(studio.design.segments)
 
+  // A canvas that was removed in the middle of a drag never heard the pointer lift.
+  task forget_old_drag {
+    @dragger = none
+    @pointer = none
+  }
+
   <canvas
     id="stage"
     class.turnable={@sight != :flat and brush.tool is none}

@@ -141,3 +141,16 @@ test "a painted panel that is resized away isn't counted, but comes back" {
   tab.click("Clear them")
   expect tab.count(css("#patches")) == 0
 }
+
+test "a stroke ends if the picture is put away in the middle of it" {
+  tab = open_room(design: striped)
+  tab.click("Colors")
+  tab.click("Paint panels")
+  tab.point_at(css("#stage"), 300.0, 210.0)
+  tab.pointer_down()
+  tab.press("ctrl+p")
+  tab.pointer_up()
+  tab.click("Aloft")
+  tab.point_at(css("#stage"), 590.0, 210.0)
+  expect tab.texts(css("#patches")) == ["1 panel is painted by hand."]
+}
