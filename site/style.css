@@ -9,7 +9,7 @@
   --mat: #24534b;
 }
 
-.room { display: grid; grid-template: auto minmax(0, 1fr) / minmax(0, 1fr); height: 100dvh; background: var(--linen) }
+.room { display: grid; grid-template: auto minmax(0, 1fr) / minmax(0, 1fr); height: 100dvh; min-height: 34rem; background: var(--linen) }
 
 .masthead {
   display: flex;
@@ -53,7 +53,7 @@
 
 @media print {
   .room, .workbench { display: block; height: auto; background: none }
-  .masthead, .drawer { display: none }
+  .masthead, .drawer, .toasts, .floating-panel { display: none }
 }
 
 @media screen and (max-width: 52rem) and (orientation: portrait) {

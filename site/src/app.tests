@@ -1,8 +1,27 @@
 import test_tabs { css, open_tab, wait }
+import ./helpers { open_room }
 
-test "the page opens on a balloon against the sky" with test_tabs {
+with test_tabs
+
+test "the page opens on a balloon against the sky" {
   tab = open_tab("/")
   wait(100ms)
   sky = tab.color_at(css("#stage"), 5.0, 5.0)
   expect sky.b > 200 and sky.r < 120
+}
+
+test "every tab fits a small phone" {
+  tab = open_room()
+  tab.resize(360, 700)
+  tab.click("Message")
+  tab.type("Your message", "WWWW")
+  for name in ["Shape", "Colors", "Gallery", "Pattern"] {
+    tab.click(name)
+    expect not tab.overflows_horizontally(css("html, .sight, .drawer-panel"))
+  }
+}
+
+test "nothing that's done at random breaks the page" {
+  set_time_limit(3m)
+  open_room().run_random_steps(80)
 }

@@ -6,3 +6,8 @@ text { fill: #cfe3da; font-size: 11px }
 /* The wide, faint stroke makes a pin easy to catch with a finger. */
 .handle { fill: #ffd530; stroke: rgb(255 213 48 / 0.2); stroke-width: 14; cursor: grab }
 .handle:hover { stroke: rgb(255 213 48 / 0.45) }
+
+/* The drawing doesn't scroll under a finger, so a phone needs room beside it that does. */
+@media (pointer: coarse) {
+  svg { width: 75%; margin-inline: auto }
+}
