@@ -3,7 +3,7 @@ import browser
 import vectors { vec2 }
 import ../rules/envelope { Envelope }
 import ./pen { Pen, paint_glow, trace_line }
-import ./pose { Figure }
+import ./pose { Figure, full_tilt }
 
 // Here, lengths are in hundredths of the balloon's height, from the middle of its mouth.
 const burner = 6.4
@@ -11,7 +11,7 @@ const rim = 12.5
 const floor = 19.0
 
 // `flame` is how high the burner is turned up, from 0 to 1.
-pub fn paint_basket(pen: Pen, figure: Figure, envelope: Envelope, flame: F64 = 0.0) {
+pub fn paint_basket(pen: Pen, figure: Figure, envelope: Envelope, flame: F64) {
   unit = envelope.crown().y / 100.0
   pen.save()
   pen.translate(figure.mouth.x, figure.mouth.y)
@@ -26,7 +26,9 @@ fn paint_ropes(pen: Pen, mouth_radius: F64) {
   pen.stroke_style = "#4a3327"
   pen.line_width = 0.25
   for side in [-0.92, -0.36, 0.36, 0.92] {
-    trace_line(pen, [vec2(side * mouth_radius, -0.5), vec2(side * 2.6, 8.0), vec2(side * 4.4, rim)])
+    // Seen from below, the mouth's near edge is an arch.
+    knot = vec2(side, -(1.0 - side * side).sqrt() * full_tilt.sin()) * mouth_radius
+    trace_line(pen, [knot, vec2(side * 2.6, 8.0), vec2(side * 4.4, rim)])
     pen.stroke()
   }
 

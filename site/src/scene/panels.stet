@@ -22,7 +22,9 @@ const tissue_colors: List<Rgb> = Tissue.all.map(tissue => {
 // The light fades as the balloon is laid flat, to leave each tissue its own color.
 pub data Light { flatness: F64 = 0.0, darkness: F64 = 0.0, flame: F64 = 1.0 }
 
-pub fn paint_panels(pen: Pen, figure: Figure, balloon: Balloon, light: Light) {
+pub type Side = inside | outside
+
+pub fn paint_panels(pen: Pen, figure: Figure, balloon: Balloon, light: Light, side: Side) {
   pen.line_join = :round
   pen.line_width = min(0.8, figure.scale * balloon.envelope.radius() / 200.0)
 
@@ -34,6 +36,7 @@ pub fn paint_panels(pen: Pen, figure: Figure, balloon: Balloon, light: Light) {
   }
 
   for face in figure.faces {
+    if face.is_outside != (side == :outside) { continue }
     color = tissue_colors[Int(balloon.tissue_of(face.panel))]
     (low, high) = (face.rungs[0], face.rungs[face.rungs.size - 1])
     shading = pen.create_linear_gradient(low.left.x, low.left.y, high.left.x, high.left.y)

@@ -14,18 +14,19 @@ pub fn paint_scene(pen: Pen, scene: Scene, figure: Figure, balloon: Balloon) {
   flatness = scene.flatness
   if flatness < 1.0 { paint_sky(pen, scene) }
   faded(pen, ease(0.15, 0.8, flatness), () => paint_mat(pen, scene.size))
-  faded(
-    pen,
-    1.0 - ease(0.0, 0.12, flatness),
-    () => paint_basket(pen, figure, balloon.envelope, flame: scene.darkness * scene.flame()),
-  )
-  paint_panels(pen, figure, balloon, Light {
-    flatness,
-    darkness: scene.darkness,
-    flame: scene.flame(),
+  light = Light { flatness, darkness: scene.darkness, flame: scene.flame() }
+  paint_balloon(pen, figure, balloon, light)
+  faded(pen, ease(0.9, 1.0, flatness), () => paint_labels(pen, figure, balloon.envelope))
+}
+
+// The ropes and the flame go up into the mouth, so they're painted between the two sides.
+fn paint_balloon(pen: Pen, figure: Figure, balloon: Balloon, light: Light) {
+  paint_panels(pen, figure, balloon, light, :inside)
+  faded(pen, 1.0 - ease(0.0, 0.12, light.flatness), () => {
+    paint_basket(pen, figure, balloon.envelope, light.darkness * light.flame)
   })
 
-  faded(pen, ease(0.9, 1.0, flatness), () => paint_labels(pen, figure, balloon.envelope))
+  paint_panels(pen, figure, balloon, light, :outside)
 }
 
 fn paint_sky(pen: Pen, scene: Scene) {
@@ -42,6 +43,5 @@ pub fn paint_portrait(canvas: HTMLCanvasElement, balloon: Balloon) {
   size = vec2(F64(canvas.width), F64(canvas.height))
   figure = Scene { size }.figure(balloon)
   pen.clear_rect(0, 0, size.x, size.y)
-  paint_basket(pen, figure, balloon.envelope)
-  paint_panels(pen, figure, balloon, Light {})
+  paint_balloon(pen, figure, balloon, Light {})
 }

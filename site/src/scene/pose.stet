@@ -24,7 +24,7 @@ pub data Face { panel: Panel, rungs: List<Rung>, is_outside: Bool }
 pub data Figure { faces: List<Face>, mouth: Point, scale: F64 }
 
 // The viewer looks up at the balloon by this many radians.
-const full_tilt = 0.2
+pub const full_tilt = 0.2
 
 // A segment seen from its side. `at` is measured outward and upward from its widest point.
 data Rib { at: Point, lean: Point, half_width: F64, rise: F64 }
