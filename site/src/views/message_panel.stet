@@ -85,6 +85,8 @@ view TooWide() {
       </button>
       <span class="hint">"or shorten it."</span>
     </div>
+  } else if studio.balloon.stroke > 1 {
+    <p class="hint">"More segments wouldn't be enough. Shorten it, or move it to wider rows."</p>
   } else if @current.copies > 2 {
     <p class="hint">"More segments wouldn't be enough. Shorten it, or make fewer copies."</p>
   } else {

@@ -23,6 +23,8 @@ test "a message that is too wide is flagged, and the offered segments mend it" {
 test "no segments are offered for a message that none would fit" {
   tab = write("WWWWWW")
   expect verdict(tab)[1] == "More segments wouldn't be enough. Shorten it."
+  tab.type("Position", "2")
+  expect verdict(tab)[1].ends_with("or move it to wider rows.")
 }
 
 test "copies that crowd each other are flagged" {
