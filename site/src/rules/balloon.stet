@@ -29,6 +29,14 @@ pub type Balloon {
 pub fn Balloon.new(design: Design) -> Balloon {
   claim result.envelope.segments == design.segments and result.envelope.rows == design.rows
 
+  // No layer or banner ever covers a letter. Only painting by hand can.
+  claim every panel: Panel {
+    is_letter = result.has(panel) and result.lettering.has_ink(panel.row, panel.segment)
+    if is_letter and not design.patches.has(panel) {
+      result.tissues[panel.row][panel.segment] == design.message.ink
+    }
+  }
+
   (segments, rows) = (design.segments, design.rows)
   envelope = Envelope(design.shape, design.height_cm, segments, rows)
   cloth = Cloth { segments, rows, heights: row_heights(design, envelope) }
