@@ -45,3 +45,14 @@ test "templates print at true size, even from a phone" {
   // take in the line's own 0.25 mm.
   expect 35.1 < cap.width * 25.4 / 96.0 < 35.5
 }
+
+test "each row's template is as wide as its seam lengths say, and the ruler is true" {
+  tab = open_room(design: plain)
+  tab.set_printing(true)
+  widths = tab.bounding_boxes(css(".seam-line")).map(box => box.width * 25.4 / 96.0)
+  tops = tab.texts(css(".seams td:nth-child(3)")).filter_map(top => top.to_float())
+
+  // The rows below the widest point are widest at their tops.
+  for row in 0..3 { expect -0.1 < widths[row] - tops[row] < 0.4 }
+  expect (tab.bounding_boxes(css(".ruler svg"))[0].width * 25.4 / 96.0).is_near(50.0, 0.05)
+}

@@ -1,5 +1,6 @@
 import test_tabs { BrowserTab, css, role }
 import ../helpers { open_room }
+import ../rules/design { Design }
 
 with test_tabs
 
@@ -71,4 +72,31 @@ test "a layer's rows follow an undo, and keep their place when the rows are halv
   tab.type("Rows", "10")
   tab.click("Colors")
   expect tab.texts(css("#rows-covered")) == ["C to K"]
+}
+
+// The symbols of a row of the assembly chart, between its letters.
+fn chart_row(tab: BrowserTab, letter: Str) -> Text {
+  tab.texts(css(".chart-row", showing: letter))[0].replace(" ", "").replace(letter, "")
+}
+
+test "each control reaches the panels" {
+  set_time_limit(2m)
+  spiral = Layer { motif: :spiral, tissues: [:navy], repeats: 1 }
+  tab = open_room(design: Design { segments: 8, rows: 18, layers: [spiral] })
+  tab.click("Pattern")
+  tab.click("Colors")
+  expect chart_row(tab, "A") == "■·······" and chart_row(tab, "B") == "··■·····"
+  tab.click("Compensate for narrow rows")
+  expect chart_row(tab, "B") == "·■······"
+  tab.click("Wind the other way")
+  expect chart_row(tab, "B") == "·······■"
+  tab.type("Lean", "4")
+  tab.type("Repeats", "3")
+  expect chart_row(tab, "B") == "··■···■·"
+  tab.click("Base tissue: Ivory")
+  tab.click("Lemon")
+  expect chart_row(tab, "B") == "○○■○○○■○"
+  add(tab, "Bands")
+  tab.type("Gap", "0")
+  expect chart_row(tab, "B") == "········"
 }
