@@ -78,8 +78,7 @@ test "laid flat, the segments are in order, in their tissues' own colors" {
   }
 
   // The mouth's radius is 38.2 mm, and a side of a nonagon is 0.684 of its radius.
-  expect tag_at(tab, 88.0, 540.0).starts_with("A1, Cherry")
-  expect tab.has_text(css("#tag"), "bottom 26,")
+  expect tag_at(tab, 88.0, 540.0) == "A1, Cherry Top 52, bottom 26, sides 64 mm"
 }
 
 test "for someone who avoids motion, the balloon is still, and is laid flat at once" {
