@@ -34,8 +34,6 @@ pub fn cutting_list(balloon: Balloon) -> List<Lot> {
 
   var lots = List<Lot>()
   for row in 0..balloon.envelope.rows {
-    invariant is_listed_up_to(lots, balloon, row, 0)
-
     for segment in 0..balloon.envelope.segments {
       invariant is_listed_up_to(lots, balloon, row, segment)
 
