@@ -30,7 +30,15 @@ pub fn pinch(envelope: Envelope, row: Int) -> F64 {
   envelope.radius() / envelope.seam[row * steps_per_row + steps_per_row / 2].x
 }
 
-fn widest_row(envelope: Envelope) -> Int { envelope.widest_step() / steps_per_row }
+// This goes by the whole of each row. The one with the widest point may narrow sharply beside it.
+fn widest_row(envelope: Envelope) -> Int {
+  var widest = 0
+  for row in 1..envelope.rows {
+    if slenderness(envelope, row) < slenderness(envelope, widest) { widest = row }
+  }
+
+  widest
+}
 
 // A row's height, divided by its radius.
 fn slenderness(envelope: Envelope, row: Int) -> F64 {

@@ -20,5 +20,11 @@ test "a line on the map keeps its slant on the paper, from the mouth to the crow
 test "on any shape, the rows climb, and one of them is at 0" (shape: Shape, rows: RowCount) {
   heights = mercator_heights(Envelope(shape, 80, 24, rows))
   expect heights.has(0.0)
-  for row in 1..rows { expect heights[row] - heights[row - 1] > 0.95 }
+  for row in 1..rows { expect heights[row] - heights[row - 1] > 0.999999 }
+}
+
+test "a row that has the widest point but is pinched below it isn't the widest row" {
+  envelope = Envelope(Shape { width: 0, belly: 0, shoulders: 59, waist: 4, mouth: 0 }, 80, 24, 7)
+  expect envelope.widest_step() / steps_per_row == 2
+  expect mercator_heights(envelope)[3] == 0.0
 }
