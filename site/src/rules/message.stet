@@ -32,6 +32,11 @@ Message is Json
 pub fn Message.first_row(self, rows: RowCount) -> Row {
   claim result + letter_rows <= rows
 
+  // Where there's room, their middle is at the level.
+  spec wanted = row_at(@level, rows)
+  claim if 2 <= wanted < rows - 2 { result + 2 == wanted }
+  claim result <= wanted < result + letter_rows
+
   (row_at(@level, rows) - letter_rows / 2).clamp(0, rows - letter_rows)
 }
 
@@ -40,14 +45,31 @@ pub fn Message.first_row(self, rows: RowCount) -> Row {
 pub data Lettering { columns: List<Column>, first_row: Row, segments: SegmentCount, period: Int }
   where 1 <= period <= segments
 
+// Each column that was spelled comes `stroke` times over, in order, and there are no others.
+pub spec fn is_spread(columns: [Column], spelled: [Column], stroke: Int) -> Bool {
+  columns.size == spelled.size * stroke
+    and every x in 0..columns.size { columns[x] == spelled[x / stroke] }
+}
+
 // `stroke` is how many segments each column of the alphabet is spread over.
 pub fn Message.lay_out(self, segments: SegmentCount, rows: RowCount, stroke: Size) -> Lettering {
+  claim is_spread(result.columns, font.spell(@words).columns, stroke)
+  claim result.segments == segments and result.first_row == @first_row(rows)
+  claim result.copies() == repeat.snap(@copies, segments)
+  claim result.copies() * result.period == segments
+
   Lettering {
-    columns: font.spell(@words).columns.flat_map(column => List.filled(stroke, column)),
+    columns: spread(font.spell(@words).columns, stroke),
     first_row: @first_row(rows),
     segments,
     period: repeat.period(@copies, segments),
   }
+}
+
+fn spread(spelled: [Column], stroke: Size) -> List<Column> {
+  claim is_spread(result, spelled, stroke)
+
+  spelled.flat_map(column => List.filled(stroke, column))
 }
 
 pub fn Lettering.width(self) -> Size { @columns.size }
@@ -71,25 +93,44 @@ pub fn Lettering.is_too_wide(self) -> Bool {
 }
 
 // The segment where the first copy begins. One that's wider than its period loses its end.
-pub fn Lettering.start(self) -> Size { max(0, (@period - @width()) / 2) }
+pub fn Lettering.start(self) -> Size {
+  spec right_margin = @period - result - @columns.size
+  claim if @columns.size <= @period { result <= right_margin <= result + 1 } else { result == 0 }
+
+  max(0, (@period - @width()) / 2)
+}
+
+// The segment that has column `x` of one copy.
+pub spec fn segment_of(lettering: Lettering, copy_number: Int, x: Int) -> Int {
+  copy_number * lettering.period + lettering.start() + x
+}
 
 pub fn Lettering.has_ink(self, row: Row, segment: Size) -> Bool {
+  // There's ink on the squares of the letters, and nowhere else.
+  spec x = segment - segment_of(self, segment / @period, 0)
+  spec y = row - @first_row
+  claim result == (0 <= x < @columns.size and 0 <= y < letter_rows and @columns[x][y])
+
   column = @columns.get(segment % @period - @start()) else return false
   column.get(row - @first_row) else false
 }
 
-// Nobody prints a message with a piece missing and no warning.
-pub proof fn is_whole_unless_flagged(lettering: Lettering, row: Row, x: u8) {
-  claim if not lettering.is_too_wide() and x < lettering.columns.size {
-    lettering.start() + x < lettering.segments and every y in 0..letter_rows {
-      if row == lettering.first_row + y {
-        lettering.has_ink(row, lettering.start() + x) == lettering.columns[x][y]
-      }
-    }
+// Nobody prints a message with a piece missing from any copy, and no warning.
+pub proof fn is_whole_unless_flagged(lettering: Lettering, copy_number: Size, x: Size) {
+  require not lettering.is_too_wide(), copy_number < lettering.copies(), x < lettering.columns.size
+
+  spec segment = segment_of(lettering, copy_number, x)
+  claim 0 <= segment < lettering.segments
+  claim every row: Row {
+    y = row - lettering.first_row
+    if 0 <= y < letter_rows { lettering.has_ink(row, segment) == lettering.columns[x][y] }
   }
 }
 
 // The banner goes all the way round, with a row to spare above and below the letters.
 pub fn Lettering.has_banner(self, row: Row) -> Bool {
+  spec middle_row = @first_row + 2
+  claim result == (@columns.size > 0 and (row - middle_row).abs() <= 3)
+
   @width() > 0 and @first_row - 1 <= row <= @first_row + letter_rows
 }
