@@ -7,6 +7,7 @@ import ./grid { Panel, SegmentCount, max_segments }
 import ./layer { Cloth }
 import ./message { Lettering }
 import ./narrowing
+import ./repeat
 import ./tissue { Tissue }
 
 const max_stroke = 3
@@ -25,9 +26,25 @@ pub type Balloon {
 }
   claim @tissues.size == @envelope.rows
   claim every row in @tissues { row.size == @envelope.segments }
+  claim @lettering.segments == @envelope.segments
+  claim @lettering.first_row + letter_rows <= @envelope.rows
 
 pub fn Balloon.new(design: Design) -> Balloon {
   claim result.envelope.segments == design.segments and result.envelope.rows == design.rows
+
+  // The lettering is this design's message, in as many copies as it snaps to.
+  spec spelled = font.spell(design.message.words).columns
+  spec copies = repeat.snap(design.message.copies, design.segments)
+  claim message.is_spread(result.lettering.columns, spelled, result.stroke)
+  claim result.lettering.copies() == copies and copies * result.lettering.period == design.segments
+  claim result.lettering.first_row == design.message.first_row(design.rows)
+  claim 1 <= result.stroke <= if design.compensates { 3 } else { 1 }
+
+  // So the flag goes by the words that were typed.
+  spec width = spelled.size * result.stroke
+  spec wraps_out_of_sight = width * 360 > 150 * design.segments
+  spec runs_together = width > 0 and copies * (width + 3) > design.segments
+  claim result.lettering.is_too_wide() == (wraps_out_of_sight or runs_together)
 
   // No layer or banner ever covers a letter. Only painting by hand can.
   claim every panel: Panel {
@@ -95,9 +112,33 @@ pub fn Balloon.has_faint_letters(self) -> Bool {
   false
 }
 
+spec fn fits_on(segments: SegmentCount, design: Design, stroke: Size) -> Bool {
+  width = font.spell(design.message.words).columns.size * stroke
+  copies = design.message.copies
+  segments % copies == 0
+    and width * 360 <= 150 * segments
+    and (width == 0 or copies * (width + 3) <= segments)
+}
+
 // The fewest segments on which the message could be read, with as many copies as were asked for.
 pub fn segments_needed(design: Design, stroke: Size) -> SegmentCount? {
+  // The number that's offered does mend the message, and takes no segments away.
+  claim if result is some(offered) {
+    offered >= design.segments and fits_on(offered, design, stroke)
+  }
+
+  // None that would mend it is passed over.
+  claim every fewer: SegmentCount {
+    if design.segments <= fewer < (result else max_segments + 1) {
+      not fits_on(fewer, design, stroke)
+    }
+  }
+
   for segments in design.segments..=max_segments {
+    invariant every fewer: SegmentCount {
+      if design.segments <= fewer < segments { not fits_on(fewer, design, stroke) }
+    }
+
     lettering = design.message.lay_out(segments, design.rows, stroke)
     if lettering.copies() == design.message.copies and not lettering.is_too_wide() {
       return segments

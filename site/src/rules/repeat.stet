@@ -10,6 +10,7 @@ pub const most_wanted = max_segments / 2
 // takes the smaller, which leaves each repeat more panels to be drawn with.
 pub fn snap(wanted: Repeats, segments: SegmentCount) -> Repeats {
   claim segments % result == 0
+  claim if segments % wanted == 0 { result == wanted }
   claim every count in 1..=segments {
     if segments % count == 0 { (result - wanted).abs() <= (count - wanted).abs() }
   }
