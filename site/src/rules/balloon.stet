@@ -29,6 +29,38 @@ pub type Balloon {
   claim @lettering.segments == @envelope.segments
   claim @lettering.first_row + letter_rows <= @envelope.rows
 
+// Painting covers the letters, which cover the banner, which covers the layers. Each layer covers
+// those after it, and the base shows only where they all leave the panel bare.
+spec fn is_uppermost(
+  tissue: Tissue,
+  design: Design,
+  cloth: Cloth,
+  lettering: Lettering,
+  panel: Panel,
+) -> Bool {
+  if design.patches.has(panel) { return design.patches.get(panel) == tissue }
+  if lettering.has_ink(panel.row, panel.segment) { return design.message.ink == tissue }
+  if lettering.has_banner(panel.row) and design.message.banner is not none {
+    return design.message.banner == tissue
+  }
+
+  every depth in 0..=design.layers.size {
+    is_uncovered = every above in 0..depth {
+      design.layers[above].tissue_at(cloth, panel.row, panel.segment) is none
+    }
+
+    if is_uncovered {
+      if depth == design.layers.size {
+        design.base == tissue
+      } else {
+        if design.layers[depth].tissue_at(cloth, panel.row, panel.segment) is some(given) {
+          given == tissue
+        }
+      }
+    }
+  }
+}
+
 pub fn Balloon.new(design: Design) -> Balloon {
   claim result.envelope.segments == design.segments and result.envelope.rows == design.rows
 
@@ -45,6 +77,21 @@ pub fn Balloon.new(design: Design) -> Balloon {
   spec wraps_out_of_sight = width * 360 > 150 * design.segments
   spec runs_together = width > 0 and copies * (width + 3) > design.segments
   claim result.lettering.is_too_wide() == (wraps_out_of_sight or runs_together)
+
+  // The layers are laid out on this balloon, with compensation unless it's switched off.
+  claim result.cloth.segments == design.segments and result.cloth.rows == design.rows
+  claim if design.compensates {
+    identical(result.cloth.heights, narrowing.mercator_heights(result.envelope))
+  } else {
+    identical(result.cloth.heights, narrowing.plain_heights(result.envelope))
+  }
+
+  claim every panel: Panel {
+    if result.has(panel) {
+      tissue = result.tissues[panel.row][panel.segment]
+      is_uppermost(tissue, design, result.cloth, result.lettering, panel)
+    }
+  }
 
   // No layer or banner ever covers a letter. Only painting by hand can.
   claim every panel: Panel {
@@ -82,6 +129,8 @@ fn letter_stroke(design: Design, envelope: Envelope) -> Size {
 }
 
 fn choose_tissue(design: Design, cloth: Cloth, lettering: Lettering, panel: Panel) -> Tissue {
+  claim is_uppermost(result, design, cloth, lettering, panel)
+
   if design.patches.get(panel) is some(patch) { return patch }
   if lettering.has_ink(panel.row, panel.segment) { return design.message.ink }
   if lettering.has_banner(panel.row) and design.message.banner is some(banner) { return banner }
@@ -93,6 +142,8 @@ fn choose_tissue(design: Design, cloth: Cloth, lettering: Lettering, panel: Pane
 }
 
 pub fn Balloon.has(self, panel: Panel) -> Bool {
+  claim result == (panel.row < @tissues.size and panel.segment < @tissues[panel.row].size)
+
   panel.row < @envelope.rows and panel.segment < @envelope.segments
 }
 
