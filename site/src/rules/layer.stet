@@ -1,6 +1,6 @@
 // A layer is one color rule. It gives some panels a tissue, and lets the rest show what's beneath.
 import json { Json }
-import ./grid { Row, RowCount, SegmentCount }
+import ./grid { Row, RowCount, Segment, SegmentCount }
 import ./level { Span, row_at }
 import ./repeat { Repeats }
 import ./tissue { Tissue }
@@ -53,7 +53,22 @@ fn Cloth.row_height(self, row: Row) -> F64 {
   (@heights[above] - @heights[below]) / F64(above - below)
 }
 
+spec fn covers(layer: Layer, cloth: Cloth, row: Row) -> Bool {
+  row_at(layer.span.low, cloth.rows) <= row <= row_at(layer.span.high, cloth.rows)
+}
+
+spec fn repeat_width(layer: Layer, cloth: Cloth) -> Int {
+  cloth.segments / repeat.snap(layer.repeats, cloth.segments)
+}
+
 pub fn Layer.tissue_at(self, cloth: Cloth, row: Row, segment: Size) -> Tissue? {
+  // A layer uses only its own tissues, on its own rows.
+  claim if result is some(tissue) { @tissues.has(tissue) and covers(self, cloth, row) }
+
+  // Every motif is drawn in a repeat of just the width that the snapped count gives.
+  spec width = repeat_width(self, cloth)
+  claim before Layer.color_number(_, at) { at.period == width and at.across == segment % width }
+
   first_row = row_at(@span.low, cloth.rows)
   if row < first_row or row > row_at(@span.high, cloth.rows) { return none }
 
@@ -88,6 +103,27 @@ pub fn Layer.crowded_out(self, cloth: Cloth) -> List<Tissue> {
 pub proof fn meets_itself(layer: Layer, cloth: Cloth, row: Row, segment: u8) {
   claim layer.tissue_at(cloth, row, segment + cloth.segments)
     == layer.tissue_at(cloth, row, segment)
+}
+
+// All of the snapped count of repeats look alike, so there are no fewer than that.
+pub proof fn repeats_are_alike(layer: Layer, cloth: Cloth, row: Row, one: Segment, next: Segment) {
+  require next == one + repeat_width(layer, cloth)
+
+  claim layer.tissue_at(cloth, row, next) == layer.tissue_at(cloth, row, one)
+}
+
+// Nor are there more. A thin spiral or stripe crosses a row only once in each repeat.
+pub proof fn crosses_once_in_a_repeat(
+  layer: Layer,
+  cloth: Cloth,
+  row: Row,
+  one: Segment,
+  other: Segment,
+) {
+  require layer.motif is :spiral | :stripes, layer.tissues.size == 1, layer.thickness == 1
+  require one < other < one + repeat_width(layer, cloth)
+
+  claim layer.tissue_at(cloth, row, one) is none or layer.tissue_at(cloth, row, other) is none
 }
 
 // A panel's place in one repeat. A slanting line has moved `shift` segments sideways since the

@@ -107,3 +107,42 @@ test "bands keep within the layer's rows" {
     "............",
   ]
 }
+
+// This looks outward from the count that was wanted, and doesn't use repeat.stet.
+fn nearest_divisor(wanted: Int, segments: Int) -> Int {
+  for distance in 0..wanted {
+    for count in [wanted - distance, wanted + distance] {
+      if segments % count == 0 { return count }
+    }
+  }
+
+  panic("1 divides anything")
+}
+
+// How many times the layer looks the same as the balloon makes one whole turn.
+fn times_round(layer: Layer, segments: SegmentCount) -> Int {
+  cloth = Cloth { segments, rows: 6, heights: even_heights }
+  columns = List.filled_by(segments, segment => {
+    (layer.tissue_at(cloth, 0, segment), layer.tissue_at(cloth, 1, segment))
+  })
+
+  var times = 0
+  for turn in 0..segments {
+    if columns[turn..] == columns[..segments - turn]
+        and columns[..turn] == columns[segments - turn..] {
+      times += 1
+    }
+  }
+
+  times
+}
+
+test "each motif comes round exactly the snapped number of times, on any number of segments" {
+  motif = each(Motif.spiral, :chevrons, :diamonds, :stripes, :checks)
+  for segments in grid.min_segments..=grid.max_segments {
+    for repeats in 1..=repeat.most_wanted {
+      layer = Layer { motif, tissues: [:cherry], repeats, gap: max_gap, lean: 3 }
+      expect times_round(layer, segments) == nearest_divisor(repeats, segments)
+    }
+  }
+}
