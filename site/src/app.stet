@@ -8,11 +8,15 @@ import ./sharing
 import ./studio
 import ./views/drawer { Drawer }
 import ./views/showroom { Showroom }
+import ./views/stage
 
 // The page prints a message that's too wide only if the person has been asked, and has agreed.
 claim before Window.print() {
   printing.is_message_too_wide returned false or dialog.confirm returned true
 }
+
+// It turns to the pattern first.
+claim before Window.print() { stage.show(:pattern) returned _ }
 
 type Command = undo | redo | print
 

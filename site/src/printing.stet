@@ -1,6 +1,7 @@
 // Printing the pattern, by the page's button or by the browser's own command.
 import browser
 import widgets/dialog
+import ./rules/balloon { Balloon }
 import ./studio
 import ./views/drawer
 import ./views/message_panel { describe_width }
@@ -25,7 +26,13 @@ pub action print_pattern() {
   Window.print()
 }
 
-pub fn is_message_too_wide() -> Bool { studio.balloon.lettering.is_too_wide() }
+pub fn is_message_too_wide() -> Bool {
+  // This judges the design as it is now, even in the middle of typing. Balloon.new's claims say
+  // what that comes to for the words that were typed.
+  claim result == Balloon(studio.design).lettering.is_too_wide()
+
+  studio.balloon.lettering.is_too_wide()
+}
 
 // The browser's menu can't be stopped for a question, so the pattern's cover has the warning too.
 pub fn show_pattern_when_printed() { window.on_beforeprint(_ => stage.show(:pattern)) }

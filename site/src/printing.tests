@@ -27,6 +27,18 @@ test "a message that is too wide is flagged first, by the button or by the keys"
   expect tab.is_visible("Assembly chart") and tab.is_visible(css("#too-wide"))
 }
 
+test "each press of Print goes by the message as it is then, even in the middle of typing" {
+  tab = open_room(design: plain)
+  tab.click("Message")
+  for (words, is_too_wide) in [("HI", true), ("H", false), ("HI", true)] {
+    tab.type("Your message", words)
+    tab.press("ctrl+p")
+    expect tab.is_visible(css("dialog")) == is_too_wide
+    if is_too_wide { tab.click("Print anyway") }
+    expect tab.is_visible(css("#too-wide")) == is_too_wide
+  }
+}
+
 test "the browser's own command prints the pattern and its warning, and no controls" {
   tab = open_room(design: wordy)
   expect tab.is_visible("Undo") and tab.is_visible("Segments") and tab.is_visible("Aloft")
