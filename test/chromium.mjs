@@ -1,0 +1,127 @@
+// Opens the built site in Chromium, for the scripts beside this one. They check what a page test
+// can't see, which is the call of window.print and how the pattern falls onto paper.
+import { spawn, spawnSync } from "node:child_process";
+import { once } from "node:events";
+import { mkdtempSync, readFile, rmSync, writeFileSync } from "node:fs";
+import { createServer } from "node:http";
+import { tmpdir } from "node:os";
+import { extname, join } from "node:path";
+import { setTimeout as sleep } from "node:timers/promises";
+
+const longestWaitMs = 30_000;
+const longestScriptMs = 300_000;
+const contentTypes = {
+  ".html": "text/html",
+  ".js": "text/javascript",
+  ".css": "text/css",
+  ".svg": "image/svg+xml",
+  ".wasm": "application/wasm",
+};
+
+// Calls `steps` with a Tab, and then stops the browser and the server.
+export async function withTab(steps) {
+  const program = findChromium();
+  if (!program) return writeFileSync(process.env.SKIP_FILE, "Chromium wasn't found");
+
+  const server = createServer(serveSite).listen(0, "127.0.0.1");
+  await once(server, "listening");
+  const profile = mkdtempSync(join(tmpdir(), "balloon-"));
+  const flags = ["--headless", "--remote-debugging-pipe", `--user-data-dir=${profile}`];
+  flags.push("--disable-background-networking", "--force-prefers-reduced-motion");
+
+  // Chromium has no sandbox for root. It loads nothing here but our own site.
+  if (process.getuid?.() === 0) flags.push("--no-sandbox");
+  const stdio = ["ignore", "ignore", "ignore", "pipe", "pipe"];
+  const browser = spawn(program, flags, { stdio, timeout: longestScriptMs });
+  const ended = once(browser, "exit");
+  try {
+    const send = connect(browser, ended);
+    const { targetId } = await send("Target.createTarget", { url: "about:blank" });
+    const { sessionId } = await send("Target.attachToTarget", { targetId, flatten: true });
+    const origin = `http://127.0.0.1:${server.address().port}`;
+    await steps(new Tab(origin, (method, params) => send(method, params, sessionId)));
+  } finally {
+    browser.kill();
+    await ended;
+    server.close();
+    rmSync(profile, { recursive: true, force: true, maxRetries: 10 });
+  }
+}
+
+function findChromium() {
+  const names = [process.env.CHROME, process.env.CHROME_PATH, "chromium", "chromium-browser"];
+  return names.find(name => name && spawnSync(name, ["--version"]).status === 0);
+}
+
+function serveSite({ url }, response) {
+  const path = url === "/" ? "/index.html" : new URL(url, "http://site").pathname;
+  readFile(join(process.env.SITE, path), (error, body) => {
+    const type = contentTypes[extname(path)] ?? "application/octet-stream";
+    response.writeHead(error ? 404 : 200, { "content-type": type }).end(body);
+  });
+}
+
+// Returns a function that sends one command of the DevTools protocol, and gives its result.
+function connect(browser, ended) {
+  const waiting = new Map();
+  let lastId = 0;
+  let unread = "";
+  browser.stdio[4].setEncoding("utf8").on("data", text => {
+    const messages = (unread + text).split("\0");
+    unread = messages.pop();
+    for (const reply of messages.map(JSON.parse)) waiting.get(reply.id)?.(reply);
+  });
+
+  const lost = ended.then(() => ({ error: { message: "Chromium has stopped" } }));
+  return async (method, params, sessionId) => {
+    const id = ++lastId;
+    const reply = new Promise(resolve => waiting.set(id, resolve));
+    browser.stdio[3].write(JSON.stringify({ id, method, params, sessionId }) + "\0");
+    const { result, error } = await Promise.race([reply, lost]);
+    if (error) throw new Error(`${method}: ${error.message}`);
+    return result;
+  };
+}
+
+class Tab {
+  constructor(origin, send) {
+    this.origin = origin;
+    this.send = send;
+  }
+
+  // Opens the page on a saved design. The icon is a place to save it from, where no page is running.
+  async open(design) {
+    await this.send("Page.navigate", { url: `${this.origin}/icon.svg` });
+    await this.until(() => location.pathname === "/icon.svg");
+    await this.run(text => localStorage.setItem("design", text), JSON.stringify(design));
+    await this.send("Page.navigate", { url: `${this.origin}/` });
+    const panels = ` ${(design.rows * design.segments).toLocaleString("en-US")} panels`;
+    await this.until(text => document.querySelector("#summary")?.textContent.includes(text), panels);
+  }
+
+  // Runs a function in the page, where it sees only its argument.
+  async run(code, argument = null) {
+    const expression = `(${code})(${JSON.stringify(argument)})`;
+    const options = { expression, returnByValue: true, awaitPromise: true, userGesture: true };
+    const { result, exceptionDetails } = await this.send("Runtime.evaluate", options);
+    if (exceptionDetails) throw new Error(result.description);
+    return result.value;
+  }
+
+  async until(condition, argument = null) {
+    const deadline = Date.now() + longestWaitMs;
+    while (!(await this.run(condition, argument))) {
+      if (Date.now() > deadline) throw new Error(`never came true: (${condition})(${argument})`);
+      await sleep(20);
+    }
+  }
+
+  async click(label) {
+    await this.until(text => {
+      const buttons = [...document.querySelectorAll("button:enabled")];
+      const button = buttons.find(it => it.textContent.trim() === text);
+      button?.click();
+      return button !== undefined;
+    }, label);
+  }
+}
