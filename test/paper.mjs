@@ -1,0 +1,134 @@
+#!/usr/bin/env node
+// Prints the pattern to a PDF, as the browser's own menu would, and checks where its parts land.
+import assert from "node:assert/strict";
+import { withTab } from "./chromium.mjs";
+
+const mmPerInch = 25.4;
+const papers = [
+  { name: "A4", width: 210, height: 297 },
+  { name: "US Letter", width: 215.9, height: 279.4 },
+];
+
+const spiral = { motif: "spiral", tissues: ["cherry", "lemon", "teal", "navy"] };
+const cases = [
+  { name: "the smallest balloon", design: { segments: 8, rows: 6, height_cm: 30 } },
+  {
+    name: "templates that are larger than the paper, and a warning",
+    design: { segments: 8, rows: 6, height_cm: 150, shape: { width: 100 }, message: { words: "HI" } },
+    hasWarning: true,
+  },
+  {
+    name: "a chart and a cutting list of several pages",
+    design: { segments: 72, rows: 24, height_cm: 150, layers: [spiral] },
+  },
+];
+
+// A PDF says in plain text where each of its links is. So this puts links on the parts that matter,
+// in ways that don't move them, and returns how many there are of each kind.
+function addMarks() {
+  const address = name => `https://mark.invalid/${name}`;
+  const markText = (element, name) => {
+    const link = Object.assign(document.createElement("a"), { href: address(name) });
+    link.style.all = "unset";
+
+    // Only its first letter is linked, since a text that wraps gets a box for each line.
+    link.append(element.textContent[0]);
+    element.replaceChildren(link, element.textContent.slice(1));
+  };
+  const svgElement = (tag, attributes) => {
+    const element = document.createElementNS("http://www.w3.org/2000/svg", tag);
+    for (const [name, value] of Object.entries(attributes)) element.setAttribute(name, value);
+    return element;
+  };
+  const markDrawing = (svg, name) => {
+    const { x, y, width, height } = svg.viewBox.baseVal;
+    const link = svgElement("a", { href: address(name) });
+    link.append(svgElement("rect", { x, y, width, height, "fill-opacity": 0 }));
+    svg.append(link);
+  };
+  const kinds = [
+    ["warning", "#too-wide b", markText],
+    ["title", ".leaf h2", markText],
+    ["line", ".cutting tbody td:nth-child(2)", markText],
+    ["chart", ".leaf figure svg", markDrawing],
+    ["ruler", ".ruler svg", markDrawing],
+    ["sheet", "svg.sheet", markDrawing],
+  ];
+
+  return Object.fromEntries(kinds.map(([kind, selector, mark]) => {
+    const elements = document.querySelectorAll(selector);
+    elements.forEach(element => mark(element, kind));
+    return [kind, elements.length];
+  }));
+}
+
+// Returns each mark's kind, its page from 0, and its box in millimeters. A mark that's split over
+// two pages comes twice.
+function readMarks(pdf) {
+  const objects = new Map([...pdf.matchAll(/^(\d+) 0 obj(.*?)^endobj/gms)].map(it => [it[1], it[2]]));
+  const listed = (object, key) => {
+    const list = object.match(new RegExp(`/${key} \\[(.*?)\\]`, "s"))?.[1] ?? "";
+    return [...list.matchAll(/(\d+) 0 R/g)].map(it => objects.get(it[1]));
+  };
+  const pagesOf = node => (node.includes("/Kids") ? listed(node, "Kids").flatMap(pagesOf) : [node]);
+  const pages = pagesOf(objects.get(pdf.match(/\/Pages (\d+) 0 R/)[1]));
+  return pages.flatMap((object, page) => listed(object, "Annots").map(link => {
+    const corners = link.match(/\/Rect \[(.*?)\]/)[1].split(" ");
+    const [left, bottom, right, top] = corners.map(points => (points * mmPerInch) / 72);
+    return { kind: link.match(/mark\.invalid\/(\w+)/)?.[1], page, left, bottom, right, top };
+  }));
+}
+
+function assertLength(actual, expected) {
+  assert(Math.abs(actual - expected) < 0.2, `${expected} mm is printed as ${actual}`);
+}
+
+function checkPrintout(marks, counts, paper, hasWarning) {
+  const marksOf = kind => marks.filter(mark => mark.kind === kind);
+  const pagesOf = kind => marksOf(kind).map(mark => mark.page);
+  assert.deepEqual(pagesOf("warning"), hasWarning ? [0] : []);
+  for (const kind of ["title", "line", "chart", "ruler", "sheet"]) {
+    assert(counts[kind] > 0, `the pattern has no ${kind}`);
+    assert.equal(marksOf(kind).length, counts[kind], `a ${kind} is lost, or split over two pages`);
+  }
+
+  // Each leaf begins a page. The templates come last, each sheet with its title and ruler.
+  assert.equal(new Set(pagesOf("title")).size, counts.title, "two leaves share a page");
+  for (const title of marksOf("title").slice(1)) {
+    assert(paper.height - title.top < 20, `a leaf begins partway down page ${title.page}`);
+  }
+
+  const sheetPages = pagesOf("sheet");
+  assert.deepEqual(sheetPages, sheetPages.map((_, i) => sheetPages[0] + i));
+  assert.deepEqual(pagesOf("title").slice(-counts.sheet), sheetPages);
+  assert.deepEqual(pagesOf("ruler"), sheetPages);
+
+  // A browser shrinks the whole printout if any part of it is too wide.
+  for (const ruler of marksOf("ruler")) assertLength(ruler.right - ruler.left, 50);
+  for (const sheet of marksOf("sheet")) {
+    assertLength(sheet.right - sheet.left, 180);
+    assertLength(sheet.top - sheet.bottom, 222);
+  }
+
+  // A printer can't reach the paper's very edge.
+  for (const { kind, page, left, bottom, right, top } of marks) {
+    const margin = Math.min(left, bottom, paper.width - right, paper.height - top);
+    assert(margin > 10, `a ${kind} is ${margin} mm from the edge of page ${page}`);
+  }
+}
+
+await withTab(async tab => {
+  for (const { name, design, hasWarning } of cases) {
+    for (const paper of papers) {
+      console.log(`${paper.name}: ${name}`);
+      await tab.open(design);
+
+      // The page's own listener comes first, and has to have drawn the pattern by now.
+      await tab.run(`() => addEventListener("beforeprint", () => window.counts = (${addMarks})())`);
+      const size = { paperWidth: paper.width / mmPerInch, paperHeight: paper.height / mmPerInch };
+      const { data } = await tab.send("Page.printToPDF", size);
+      const marks = readMarks(Buffer.from(data, "base64").toString("latin1"));
+      checkPrintout(marks, await tab.run(() => counts), paper, hasWarning);
+    }
+  }
+});
