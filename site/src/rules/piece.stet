@@ -18,10 +18,14 @@ pub data Piece { row: Row?, seam: Outline, cut: Outline, notches: List<Point>, b
 
 // Returns a piece for each row from the mouth up, and then the cap.
 pub fn pieces(envelope: Envelope) -> List<Piece> {
+  claim result.size == envelope.rows + 1 and result[envelope.rows].row is none
+  claim every row: Row {
+    if row < envelope.rows { result[row].row == row }
+  }
+
   var all = List<Piece>()
   for row, template in templates(envelope) {
-    middle = steps_per_row / 2
-    notches = [template.left[middle].point(), template.right[middle].point()]
+    notches = template.notches().map(spot => spot.point())
     all.push(on_paper(row, template.outline(), notches))
   }
 

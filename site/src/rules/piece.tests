@@ -37,3 +37,52 @@ test "a piece is printed with its top toward the top of the sheet" {
   (bottom_right, top_right) = (lowest.seam[0], lowest.seam[steps_per_row])
   expect top_right.y < bottom_right.y and top_right.x > bottom_right.x
 }
+
+fn length_of(line: [Point]) -> F64 {
+  var length = 0.0
+  for i in 1..line.size { length += (line[i] - line[i - 1]).length() }
+
+  length
+}
+
+// A panel's left and right edges, each from the bottom up. They're found by looking at the paper.
+fn sides_of(piece: Piece) -> (Outline, Outline) {
+  upward = piece.seam.sorted_by(point => -point.y)
+  middle = piece.center().x
+  (upward.filter(point => point.x < middle), upward.filter(point => point.x > middle))
+}
+
+fn length_to_notch(side: [Point], notches: [Point]) -> F64 {
+  notch = side.find_where(point => notches.has(point)) else panic("a side has no notch")
+  length_of(side[..=notch])
+}
+
+test "on paper, edges that join are equally long, and their notches meet" (
+  shape: Shape,
+  height_cm: HeightCm,
+  segments: SegmentCount,
+  rows: RowCount,
+) {
+  envelope = Envelope(shape, height_cm, segments, rows)
+  printed = pieces(envelope)
+  var edge_below = envelope.girth(envelope.mouth().x) / F64(segments)
+  for row in 0..rows {
+    (left, right) = sides_of(printed[row])
+    on_balloon = length_of(envelope.seam[row * steps_per_row..=(row + 1) * steps_per_row])
+    expect length_of(left).is_near(length_of(right), 0.001)
+    expect length_of(left).is_near(on_balloon, 0.01)
+
+    notches = printed[row].notches
+    expect notches.size == 2
+    expect length_to_notch(left, notches).is_near(length_to_notch(right, notches), 0.001)
+
+    expect length_of([left[0], right[0]]).is_near(edge_below, 0.002)
+    edge_below = length_of([left[steps_per_row], right[steps_per_row]])
+  }
+
+  cap = printed[rows].seam
+  expect cap.size == segments
+  for i, corner in cap {
+    expect length_of([corner, cap[(i + 1) % segments]]).is_near(edge_below, 0.002)
+  }
+}

@@ -17,6 +17,15 @@ pub data Template { left: List<Spot>, right: List<Spot> }
 pub fn Template.bottom(self) -> [Spot; 2] { [@left[0], @right[0]] }
 pub fn Template.top(self) -> [Spot; 2] { [@left[steps_per_row], @right[steps_per_row]] }
 
+// The notch in the left edge, and then the one in the right.
+pub fn Template.notches(self) -> [Spot; 2] {
+  // Both are the same number of steps up, so they meet when edges that match are joined.
+  claim any step in 1..steps_per_row { result[0] == @left[step] and result[1] == @right[step] }
+
+  middle = steps_per_row / 2
+  [@left[middle], @right[middle]]
+}
+
 // Two edges match if each step of one is as long as that step of the other. So they have the same
 // length in all, and also as far as any notch.
 spec fn edges_match(one: [Spot], other: [Spot]) -> Bool {
