@@ -1,0 +1,125 @@
+import test_tabs { BoundingBox, BrowserTab, css }
+import vectors { vec2 }
+import ../helpers { open_room }
+import ../rules/balloon { Balloon }
+import ../rules/design { Design }
+import ../rules/piece { pieces }
+import ../rules/shape { Point, Shape }
+import ../rules/sheets { arrange }
+
+with test_tabs
+
+// The first has several templates on a sheet, and the second has several sheets to a template.
+const small = Design { shape: Shape { width: 0, mouth: 100 }, height_cm: 40, segments: 12, rows: 6 }
+const large = Design { shape: Shape { width: 100 }, height_cm: 80, segments: 8, rows: 6 }
+
+fn open_printout(design: Design) -> BrowserTab {
+  tab = open_room(design: design)
+  tab.set_printing(true)
+  tab
+}
+
+// The selector for one template of one sheet. Both are counted from 0.
+fn drawing(sheet: Int, position: Int) -> Text {
+  "[aria-label='Template sheet {sheet + 1}'] > g:nth-child({position + 1})"
+}
+
+fn middle_of(box: BoundingBox) -> Point { vec2(box.x + box.width / 2.0, box.y + box.height / 2.0) }
+fn millimeters(pixels: Point) -> Point { pixels * (25.4 / 96.0) }
+
+fn expect_polygon(tab: BrowserTab, selector: Str, outline: [Point]) {
+  points = tab.attribute(css(selector), "points") else panic("{selector} has no points")
+  numbers = points.replace(",", " ").split(' ').list().filter_map(number => number.to_float())
+  expect numbers.size == 2 * outline.size
+  for i, point in outline {
+    expect (vec2(numbers[2 * i], numbers[2 * i + 1]) - point).length() < 0.01
+  }
+}
+
+test "each template has its own caption, cutting line and seam line" {
+  design = each(small, large)
+  tab = open_printout(design)
+  all = pieces(Balloon(design).envelope)
+  for number, sheet in arrange(all.map(it => it.box)) {
+    for position, placement in sheet.placements {
+      drawn = drawing(number, position)
+      at = placement.piece
+      caption = if at == 6 {
+        "Cap, cut 1"
+      } else {
+        "Row {"ABCDEF"[at..=at]}, cut {design.segments}"
+      }
+
+      expect tab.texts(css("{drawn} .caption")) == [caption]
+      expect_polygon(tab, "{drawn} .cut", all[at].cut)
+      expect_polygon(tab, "{drawn} .seam-line", all[at].seam)
+    }
+  }
+}
+
+test "each template is printed at its place on its sheet" {
+  design = each(small, large)
+  tab = open_printout(design)
+  all = pieces(Balloon(design).envelope)
+  frames = tab.bounding_boxes(css("svg.sheet"))
+  for number, sheet in arrange(all.map(it => it.box)) {
+    corner = vec2(frames[number].x, frames[number].y)
+    for position, placement in sheet.placements {
+      seam = tab.bounding_box(css("{drawing(number, position)} .seam-line"))
+      planned = vec2(F64(placement.x), F64(placement.y)) + all[placement.piece].center()
+      expect (millimeters(middle_of(seam) - corner) - planned).length() < 0.2
+    }
+  }
+}
+
+// How far inside `outer` the left, right, top and bottom of `inner` are, in millimeters.
+fn margins(inner: BoundingBox, outer: BoundingBox) -> [F64; 4] {
+  near = millimeters(vec2(inner.x - outer.x, inner.y - outer.y))
+  far = millimeters(vec2(outer.width - inner.width, outer.height - inner.height)) - near
+  [near.x, far.x, near.y, far.y]
+}
+
+test "no template runs off its sheet or into another, and each keeps its letter when it's cut out" {
+  tab = open_printout(small)
+  frames = tab.bounding_boxes(css("svg.sheet"))
+  cuts = tab.bounding_boxes(css(".cut"))
+  expect cuts.size == 7 and frames.size == 2
+  for i, cut in cuts {
+    expect frames.any(frame => margins(cut, frame).all(margin => margin > -0.2))
+    expect not cuts[..i].any(other => other.overlaps(cut))
+  }
+
+  expect tab.texts(css(".letter")).join("") == "ABCDEF"
+  for row, letter in tab.bounding_boxes(css(".letter")) {
+    expect margins(letter, cuts[row]).all(margin => margin > 5.0)
+  }
+}
+
+test "the printed cutting line is 5 mm outside the seam line" {
+  tab = open_printout(small)
+  cuts = tab.bounding_boxes(css(".cut"))
+  for i, seam in tab.bounding_boxes(css(".seam-line")) {
+    [left, right, top, bottom] = margins(seam, cuts[i])
+    expect top.is_near(5.0, 0.1) and bottom.is_near(5.0, 0.1)
+
+    // A corner reaches farther than an edge does.
+    expect left > 4.9 and right > 4.9
+  }
+}
+
+test "a panel's printed notches are level, and point at its seam line from the allowance" {
+  tab = open_printout(small)
+  all = pieces(Balloon(small).envelope)
+  seams = tab.bounding_boxes(css(".seam-line"))
+  notches = tab.bounding_boxes(css("svg.sheet > g > path"))
+  expect notches.size == 2 * small.rows
+  for row in 0..small.rows {
+    (left, right) = (notches[2 * row], notches[2 * row + 1])
+    expect left.y.is_near(right.y, 0.1)
+    tips = [vec2(left.x + left.width, middle_of(left).y), vec2(right.x, middle_of(right).y)]
+    for side, tip in tips {
+      planned = all[row].notches[side] - all[row].center()
+      expect (millimeters(tip - middle_of(seams[row])) - planned).length() < 0.2
+    }
+  }
+}
