@@ -1,6 +1,9 @@
+import colors
+import palette
 import test_tabs { BrowserTab, css }
 import ../helpers { open_room }
 import ../rules/design { Design }
+import ../rules/grid { Panel }
 import ../rules/layer { Layer }
 import ../rules/level { Span }
 import ../rules/message { Message }
@@ -51,6 +54,68 @@ test "a wide chart is split into blocks that have each segment once" {
   ]
 }
 
+// This uses every tissue, and no two neighbors are alike.
+fn patchwork_tissue(row: Int, segment: Int) -> Tissue {
+  Tissue.all[(5 * row + segment) % Tissue.all.size]
+}
+
+fn patchwork() -> Design {
+  var design = Design { ..sampler, segments: 26 }
+  for row in 0..design.rows {
+    for segment in 0..design.segments {
+      design.patches[Panel { row, segment }] = patchwork_tissue(row, segment)
+    }
+  }
+
+  design
+}
+
+test "each square of the chart has its panel's color, and a symbol that shows on it" {
+  tab = open_pattern(patchwork())
+  for row in 0..6 {
+    for segment in 0..26 {
+      tissue = patchwork_tissue(row, segment)
+      line = "figure:nth-of-type({segment / 13 + 1}) .chart-row:nth-child({6 - row})"
+      square = "{line} rect:nth-of-type({segment % 13 + 1})"
+      expect tab.attribute(css(square), "fill") == "{tissue.hex}"
+      symbol = tab.attribute(css("{square} + text", text: tissue.symbol), "fill")
+        else panic("a symbol has no fill")
+      ink = colors.parse(symbol) else panic("{symbol} isn't a color")
+      expect palette.contrast(ink, tissue.color()) > 3.0
+    }
+  }
+}
+
+test "each square is printed beside its row's letter and above its segment's number" {
+  tab = open_pattern(sampler)
+  tab.set_printing(true)
+  numbers = tab.bounding_boxes(css(".chart-number"))
+  letters = tab.bounding_boxes(css(".chart-row .edge:first-child"))
+  squares = tab.bounding_boxes(css(".chart-row rect"))
+  expect squares.size == 48
+  for i, square in squares {
+    (line, column) = (i / 8, i % 8)
+    (letter, number) = (letters[line], numbers[column])
+    expect square.x < number.x + number.width / 2.0 < square.x + square.width
+    expect square.y < letter.y + letter.height / 2.0 < square.y + square.height
+
+    // So the chart isn't mirrored or upside down, which its text alone wouldn't show.
+    expect column == 0 or square.x > squares[i - 1].x
+    expect line == 0 or square.y > squares[i - 8].y
+  }
+}
+
+test "the cover's key shows each tissue in its own color" {
+  tab = open_pattern(patchwork())
+  for i, tissue in Tissue.all {
+    item = "#key li:nth-child({i + 1})"
+    expect tab.has_text(css(item), tissue.label)
+    style = tab.attribute(css("{item} .symbol"), "style") else panic("a symbol has no style")
+    color = tissue.color()
+    expect style.contains("background-color: rgb({color.red()}, {color.green()}, {color.blue()})")
+  }
+}
+
 test "the cover counts each tissue's panels, and measures the hoops" {
   tab = open_pattern(sampler)
   expect without_spaces(tab.texts(css("#key li"))) == ["●Cherry2", "○Lemon39", "■Navy7"]
@@ -61,6 +126,13 @@ test "the cover counts each tissue's panels, and measures the hoops" {
   // An octagon is 6.123 times its radius round, and these have radii of 13 and 8.06 cm.
   expect tab.has_text(css("#steps"), "79.6 cm round, at the widest point")
   expect tab.has_text(css("#steps"), "over a hoop 49.4 cm round")
+}
+
+test "a chart whose blocks are uneven still has each panel once" {
+  segments = each(25, 49, 71)
+  tab = open_pattern(Design { ..sampler, segments })
+  expect tab.texts(css(".chart-number")) == List.filled_by(segments, i => "{i + 1}")
+  expect tab.count(css(".chart-row rect")) == 6 * segments
 }
 
 test "the pattern follows the design as that shrinks" {
