@@ -1,3 +1,5 @@
+const alphabet = "ABCDEFGHIJKLMNOPQRSTUVWXYZ0123456789!?.,:'-+&♥"
+
 fn picture(text: Str) -> List<Text> {
   columns = spell(text).columns
   List.filled_by(
@@ -16,6 +18,53 @@ test "letters are one column apart, and words are three" {
   ]
 }
 
+test "each letter looks like itself" {
+  expect picture("ABCDEFGHIJKLM") == [
+    "### ##  ### ##  ### ### #### # # ###   # # # #   #   #",
+    "# # # # #   # # #   #   #    # #  #    # # # #   ## ##",
+    "### ##  #   # # ##  ##  # ## ###  #    # ##  #   # # #",
+    "# # # # #   # # #   #   #  # # #  #  # # # # #   #   #",
+    "# # ##  ### ##  ### #   #### # # ### ### # # ### #   #",
+  ]
+  expect picture("NOPQRSTUVWXYZ") == [
+    "#  # ### ### ###  ##  ### ### # # # # #   # # # # # ###",
+    "## # # # # # # #  # # #    #  # # # # #   # # # # #   #",
+    "# ## # # ### # #  ##  ###  #  # # # # # # #  #  ###  # ",
+    "#  # # # #   # #  # #   #  #  # # # # ## ## # #  #  #  ",
+    "#  # ### #   #### # # ###  #  ###  #  #   # # #  #  ###",
+  ]
+}
+
+test "so does each digit and sign" {
+  expect picture("0123456789") == [
+    "###  #  ### ### # # ### ### ### ### ###",
+    "# # ##    #   # # # #   #     # # # # #",
+    "# #  #  ###  ## ### ##  ###   # ### ###",
+    "# #  #  #     #   #   # # #  #  # #   #",
+    "### ### ### ###   # ##  ###  #  ### ###",
+  ]
+  expect picture("!?.,:'-+&♥") == [
+    "# ###        #         #    # # ",
+    "#   #      # #     #  # #  #####",
+    "#  #           ## ###  #   #####",
+    "         # #       #  # ##  ### ",
+    "#  #  # #              ##    #  ",
+  ]
+  expect picture("’") == picture("'")
+}
+
+test "no two characters are drawn alike, apart from O and zero" {
+  characters = unicode.graphemes(alphabet).list()
+  var twins = List<Text>()
+  for i, one in characters {
+    for other in characters[i + 1..] {
+      if picture(one) == picture(other) { twins.push("{one}{other}") }
+    }
+  }
+
+  expect twins == ["O0"]
+}
+
 test "case, accents and extra spaces make no difference" {
   expect spell("  zoë   ❤️ ") == spell("ZOE ♥")
   expect spell("   ") == Spelling {}
@@ -26,7 +75,7 @@ test "a character that the alphabet lacks is reported once, and leaves no gap" {
 }
 
 test "every glyph is a rectangle of five lines" {
-  for character in "ABCDEFGHIJKLMNOPQRSTUVWXYZ0123456789!?.,:'-+&♥".chars {
+  for character in alphabet.chars {
     lines = (glyph(character) else "").split(' ').list()
     expect lines.size == letter_rows and lines.all(line => line.size == lines[0].size)
   }

@@ -25,3 +25,7 @@ pub fn Panel.label(self) -> Text { "{row_letter(@row)}{@segment + 1}" }
 expect Panel { row: 0, segment: 0 }.label() == "A1"
 expect Panel { row: 8, segment: 9 }.label() == "J10"
 expect Panel { row: max_rows - 1, segment: max_segments - 1 }.label() == "Z72"
+
+test "no two rows have the same letter" {
+  expect Set.of(List.filled_by(max_rows, row => row_letter(row))).size == max_rows
+}
