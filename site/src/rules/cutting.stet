@@ -32,6 +32,13 @@ pub fn cutting_list(balloon: Balloon) -> List<Lot> {
   // Nobody cuts a panel in the wrong color or the wrong shape.
   claim every lot in result { is_cut_rightly(lot, balloon) }
 
+  // The printed table tells its lines apart by row and tissue, so no two lots may share both.
+  claim every later in 0..result.size {
+    every earlier in 0..later {
+      result[earlier].row != result[later].row or result[earlier].tissue != result[later].tissue
+    }
+  }
+
   var lots = List<Lot>()
   for row in 0..balloon.envelope.rows {
     for segment in 0..balloon.envelope.segments {
