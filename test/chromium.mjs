@@ -31,20 +31,23 @@ export async function withTab(steps) {
 
   // Chromium has no sandbox for root. It loads nothing here but our own site.
   if (process.getuid?.() === 0) flags.push("--no-sandbox");
-  const stdio = ["ignore", "ignore", "ignore", "pipe", "pipe"];
+  const stdio = ["ignore", "ignore", "pipe", "pipe", "pipe"];
   const browser = spawn(program, flags, { stdio, timeout: longestScriptMs });
-  const ended = once(browser, "exit");
+
+  // Its helpers can outlive it, and write to the profile. This pipe closes once they've all gone.
+  browser.stderr.resume();
+  const ended = once(browser, "close");
+  const send = connect(browser, ended);
   try {
-    const send = connect(browser, ended);
     const { targetId } = await send("Target.createTarget", { url: "about:blank" });
     const { sessionId } = await send("Target.attachToTarget", { targetId, flatten: true });
     const origin = `http://127.0.0.1:${server.address().port}`;
     await steps(new Tab(origin, (method, params) => send(method, params, sessionId)));
   } finally {
-    browser.kill();
+    send("Browser.close").catch(() => {}); // It may be gone before it can answer.
     await ended;
     server.close();
-    rmSync(profile, { recursive: true, force: true, maxRetries: 10 });
+    rmSync(profile, { recursive: true, force: true });
   }
 }
 
@@ -72,6 +75,7 @@ function connect(browser, ended) {
     for (const reply of messages.map(JSON.parse)) waiting.get(reply.id)?.(reply);
   });
 
+  browser.stdio[3].on("error", () => browser.kill());
   const lost = ended.then(() => ({ error: { message: "Chromium has stopped" } }));
   return async (method, params, sessionId) => {
     const id = ++lastId;
