@@ -47,6 +47,17 @@ test "letters near the mouth are spread over more segments, unless compensation 
   expect Balloon(Design { ..low, compensates: false }).lettering.width() == 7
 }
 
+test "a stroke takes as many segments as its rows are narrow, from one to three" {
+  // The balloon's radius is 359 mm. Rows 2 to 7 have 119, 140, 164, 191, 220 and 250, and rows 17
+  // to 21 have 265, 227, 189, 152 and 118.
+  strokes = List.filled_by(20, first_row => {
+    message = Message { words: "HI", level: level.level_of(first_row + 2, 24) }
+    Int(Balloon(Design { rows: 24, message }).stroke)
+  })
+
+  expect strokes == [3, 3, 2, 2, 2, 1, 1, 1, 1, 1, 1, 1, 1, 1, 1, 1, 2, 2, 2, 3]
+}
+
 test "letters are faint on a color like their own, and clear on a banner" {
   message = Message { words: "HI", ink: :magenta }
   expect Balloon(Design { layers: [stripes], message }).has_faint_letters()

@@ -80,6 +80,18 @@ test "diamonds stand on the layer's first row, with the first color at their cen
   ]
 }
 
+test "on rows that are half as wide, a diamond takes more segments" {
+  layer = Layer { motif: :diamonds, tissues: [:cherry, :lemon], repeats: 1 }
+  expect picture(layer, heights: [0.0, 2.0, 4.0, 6.0, 8.0, 10.0]) == [
+    "............",
+    "............",
+    "............",
+    "LL.........L",
+    "CCLL.....LLC",
+    "LL.........L",
+  ]
+}
+
 test "stripes run straight up" {
   layer = Layer { motif: :stripes, tissues: [:teal, :ivory], repeats: 2, thickness: 2 }
   expect picture(layer) == List.filled(6, "TTII..TTII..")
