@@ -117,6 +117,16 @@ function checkPrintout(marks, counts, paper, hasWarning) {
   }
 }
 
+// How each kind of line is drawn, which the instructions go by.
+function lineStyles() {
+  return [".cut", ".seam-line"].map(selector => {
+    const line = document.querySelector(selector);
+    const { stroke, strokeWidth, strokeDasharray } = getComputedStyle(line);
+    if (stroke === "none" || parseFloat(strokeWidth) === 0) return "missing";
+    return strokeDasharray === "none" ? "solid" : "dashed";
+  });
+}
+
 await withTab(async tab => {
   for (const { name, design, hasWarning } of cases) {
     for (const paper of papers) {
@@ -131,4 +141,7 @@ await withTab(async tab => {
       checkPrintout(marks, await tab.run(() => counts), paper, hasWarning);
     }
   }
+
+  await tab.send("Emulation.setEmulatedMedia", { media: "print" });
+  assert.deepEqual(await tab.run(lineStyles), ["solid", "dashed"]);
 });

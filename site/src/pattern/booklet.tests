@@ -2,7 +2,9 @@ import colors
 import palette
 import test_tabs { BrowserTab, css }
 import ../helpers { open_room }
+import ../rules/balloon { Balloon }
 import ../rules/design { Design }
+import ../rules/envelope { steps_per_row }
 import ../rules/grid { Panel }
 import ../rules/layer { Layer }
 import ../rules/level { Span }
@@ -195,6 +197,22 @@ test "the seam lengths that are shown match from row to row" {
   for row in 1..6 {
     expect lines[row][1] == lines[row - 1][2] and lines[row][3] == lines[row][4]
   }
+}
+
+test "the side that is shown for a row is the length of its seam on the balloon" {
+  seam = Balloon(sampler).envelope.seam
+  sides = List.filled_by(6, row => {
+    var length = 0.0
+    for step in row * steps_per_row..(row + 1) * steps_per_row {
+      length += (seam[step + 1] - seam[step]).length()
+    }
+
+    length.to_fixed(1)
+  })
+
+  tab = open_pattern(sampler)
+  expect tab.texts(css(".seams td:nth-child(4)")) == sides
+  expect tab.texts(css(".seams td:nth-child(5)")) == sides
 }
 
 test "there is a template for each row, and one for the cap" {

@@ -123,3 +123,19 @@ test "a panel's printed notches are level, and point at its seam line from the a
     }
   }
 }
+
+test "each panel's arrow is on the crown's side of its letter" {
+  tab = open_printout(small)
+  arrows = tab.bounding_boxes(css(".letter + .arrow"))
+  for row, letter in tab.bounding_boxes(css(".letter")) {
+    expect middle_of(arrows[row]).y < letter.y
+  }
+}
+
+test "sheets that are trimmed to their frames lose none of their template" {
+  tab = open_printout(large)
+  frames = tab.bounding_boxes(css(".frame"))
+  for i, sheet in tab.bounding_boxes(css(".tiling + svg.sheet")) {
+    expect margins(frames[i], sheet).all(margin => margin.abs() < 0.3)
+  }
+}

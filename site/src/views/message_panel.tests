@@ -16,7 +16,9 @@ test "a message that is too wide is flagged, and the offered segments mend it" {
   tab = write("Maria")
   expect verdict(tab)
     == ["Too wide to read. It takes 21 segments, and 20 can be read from one side."]
+  expect tab.is_visible(css(".badge", text: "Too wide"))
   tab.click("Use 52 segments")
+  expect not tab.is_visible(css(".badge", text: "Too wide"))
   expect verdict(tab) == ["It fits. It takes 21 segments, and 21 can be read from one side."]
 }
 
