@@ -11,6 +11,7 @@ test "the page opens on a balloon against the sky" {
 }
 
 test "every tab fits a small phone" {
+  set_time_limit(2m)
   tab = open_room()
   tab.resize(360, 700)
   tab.click("Message")

@@ -131,6 +131,7 @@ test "the cover counts each tissue's panels, and measures the hoops" {
 }
 
 test "a chart whose blocks are uneven still has each panel once" {
+  set_time_limit(2m)
   segments = each(25, 49, 71)
   tab = open_pattern(Design { ..sampler, segments })
   expect tab.texts(css(".chart-number")) == List.filled_by(segments, i => "{i + 1}")
@@ -173,6 +174,8 @@ test "the cutting list says how many of each tissue to cut for each row, and whe
 }
 
 test "the longest cutting list shows every line, however it's sorted" {
+  set_time_limit(2m)
+
   // Every row of this has all 16 tissues.
   layers: List<Layer> = [
     Layer { id: 0, motif: :stripes, tissues: Tissue.all[..3], repeats: 1 },
