@@ -4,10 +4,10 @@ Design a hot-air balloon, watch it come apart into flat panels, and print the pa
 model to hang from the ceiling. It's a web page written in Stet. Stet's pages are experimental, and
 this one has been tried only in Chromium.
 
-    stet run --watch    # serves the page, and prints its address
-    stet prove          # proves the claims
-    stet test           # runs the tests, which need Node 22.15 or later and Chromium
-    stet release        # writes the site to site/dist
+    stet run --watch     # serves the page, and prints its address
+    stet prove           # proves the claims
+    stet test --scripts  # runs the tests, which need Node 22.15 or later and Chromium
+    stet release         # writes the site to site/dist
 
 ## Using it
 
@@ -28,50 +28,77 @@ Ctrl+Shift+Z redoes.
 ## The rules that it keeps
 
 A proof is about calls that return, and none says what's drawn. So page tests read back the chart,
-the lists, the canvas and the size of the printed templates.
+the lists, the canvas and the printed templates. Two scripts in test/ drive the built site in
+Chromium, for what a page test can't see: print_button.mjs watches the call that starts printing,
+and paper.mjs prints to PDFs. They run only with `--scripts`.
 
-**Edges that join have matching lengths** (rules/template.stet).
+**Edges that join have matching lengths** (rules/template.stet and rules/piece.stet).
 - Proved: each panel's right edge is exactly as long as its neighbor's left, step by step, and its
-  top is exactly as long as the bottom of the panel above.
-- Only tested: that those are the lengths that the round balloon needs, that the cap at the crown
-  fits, and that the allowance is 5 mm all round.
+  top is exactly as long as the bottom of the panel above. Its two notches are the same number of
+  steps up. There's one template for each row, and one for the cap.
+- The proof stops before a template is turned into millimeters and put on paper.
+- Only tested: that edges and notches still match there, that those are the lengths that the round
+  balloon needs, that the cap at the crown fits, and that the allowance is 5 mm all round. So is
+  the printout: each template's lines, notches and place, and that every sheet comes out whole and
+  at true size on a page of its own, on A4 and US Letter.
 
 **The cutting list has every panel exactly once** (rules/cutting.stet).
 - Proved: every panel is listed once, nothing else is listed, and each is under its own row and
-  color.
-- Only tested: writing the segments as "1–3, 7", and that the table shows every line.
+  color. No two lines have the same row and color.
+- Only tested: writing the segments as "1–3, 7", the rows' letters, and that the table shows every
+  line.
 
 **A repeat snaps to the nearest count that divides the segments** (rules/repeat.stet and
 rules/layer.stet).
 - Proved: the count divides the segments, no count that does is nearer, and a tie goes to the
-  smaller. Every layer meets itself at the closing seam.
-- Only tested: that a layer draws that many repeats, and what each motif looks like.
+  smaller. Every layer is drawn in repeats of just the width that this count gives, they all look
+  alike, and they meet at the closing seam. A spiral or stripe that's one panel thick crosses a row
+  at most once in each repeat.
+- Only tested: what each motif looks like within a repeat, and so that the eye counts exactly that
+  many. That's tried for each motif that repeats, in one color, with every number of segments and
+  every count that the page offers.
 
-**A message that's too wide to read is flagged before printing** (rules/message.stet and app.stet).
-- Proved: a message counts as too wide exactly when it reaches more than 150° round the balloon, or
-  comes closer than three segments to its next copy. If it isn't too wide, its first copy loses no
-  column. No layer or banner covers a letter. The page starts printing only after its check of the
-  message has passed or the person has said yes to a question, by Stet's experimental model of pages.
-- Only tested: turning text into columns, that the check is of the current message, and the
-  warnings' words.
+**A message that's too wide to read is flagged before printing** (rules/message.stet,
+rules/balloon.stet, printing.stet and app.stet).
+- Proved: a balloon's lettering is the design's message, column for column. It counts as too wide
+  exactly when it reaches more than 150° round the balloon, or comes closer than three segments to
+  its next copy. If it isn't too wide, no copy loses a column. Each copy that fits its share of the
+  balloon is centered there, and only the squares of its letters are inked. Where more segments are
+  offered, they're the fewest that fit all the copies at the present width of stroke.
+- Proved by Stet's experimental model of pages: the page starts printing only after its check of the
+  message has passed or the person has said yes to a question, and after it has turned to the
+  pattern. That check is of the design as it is when the check is made.
+- The proof starts from the columns that rules/font.stet spells.
+- Only tested: turning text into those columns, with a picture of every character. So are the
+  warnings' words, and that Print does print, once and with the whole pattern drawn.
 - The browser's own Print menu can't be stopped for a question, so the warning also heads the
-  pattern's first page.
+  pattern's first page. That's tested in a PDF.
 
 **Each panel has one color, compensating for narrow rows** (rules/balloon.stet and
 rules/narrowing.stet).
-- Proved: there's one color for each row of each segment.
+- Proved: there's one color for each row of each segment. It's the first of these that the panel
+  has: painting by hand, a letter's ink, the banner, each layer from the top down, and the base. A
+  layer gives only its own tissues, on its own rows. The banner has the letters' rows, and one more
+  above and below. The switch decides which row heights the layers are given, and with it off, no
+  letter is spread.
+- The proof stops at which panels a motif picks, and at working out those heights.
 - Only tested: the compensation. Slanting patterns are laid out on a Mercator map of the balloon, so
   they keep their angle as nearly as whole panels can. Letters on narrow rows spread over two or
-  three times the segments. A switch turns both off.
+  three times the segments. That the chart and the canvas show each panel's color is only tested too.
 
-Nobody has yet glued a model together from this pattern.
+**Checked at run time:** a saved design or a link that breaks a limit is refused as it's read. A
+length or a slant that isn't a finite number panics as it's rounded, and no proof rules that out.
+Tests on generated designs haven't met one.
+
+Nobody has yet glued a model together from this pattern, or sent it to a real printer.
 
 ## Choices that the brief left open
 
 - Rows are shorter where the balloon is narrow. They're lettered from the mouth, without I and O.
 - A layer remembers the repeat that was asked for, and snaps again when the segments change. The
   number of copies of a message snaps too.
-- Accents are dropped. A character that the alphabet lacks is left out, and the page says so.
+- Accents are dropped. A character that the alphabet lacks is left out, and the page says so. A zero
+  is drawn as an O, and no other two characters of the alphabet look alike.
 - A message that's too wide can still be printed, and loses its end if there's no room for that.
 - A panel that was painted by hand keeps its row and segment when their numbers change. Painting
   needs a pointer.
