@@ -127,6 +127,12 @@ function lineStyles() {
   });
 }
 
+// All that a printout draws, without its date or its tags for screen readers.
+async function printedInk(tab) {
+  const { data } = await tab.send("Page.printToPDF", { generateTaggedPDF: false });
+  return Buffer.from(data, "base64").toString("latin1").match(/\bstream\n.*?\nendstream/gs).join("");
+}
+
 await withTab(async tab => {
   for (const { name, design, hasWarning } of cases) {
     for (const paper of papers) {
@@ -141,6 +147,15 @@ await withTab(async tab => {
       checkPrintout(marks, await tab.run(() => counts), paper, hasWarning);
     }
   }
+
+  // A second Ctrl+P goes to the browser, since the page hears no keys while its question is open.
+  await tab.open({ segments: 12, rows: 6, height_cm: 50, message: { words: "HI" } });
+  await tab.click("Pattern");
+  const pattern = await printedInk(tab);
+  assert((await printedInk(tab)) === pattern, "two printouts of one pattern differ");
+  await tab.click("Print");
+  await tab.until(() => document.querySelector("dialog[open]") !== null);
+  assert((await printedInk(tab)) === pattern, "an open question changes the printout");
 
   await tab.send("Emulation.setEmulatedMedia", { media: "print" });
   assert.deepEqual(await tab.run(lineStyles), ["solid", "dashed"]);
