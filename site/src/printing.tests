@@ -1,4 +1,4 @@
-import test_tabs { css }
+import test_tabs { BrowserTab, css, wait }
 import ./helpers { open_room }
 import ./rules/design { Design }
 import ./rules/message { Message }
@@ -45,6 +45,48 @@ test "the browser's own command prints the pattern and its warning, and no contr
   tab.set_printing(true)
   expect tab.has_text(css("#too-wide"), "The message is too wide to read.")
   expect not (tab.is_visible("Undo") or tab.is_visible("Segments") or tab.is_visible("Aloft"))
+}
+
+// All that the page can put on top of itself.
+type Overlay = print_question | link_question | menu | tissue_box | tooltip | toast | failed_save
+
+fn bring_up(tab: BrowserTab, overlay: Overlay) {
+  match overlay {
+    :print_question => tab.click("Print")
+    :link_question => tab.visit("/#balloon={plain.to_code()}")
+    :menu => tab.click("Add a layer")
+    :tissue_box => tab.click("Base tissue: Ivory")
+    :tooltip => tab.hover("Paint panels")
+    :toast => tab.click("Copy link")
+    :failed_save => {
+      tab.set_storage_full(true)
+      tab.click("Compensate for narrow rows")
+      tab.click("Undo")
+    }
+  }
+
+  wait(1s)
+}
+
+fn printout(tab: BrowserTab) -> Text {
+  tab.set_printing(true)
+  printed = tab.screen()
+  tab.set_printing(false)
+
+  // Paper shows neither the address, on the first line, nor that a question disables the buttons.
+  printed.lines()[1..].join("\n").replace(", disabled]", "]")
+}
+
+test "the printout is just the pattern, whatever is open on the page" {
+  set_time_limit(5m)
+  tab = open_room(design: wordy)
+  pattern = printout(tab)
+  tab.click("Aloft")
+  tab.click("Colors")
+  bare_page = tab.screen()
+  bring_up(tab, Overlay.all[each(0..Overlay.all.size)])
+  expect tab.screen() != bare_page
+  expect printout(tab) == pattern
 }
 
 test "templates print at true size, even from a phone" {
