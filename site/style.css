@@ -54,6 +54,9 @@
 @media print {
   .room, .workbench { display: block; height: auto; background: none }
   .masthead, .drawer, .toasts, .floating-panel { display: none }
+
+  /* Stet's look would print an open question in place of the pattern. */
+  .room dialog[open] { display: none }
 }
 
 @media screen and (max-width: 52rem) and (orientation: portrait) {

@@ -10,7 +10,6 @@ function recordPrintouts() {
     squares: document.querySelectorAll(".chart-row rect").length,
     templates: new Set([...document.querySelectorAll(".caption")].map(it => it.textContent)).size,
     hasWarning: document.querySelector("#too-wide") !== null,
-    // An open dialog would be printed in place of the page.
     hasDialog: document.querySelector("dialog[open]") !== null,
   });
 }
