@@ -11,3 +11,12 @@ test "an example replaces the design, and one undo brings that back" with test_t
   tab.click("Undo")
   expect tab.texts(css("#summary")) == ["A tissue model of 480 panels, 80 cm tall and 72 cm wide"]
 }
+
+test "a design isn't lost by picking an example and then leaving" with test_tabs {
+  tab = open_room()
+  tab.type("Rows", "10")
+  tab.click("Gallery")
+  tab.click("First flight")
+  tab.reload()
+  expect tab.value("Rows") == "10"
+}
