@@ -1,4 +1,10 @@
-import test_tabs { css, open_blank_tab, open_tab }
+import json
+import test_tabs { BrowserTab, css, open_blank_tab, open_tab }
+import ./helpers { open_room }
+import ./rules/grid { Panel }
+import ./rules/layer { Layer }
+import ./rules/message { Message }
+import ./rules/shape { Shape }
 
 with test_tabs
 
@@ -53,4 +59,59 @@ test "a saved design that breaks the limits is set aside" {
   tab.store(:local, "design", `{"segments":0}`)
   tab.visit("/")
   expect tab.value("Segments") == "48"
+}
+
+// Each of its parts is unlike that of any example.
+const own_work = Design {
+  shape: Shape { width: 1 },
+  height_cm: 31,
+  segments: 9,
+  rows: 7,
+  layers: [Layer { motif: :stripes, tissues: [:silver] }],
+  message: Message { words: "HI" },
+  patches: Map.of([Panel { row: 0, segment: 0 }], panel => (panel, :rose)),
+}
+
+fn parts_changed(tab: BrowserTab) -> Int {
+  kept = json.decode<Design>(tab.stored(:local, "design") else panic("nothing is saved"))
+  [
+    kept.shape == own_work.shape,
+    (kept.height_cm, kept.segments, kept.rows)
+      == (own_work.height_cm, own_work.segments, own_work.rows),
+    kept.layers == own_work.layers,
+    kept.message == own_work.message,
+    kept.patches == own_work.patches,
+  ].count(is_same => not is_same)
+}
+
+// The names of the buttons that aren't chosen or disabled. A screen has each in brackets, and adds
+// its text after a colon if that's different.
+fn buttons(tab: BrowserTab) -> List<Text> {
+  var names = List<Text>()
+  for rest in tab.screen().split('[').list()[1..] {
+    shown = rest.cut(']').0
+    if shown.ends_with(", on") or shown.ends_with(", disabled") { continue }
+    names.push(if tab.is_visible(shown) { shown } else { shown.cut_last(':').0 })
+  }
+
+  names
+}
+
+test "no press of any button saves over more than one part of a person's design" {
+  set_time_limit(5m)
+  part = each("Shape", "Colors", "Message", "Gallery")
+  tab = open_room(design: own_work)
+  tab.set_reduced_motion(true)
+  tab.reload()
+  tab.click(css("[role=tab]", showing: part))
+  labels = buttons(tab)
+  expect labels.size > 10
+  for label in labels {
+    tab.click(label)
+    expect parts_changed(tab) <= 1
+    tab.press("escape")
+    if tab.is_enabled("Undo") { tab.click("Undo") }
+    tab.click("Aloft")
+    tab.click(css("[role=tab]", showing: part))
+  }
 }
