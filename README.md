@@ -102,8 +102,8 @@ Nobody has yet glued a model together from this pattern, or sent it to a real pr
 - A message that's too wide can still be printed, and loses its end if there's no room for that.
 - A panel that was painted by hand keeps its row and segment when their numbers change. Painting
   needs a pointer.
-- A link asks before it replaces a design of your own. Tabs share one design, and a change in one
-  clears the others' Undo.
+- One design is saved, so a link or the Gallery asks before it replaces a design of your own. Undo
+  has 200 steps, and isn't saved. Tabs share the design, and a change in one clears the others' Undo.
 
 ## The code
 

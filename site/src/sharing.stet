@@ -1,10 +1,9 @@
 // A link holds a whole design, after its #.
 import browser
 import router
-import widgets/dialog
 import widgets/toasts
+import ./opening { open_balloon }
 import ./rules/design { Design }
-import ./rules/gallery
 import ./studio
 
 const prefix = "balloon="
@@ -26,22 +25,11 @@ task open_link {
   fragment = router.fragment()
   code = fragment.strip_prefix(prefix) else return
   if Design.from_code(code) is some(shared) {
-    if await may_replace_with(shared) { studio.revise(it => it = copy shared) }
+    await open_balloon(shared, "the balloon from this link")
   } else {
     toasts.show("That link is damaged, so its balloon can't be opened.", kind: :error)
   }
 
   // If the link stayed in the address, a reload would open it over any changes.
   router.replace("/")
-}
-
-fn may_replace_with(shared: Design) -> Bool {
-  current = studio.design
-  if current == shared or gallery.examples.any(example => example.design == current) { return true }
-  await dialog.confirm(
-    "Open the balloon from this link?",
-    detail: "It replaces the one that you've been designing. Undo brings yours back until you leave the page.",
-    accept: "Open it",
-    decline: "Keep mine",
-  )
 }

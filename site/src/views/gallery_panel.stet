@@ -1,4 +1,5 @@
 // Finished designs to start from.
+import ../opening { open_balloon }
 import ../rules/balloon { Balloon }
 import ../rules/gallery { Example }
 import ../studio
@@ -6,9 +7,7 @@ import ./portrait { Portrait }
 
 pub view GalleryPanel() {
   <h2>"Start from a balloon"</h2>
-  <p class="hint">
-    "Pick one, and then give it your own shape, colors and message. Undo brings back the one that you had."
-  </p>
+  <p class="hint">"Pick one, and then give it your own shape, colors and message."</p>
   <div class="examples">
     for example in gallery.examples { <Choice example={example}/> }
   </div>
@@ -21,7 +20,7 @@ view Choice(example: Example) {
     class="plain"
     aria-label={example.name}
     aria-pressed={studio.design == example.design}
-    on.click={studio.revise(design => design = copy example.design)}
+    on.click={await open_balloon(example.design, example.name)}
   >
     <Portrait balloon={@balloon} pixels={224}/>
     <strong>{example.name}</strong>
