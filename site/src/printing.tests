@@ -110,3 +110,15 @@ test "each row's template is as wide as its seam lengths say, and the ruler is t
   for row in 0..3 { expect -0.1 < widths[row] - tops[row] < 0.4 }
   expect (tab.bounding_boxes(css(".ruler svg"))[0].width * 25.4 / 96.0).is_near(50.0, 0.05)
 }
+
+test "every warning says so when a message loses its end" {
+  // Two copies of this come out as CHRISTCHRIST.
+  message = Message { words: "CHRISTINE", copies: 2 }
+  tab = open_room(design: Design { ..plain, segments: 48, message })
+  tab.click(css("[role=tab]", showing: "Message"))
+  expect tab.has_text(css("#verdict"), "Its end is cut off after 24 segments")
+  tab.click("Print")
+  expect tab.has_text(css("dialog"), "Its end is cut off after 24 segments")
+  tab.click("Print anyway")
+  expect tab.has_text(css("#too-wide"), "Its end is cut off after 24 segments")
+}
