@@ -1,5 +1,7 @@
 import test_tabs { BrowserTab, css }
 import ../helpers { open_room }
+import ../rules/balloon { Balloon }
+import ../rules/design { Design }
 
 with test_tabs
 
@@ -61,4 +63,25 @@ test "a typed word is undone all at once" {
   tab = write("UP")
   tab.click("Undo")
   expect tab.value("Your message") == "SOAR" and tab.is_disabled("Undo")
+}
+
+type LetterCount = Int where 0 <= it <= 20
+
+test "the warning says that the end is cut off just when the balloon lacks some of the ink" (
+  design: Design,
+  letters: LetterCount,
+) {
+  message = Message {
+    ..design.message,
+    words: "N-WE".repeat(5)[..letters],
+    ink: :navy,
+    banner: none,
+  }
+
+  made = Balloon(Design { ..design, base: :ivory, layers: [], patches: Map(), message })
+  squares = font.spell(message.words).columns.sum(column => column.count(is_ink => is_ink))
+  inked = made.tissues.sum(row => row.count(tissue => tissue == :navy))
+  is_whole = inked == squares * made.stroke * made.lettering.copies()
+  expect describe_width(made.lettering).contains("cut off") == not is_whole
+  expect is_whole or made.lettering.is_too_wide()
 }
