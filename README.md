@@ -62,9 +62,10 @@ rules/layer.stet).
 rules/balloon.stet, printing.stet and app.stet).
 - Proved: a balloon's lettering is the design's message, column for column. It counts as too wide
   exactly when it reaches more than 150° round the balloon, or comes closer than three segments to
-  its next copy. If it isn't too wide, no copy loses a column. Each copy that fits its share of the
-  balloon is centered there, and only the squares of its letters are inked. Where more segments are
-  offered, they're the fewest that fit all the copies at the present width of stroke.
+  its next copy. No copy loses a column unless the message counts as cut off, and then it's too
+  wide as well. Each copy that fits its share of the balloon is centered there, and only the squares
+  of its letters are inked. Where more segments are offered, they're the fewest that fit all the
+  copies at the present width of stroke.
 - Proved by Stet's experimental model of pages: the page starts printing only after its check of the
   message has passed or the person has said yes to a question, and after it has turned to the
   pattern. That check is of the design as it is when the check is made.
@@ -100,6 +101,7 @@ Nobody has yet glued a model together from this pattern, or sent it to a real pr
 - Accents are dropped. A character that the alphabet lacks is left out, and the page says so. A zero
   is drawn as an O, and no other two characters of the alphabet look alike.
 - A message that's too wide can still be printed, and loses its end if there's no room for that.
+  The warnings then say so.
 - A panel that was painted by hand keeps its row and segment when their numbers change. Painting
   needs a pointer.
 - One design is saved, so a link or the Gallery asks before it replaces a design of your own. Undo

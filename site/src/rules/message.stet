@@ -92,7 +92,15 @@ pub fn Lettering.is_too_wide(self) -> Bool {
   @width() > @room()
 }
 
-// The segment where the first copy begins. One that's wider than its period loses its end.
+// A copy that's wider than its period loses its end.
+pub fn Lettering.is_cut_off(self) -> Bool {
+  // So nobody prints such a message with no warning.
+  claim if result { @is_too_wide() }
+
+  @width() > @period
+}
+
+// The segment where the first copy begins.
 pub fn Lettering.start(self) -> Size {
   spec right_margin = @period - result - @columns.size
   claim if @columns.size <= @period { result <= right_margin <= result + 1 } else { result == 0 }
@@ -115,9 +123,9 @@ pub fn Lettering.has_ink(self, row: Row, segment: Size) -> Bool {
   column.get(row - @first_row) else false
 }
 
-// Nobody prints a message with a piece missing from any copy, and no warning.
-pub proof fn is_whole_unless_flagged(lettering: Lettering, copy_number: Size, x: Size) {
-  require not lettering.is_too_wide(), copy_number < lettering.copies(), x < lettering.columns.size
+// No piece is missing from any copy, unless the message is said to be cut off.
+pub proof fn is_whole_unless_cut_off(lettering: Lettering, copy_number: Size, x: Size) {
+  require not lettering.is_cut_off(), copy_number < lettering.copies(), x < lettering.columns.size
 
   spec segment = segment_of(lettering, copy_number, x)
   claim 0 <= segment < lettering.segments

@@ -14,11 +14,14 @@ live lettering: Lettering = studio.balloon.lettering
 
 pub fn describe_width(placed: Lettering) -> Text {
   taken = "It takes {placed.width().with_noun("segment", "segments")}"
-  if placed.is_limited_by_copies() {
+  room = if placed.is_limited_by_copies() {
     "{taken}, and each of {placed.copies()} copies has room for {placed.room()}."
   } else {
     "{taken}, and {placed.room()} can be read from one side."
   }
+
+  if not placed.is_cut_off() { return room }
+  "{room} Its end is cut off after {placed.period} segments, where it begins again."
 }
 
 pub view MessagePanel() {
