@@ -141,6 +141,19 @@ test "a painted panel that is resized away isn't counted, but comes back" {
   expect tab.count(css("#patches")) == 0
 }
 
+test "clearing the painted panels spares one that wasn't counted" {
+  var design = striped
+  design.patches[Panel { row: 0, segment: 8 }] = :black
+  design.patches[Panel { row: 0, segment: 9 }] = :black
+  tab = open_room(design: design)
+  tab.click("Colors")
+  tab.click("Clear them")
+  tab.click("Shape")
+  tab.type("Segments", "10")
+  tab.click("Pattern")
+  expect tab.texts(css(".cutting tr", showing: "Black")) == ["× Black A 1 10"]
+}
+
 test "a stroke ends if the picture is put away in the middle of it" {
   tab = open_room(design: striped)
   tab.click("Colors")
