@@ -48,6 +48,19 @@ table starting_layer(motif: Motif) -> Layer {
   :bands    => Layer { motif, tissues: [:ivory], gap: 2 }
 }
 
+pub fn Design.clear_painting(edit self) {
+  // The balloon is left with no painting, and none that's out of sight is lost.
+  claim every panel: Panel {
+    if panel.row < @rows and panel.segment < @segments {
+      not @patches.has(panel)
+    } else {
+      @patches.get(panel) == (old @patches).get(panel)
+    }
+  }
+
+  @patches = Map()
+}
+
 // The design as text that can go in a link.
 pub fn Design.to_code(self) -> Text { codec.base64_url(json.encode(self)) }
 

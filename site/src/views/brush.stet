@@ -52,7 +52,7 @@ pub view PatchCount() {
   } else {
     <div class="row">
       <span id="patches">"{@count.with_noun("panel is", "panels are")} painted by hand."</span>
-      <button class="small end" on.click={studio.revise(design => design.patches = Map())}>
+      <button class="small end" on.click={studio.revise(design => design.clear_painting())}>
         "Clear them"
       </button>
     </div>
