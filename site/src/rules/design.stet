@@ -58,7 +58,8 @@ pub fn Design.clear_painting(edit self) {
     }
   }
 
-  @patches = Map()
+  (rows, segments) = (@rows, @segments)
+  @patches.retain((panel, _) => panel.row >= rows or panel.segment >= segments)
 }
 
 // The design as text that can go in a link.
