@@ -166,3 +166,13 @@ test "a stroke ends if the picture is put away in the middle of it" {
   tab.point_at(css("#stage"), 590.0, 210.0)
   expect tab.texts(css("#patches")) == ["1 panel is painted by hand."]
 }
+
+test "a panel can be painted with only a keyboard" {
+  tab = open_still()
+  tab.press_in("Paint panels", "enter")
+  tab.press_in("Brush: Lemon", "enter")
+  tab.press_in("Violet", "enter")
+  for key in ["up", "down", "right", "enter"] { tab.press_in(css("#stage"), key) }
+  tab.click("Pattern")
+  expect tab.texts(css(".cutting tr", showing: "Violet")) == ["★ Violet C 1 6"]
+}
