@@ -1,3 +1,4 @@
+import json
 import test_tabs { BrowserTab, TestColor, css, wait }
 import ../helpers { open_room }
 import ../rules/design { Design }
@@ -175,4 +176,38 @@ test "a panel can be painted with only a keyboard" {
   for key in ["up", "down", "right", "enter"] { tab.press_in(css("#stage"), key) }
   tab.click("Pattern")
   expect tab.texts(css(".cutting tr", showing: "Violet")) == ["★ Violet C 1 6"]
+}
+
+test "in every view, the keys reach each panel, and paint or erase just that one" {
+  set_time_limit(5m)
+  tab = open_still()
+  tab.click("Colors")
+  tab.click(each("Aloft", "Night glow", "Laid flat"))
+  wait(3s)
+  tab.press_in("Paint panels", "enter")
+
+  // The first key finds D5, in front. Then they go round each row, from the mouth up.
+  for _ in 0..6 { tab.press("down") }
+  for row in 0..6 {
+    for step in 0..9 {
+      label = "{"ABCDEF"[row..=row]}{(4 + step) % 9 + 1}"
+      expect tab.texts(css("#tag"))[0].starts_with("{label},")
+      if step == row { tab.press("enter") }
+      tab.press("right")
+    }
+
+    tab.press("up")
+  }
+
+  tab.press_in("Erase painting", "enter")
+  for key in ["down", "left", "left", "left", "left", "left", "space"] { tab.press(key) }
+  expect painted_panels(tab) == ["A5", "B6", "C7", "D8", "F1"]
+  tab.press("ctrl+z")
+  tab.press("ctrl+z")
+  expect painted_panels(tab) == ["A5", "B6", "C7", "D8", "E9"]
+}
+
+fn painted_panels(tab: BrowserTab) -> List<Text> {
+  kept = json.decode<Design>(tab.stored(:local, "design") else panic("nothing is saved"))
+  kept.patches.keys().map(panel => panel.label()).sorted()
 }
