@@ -14,7 +14,7 @@ this one has been tried only in Chromium.
 - **Shape.** Pull the pins on the outline, and choose 8 to 72 segments, 6 to 24 rows and a height of
   30 to 150 cm. Or start from the **Gallery**, where First flight is the easiest to make.
 - **Colors.** Pile up to eight layers of spirals, chevrons, diamonds, stripes, checks and bands. The
-  brush paints single panels over everything else.
+  brush paints single panels over everything else, by the pointer or by the arrow keys and Enter.
 - **Message.** Each square of a letter is one panel, so 48 segments hold about five letters.
 - Look at it **Aloft**, in a **Night glow** or **Laid flat**. Drag to turn it, and point at a panel
   to measure it.
@@ -102,8 +102,8 @@ Nobody has yet glued a model together from this pattern, or sent it to a real pr
   is drawn as an O, and no other two characters of the alphabet look alike.
 - A message that's too wide can still be printed, and loses its end if there's no room for that.
   The warnings then say so.
-- A panel that was painted by hand keeps its row and segment when their numbers change. Painting
-  needs a pointer.
+- A panel that was painted by hand keeps its row and segment when their numbers change. While it's
+  off the balloon, it isn't counted or cleared.
 - One design is saved, so a link or the Gallery asks before it replaces a design of your own. Undo
   has 200 steps, and isn't saved. Tabs share the design, and a change in one clears the others' Undo.
 

@@ -50,7 +50,7 @@ pub fn paint_panels(pen: Pen, figure: Figure, balloon: Balloon, light: Light, si
 }
 
 pub fn outline_panel(pen: Pen, figure: Figure, panel: Panel) {
-  face = figure.faces.last_where(face => face.panel == panel) else return
+  face = figure.faces.last_where(face => face.is_outside and face.panel == panel) else return
   trace_face(pen, face)
   for (color, width) in [("#1c1420", 4.0), ("white", 2.0)] {
     pen.stroke_style = color

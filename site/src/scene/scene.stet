@@ -1,6 +1,7 @@
 // How the balloon is being looked at, and how that changes with time.
 import vectors { vec2 }
 import ../rules/balloon { Balloon }
+import ../rules/grid { Segment }
 import ../rules/shape { Point }
 import ./pose { Figure, Pose, ease }
 
@@ -63,13 +64,27 @@ pub fn Scene.turn_by(edit self, turns: F64) {
   @motion = :still
 }
 
+// How far round the balloon the viewer stands, from 0 to 1.
+fn Scene.front(self, balloon: Balloon) -> F64 {
+  message_middle = 0.5 / F64(balloon.lettering.copies())
+  (message_middle + @turn).floor_mod(1.0)
+}
+
+pub fn Scene.front_segment(self, balloon: Balloon) -> Segment {
+  segments = balloon.envelope.segments
+  (@front(balloon) * F64(segments)).floor().to_int_clamped(0, segments - 1)
+}
+
+pub fn Scene.bring_to_front(edit self, balloon: Balloon, segment: Segment) {
+  @turn_by((F64(segment) + 0.5) / F64(balloon.envelope.segments) - @front(balloon))
+}
+
 // Aloft, the balloon leaves room for its basket.
 pub fn Scene.figure(self, balloon: Balloon) -> Figure {
-  message_middle = 0.5 / F64(balloon.lettering.copies())
   bob = 0.008 * (@seconds * 0.7).sin()
   landed = ease(0.0, 1.0, @flatness)
   Pose {
-    front: (message_middle + @turn).floor_mod(1.0),
+    front: @front(balloon),
     flatness: @flatness,
     center: @size.times(vec2(0.5, 0.45 + bob).mix(vec2(0.508, 0.5), landed)),
     size: @size.times(vec2(0.86, 0.68).mix(vec2(0.92, 0.72), landed)),

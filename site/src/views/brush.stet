@@ -25,7 +25,12 @@ pub fn apply(panels: [Panel]) {
   })
 }
 
-pub view BrushTools() {
+pub view BrushTools(on.pick_up) {
+  fn toggle(choice: Tool) {
+    @tool = if @tool == choice { none } else { choice }
+    if @tool is not none { on.pick_up() }
+  }
+
   if @tool == :paint {
     <TissuePicker name="Brush" chosen={@tissue} on.pick={@tissue = value}/>
   }
@@ -35,7 +40,7 @@ pub view BrushTools() {
       aria-label={choice.label}
       data-tip={choice.label}
       aria-pressed={@tool == choice}
-      on.click={@tool = if @tool == choice { none } else { choice }}
+      on.click={toggle(choice)}
     >
       <Icon name={if choice == :paint { icons.paintbrush } else { icons.eraser }}/>
     </button>

@@ -16,6 +16,10 @@ canvas { position: absolute; inset: 0; width: 100%; height: 100%; outline-offset
 }
 #tag strong { display: block }
 
+@media (pointer: coarse) {
+  .keys { display: none }
+}
+
 .tools { position: absolute; inset: auto 0.9rem 0.9rem auto; display: flex; align-items: center; gap: 0.4rem }
 .tools :global(> button:not(.plain)) { background: var(--linen) }
 .tools :global(> button.icon[aria-pressed=true]) { background: var(--primary); color: var(--primary-foreground) }

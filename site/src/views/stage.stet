@@ -20,6 +20,19 @@ var scene = Scene { motion: if avoids_motion() { :still } else { :drifting } }
 var pointer: Point? = none
 var pointed_panel: Panel? = none
 
+// The panel that the arrow keys last reached. It counts only while a brush is held.
+var cursor: Panel? = none
+
+live keyed_panel: Panel? = if brush.tool is not none
+    and @cursor is some(at)
+    and studio.balloon.has(at) {
+  at
+} else {
+  none
+}
+
+live marked_panel: Panel? = @keyed_panel else @pointed_panel
+
 // The id of the pointer that went down last, until it lifts. Any other is ignored meanwhile.
 var dragger: Int? = none
 
@@ -31,10 +44,10 @@ fn avoids_motion() -> Bool { Window.matches_media("(prefers-reduced-motion: redu
 // Paints each frame that differs from the one before.
 fn animate(canvas: HTMLCanvasElement) {
   var last_frame = await Window.next_frame()
-  var painted: (Scene, Design, Point?)? = none
+  var painted: (Scene, Design, Point?, Panel?)? = none
   loop {
     @scene.size = size_of(canvas)
-    wanted = (@scene, studio.design, @pointer)
+    wanted = (@scene, studio.design, @pointer, @keyed_panel)
     if painted != wanted { paint(canvas) }
     painted = wanted
 
@@ -50,7 +63,7 @@ fn paint(canvas: HTMLCanvasElement) {
   figure = @scene.figure(studio.balloon)
   paint_scene(pen, @scene, figure, studio.balloon)
   @pointed_panel = if @pointer is some(at) { figure.panel_at(at) } else { none }
-  if @pointed_panel is some(panel) { outline_panel(pen, figure, panel) }
+  if @marked_panel is some(panel) { outline_panel(pen, figure, panel) }
 }
 
 fn press(event: PointerEvent) {
@@ -63,6 +76,7 @@ fn press(event: PointerEvent) {
 
 fn follow(event: PointerEvent) {
   if @dragger is some(id) and id != event.id { return }
+  @cursor = none
   to = vec2(event.x, event.y)
   from = replace(edit @pointer, to) else to
   if @dragger is none { return }
@@ -81,9 +95,33 @@ fn release(event: PointerEvent) {
   studio.settle()
 }
 
-pub view Stage() {
-  live one_segment = 1.0 / F64(studio.design.segments)
+// With a brush, the arrow keys go from panel to panel, beginning with the one in front.
+fn press_arrow(right: Int, up: Int) {
+  (rows, segments) = (studio.design.rows, studio.design.segments)
+  if brush.tool is none {
+    if right != 0 { @scene.turn_by(-F64(right) / F64(segments)) }
+    return
+  }
 
+  next = if @keyed_panel is some(Panel { row, segment }) {
+    Panel { row: (row + up).clamp(0, rows - 1), segment: (segment + right).floor_mod(segments) }
+  } else {
+    Panel { row: rows / 2, segment: @scene.front_segment(studio.balloon) }
+  }
+
+  @cursor = next
+  @scene.bring_to_front(studio.balloon, next.segment)
+}
+
+fn dab() {
+  panel = @keyed_panel else return
+  @scene.bring_to_front(studio.balloon, panel.segment)
+  studio.settle()
+  brush.apply([panel])
+  studio.settle()
+}
+
+pub view Stage() {
   // A canvas that was removed in the middle of a drag never heard the pointer lift.
   task forget_old_drag {
     @dragger = none
@@ -97,7 +135,9 @@ pub view Stage() {
     role="img"
     tabindex="0"
     aria-label={
-      if @sight == :flat {
+      if brush.tool is not none {
+        "Your balloon. The arrow keys choose a panel, and Enter paints or erases it."
+      } else if @sight == :flat {
         "Every panel, laid flat"
       } else {
         "Your balloon. The arrow keys turn it."
@@ -109,12 +149,16 @@ pub view Stage() {
     on.pointerup={release(event)}
     on.pointercancel={release(event)}
     on.pointerleave={@pointer = none}
-    on.keydown.left={@scene.turn_by(@one_segment)}
-    on.keydown.right={@scene.turn_by(-@one_segment)}
+    on.keydown.left={press_arrow(-1, 0)}
+    on.keydown.right={press_arrow(1, 0)}
+    on.keydown.up.prevent={press_arrow(0, 1)}
+    on.keydown.down.prevent={press_arrow(0, -1)}
+    on.keydown.enter={dab()}
+    on.keydown.space.prevent={dab()}
   ></canvas>
   <Tag/>
   <div class="tools">
-    <BrushTools/>
+    <BrushTools on.pick_up={Window.focus("stage")}/>
     if @sight != :flat { <PlayButton/> }
   </div>
 }
@@ -122,8 +166,8 @@ pub view Stage() {
 view Tag() {
   live flat = templates(studio.balloon.envelope)
 
-  <p id="tag">
-    if @pointed_panel is some(panel) and studio.balloon.has(panel) {
+  <p id="tag" aria-live={if @keyed_panel is none { "off" } else { "polite" }}>
+    if @marked_panel is some(panel) and studio.balloon.has(panel) {
       tissue = studio.balloon.tissue_of(panel)
       template = @flat[panel.row]
       <strong><Swatch tissue={tissue}/>" {panel.label()}, {tissue.label}"</strong>
@@ -132,6 +176,7 @@ view Tag() {
       "sides {edge_length(template.left).to_fixed(0)} mm"
     } else if brush.tool is some(tool) {
       {tool.hint}
+      <span class="keys">", or use the arrow keys and Enter"</span>
     } else if @sight == :flat {
       "Point at a panel to measure it"
     } else {

@@ -211,3 +211,20 @@ fn painted_panels(tab: BrowserTab) -> List<Text> {
   kept = json.decode<Design>(tab.stored(:local, "design") else panic("nothing is saved"))
   kept.patches.keys().map(panel => panel.label()).sorted()
 }
+
+test "the balloon turns to follow the keys, and the pointer takes over when it moves" {
+  tab = open_still()
+  tab.click("Paint panels")
+  for _ in 0..4 { tab.press("right") }
+  expect tag_at(tab, 444.0, 320.0).starts_with("C8")
+}
+
+test "the keys paint nothing once their panel has been resized away" {
+  tab = open_still()
+  tab.click("Paint panels")
+  for _ in 0..5 { tab.press("right") }
+  expect tab.texts(css("#tag"))[0].starts_with("D9")
+  tab.type("Segments", "8")
+  tab.press_in(css("#stage"), "enter")
+  expect painted_panels(tab) == []
+}
