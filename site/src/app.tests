@@ -22,6 +22,16 @@ test "every tab fits a small phone" {
   }
 }
 
+test "in a narrow window, Shift+Tab brings a control out from under the picture" {
+  tab = open_room()
+  tab.resize(390, 760)
+  tab.click("Colors")
+  tab.focus("Compensate for narrow rows")
+  for _ in 0..6 { tab.press("shift+tab") }
+  expect tab.is_focused("Repeats")
+  expect not tab.bounding_box("Repeats").overlaps(tab.bounding_box(css(".showroom")))
+}
+
 test "nothing that's done at random breaks the page" {
   set_time_limit(3m)
   open_room().run_random_steps(80)
