@@ -32,6 +32,31 @@ test "in a narrow window, Shift+Tab brings a control out from under the picture"
   expect not tab.bounding_box("Repeats").overlaps(tab.bounding_box(css(".showroom")))
 }
 
+test "each of the drawer's controls can be seen while it has the focus" {
+  set_time_limit(5m)
+  (width, height) = each((360, 700), (683, 700))
+  tab = open_room()
+  tab.click("Hold still")
+  tab.resize(width, height)
+  focused = css(".drawer :focus")
+  for name in ["Shape", "Colors", "Message", "Gallery"] {
+    tab.click(name)
+    for key in ["tab", "shift+tab"] {
+      tab.press(key)
+      expect tab.count(focused) == 1
+      while tab.count(focused) == 1 {
+        // A whole panel is taller than the room that it has.
+        if not tab.is_focused(css(".drawer-panel")) {
+          (control, picture) = (tab.bounding_box(focused), tab.bounding_box(css(".showroom")))
+          expect picture.y + picture.height < control.y + control.height / 2.0 < F64(height)
+        }
+
+        tab.press(key)
+      }
+    }
+  }
+}
+
 test "nothing that's done at random breaks the page" {
   set_time_limit(3m)
   open_room().run_random_steps(80)
