@@ -62,4 +62,8 @@
 @media screen and (max-width: 52rem) and (orientation: portrait) {
   .room, .workbench { display: block; height: auto }
   .room { min-height: 100dvh }
+
+  /* The picture stays at the top, so a control that gets the focus is scrolled clear of it. */
+  :root { --picture-height: 48svh }
+  :root:has(.drawer :focus) { scroll-padding-top: calc(var(--picture-height) + 2rem) }
 }

@@ -19,7 +19,7 @@
 
 /* On a phone, the balloon stays in view while the controls scroll beneath it. */
 @media screen and (max-width: 52rem) and (orientation: portrait) {
-  .showroom { position: sticky; top: 0; z-index: 2; height: 48svh; border-radius: 0 }
+  .showroom { position: sticky; top: 0; z-index: 2; height: var(--picture-height); border-radius: 0 }
   .sights { inset: 0.4rem auto auto 50%; translate: -50%; width: max-content }
   .sights :global([role=tab]) { height: 1.75rem; padding: 0 0.65rem; font-size: 0.85rem }
 }
