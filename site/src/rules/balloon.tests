@@ -65,6 +65,13 @@ test "letters are faint on a color like their own, and clear on a banner" {
   expect not Balloon(Design { layers: [stripes], message: on_banner }).has_faint_letters()
 }
 
+test "letters are faint where they run into a band of their own color" {
+  above = Layer { motif: :bands, tissues: [:navy], span: Span.of_rows(9, 9, 12) }
+  design = Design { segments: 8, layers: [above], message: Message { words: "T", ink: :navy } }
+  expect picture(design)[2..5] == ["NNNNNNNN", "IINNNIII", "IIINIIII"]
+  expect Balloon(design).has_faint_letters()
+}
+
 test "a message that is too wide needs more segments, if any number will do" {
   expect segments_needed(Design { message: Message { words: "HELLO" } }, 1) == 46
   expect segments_needed(Design { message: Message { words: "HELLO", copies: 3 } }, 1) == 66
