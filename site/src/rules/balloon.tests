@@ -72,6 +72,25 @@ test "letters are faint where they run into a band of their own color" {
   expect Balloon(design).has_faint_letters()
 }
 
+fn share_a_seam(one: Panel, other: Panel, segments: Int) -> Bool {
+  apart = (one.segment - other.segment).abs()
+  (one.row - other.row).abs() + min(apart, segments - apart) == 1
+}
+
+test "a stray panel in the letters' color makes them faint just when it's joined to one" {
+  // The longer message reaches the closing seam.
+  message = Message { words: each("O", "LT"), level: each(0, 500, 999) }
+  design = Design { segments: 8, rows: 8, message, compensates: false }
+  lettering = Balloon(design).lettering
+  panels = List.filled_by(64, i => Panel { row: i / 8, segment: i % 8 })
+  inked = panels.filter(panel => lettering.has_ink(panel.row, panel.segment))
+  for stray in panels.filter(panel => not inked.has(panel)) {
+    patches = Map.of([stray], panel => (panel, message.ink))
+    is_joined = inked.any(panel => share_a_seam(panel, stray, 8))
+    expect Balloon(Design { ..design, patches }).has_faint_letters() == is_joined
+  }
+}
+
 test "a message that is too wide needs more segments, if any number will do" {
   expect segments_needed(Design { message: Message { words: "HELLO" } }, 1) == 46
   expect segments_needed(Design { message: Message { words: "HELLO", copies: 3 } }, 1) == 66
