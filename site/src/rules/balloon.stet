@@ -150,17 +150,23 @@ pub fn Balloon.has(self, panel: Panel) -> Bool {
 pub fn Balloon.tissue_of(self, panel: Panel) -> Tissue { @tissues[panel.row][panel.segment] }
 pub fn Balloon.panel_count(self) -> Int { @envelope.rows * @envelope.segments }
 
-// Whether some panel of a letter is much like a panel beside it that isn't part of one.
+// Whether some panel of a letter is much like one that it joins, and that isn't part of a letter.
 pub fn Balloon.has_faint_letters(self) -> Bool {
-  for row, tissues in @tissues {
-    for segment in 1..tissues.size {
-      if @lettering.has_ink(row, segment - 1) == @lettering.has_ink(row, segment) { continue }
-      contrast = palette.contrast(tissues[segment - 1].color(), tissues[segment].color())
-      if contrast < least_contrast { return true }
+  (rows, segments) = (@envelope.rows, @envelope.segments)
+  for row in 0..rows {
+    for segment in 0..segments {
+      panel = Panel { row, segment }
+      if @is_faint_edge(panel, Panel { row, segment: (segment + 1) % segments }) { return true }
+      if row > 0 and @is_faint_edge(panel, Panel { row: row - 1, segment }) { return true }
     }
   }
 
   false
+}
+
+fn Balloon.is_faint_edge(self, one: Panel, other: Panel) -> Bool {
+  @lettering.has_ink(one.row, one.segment) != @lettering.has_ink(other.row, other.segment)
+    and palette.contrast(@tissue_of(one).color(), @tissue_of(other).color()) < least_contrast
 }
 
 spec fn fits_on(segments: SegmentCount, design: Design, stroke: Size) -> Bool {
