@@ -158,3 +158,8 @@ test "each motif comes round exactly the snapped number of times, on any number 
     }
   }
 }
+
+test "a tissue that's crowded out twice is named once" {
+  layer = Layer { motif: :spiral, tissues: [:ivory, :sky, :sky], repeats: 3, thickness: 4 }
+  expect layer.crowded_out(Cloth { segments: 12, rows: 6, heights: even_heights }) == [:sky]
+}
