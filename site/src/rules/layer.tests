@@ -163,3 +163,13 @@ test "a tissue that's crowded out twice is named once" {
   layer = Layer { motif: :spiral, tissues: [:ivory, :sky, :sky], repeats: 3, thickness: 4 }
   expect layer.crowded_out(Cloth { segments: 12, rows: 6, heights: even_heights }) == [:sky]
 }
+
+test "each of a layer's tissues is either on the balloon or crowded out, once" (layer: Layer) {
+  cloth = Cloth { segments: 12, rows: 6, heights: even_heights }
+  shown = List.filled_by(72, i => layer.tissue_at(cloth, i / 12, i % 12))
+  named = layer.crowded_out(cloth)
+  for tissue in Tissue.all {
+    is_missing = layer.tissues.has(tissue) and not shown.has(tissue)
+    expect named.count(it => it == tissue) == if is_missing { 1 } else { 0 }
+  }
+}
