@@ -87,7 +87,7 @@ pub fn Layer.tissue_at(self, cloth: Cloth, row: Row, segment: Size) -> Tissue? {
 
 // The tissues that get no panel, because the repeats are too narrow or the rows too few.
 pub fn Layer.crowded_out(self, cloth: Cloth) -> List<Tissue> {
-  var unplaced: List<Tissue> = @tissues
+  var unplaced = Set.of(@tissues).keys()
   for row in 0..cloth.rows {
     for segment in 0..repeat.period(@repeats, cloth.segments) {
       placed = @tissue_at(cloth, row, segment)
