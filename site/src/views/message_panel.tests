@@ -28,6 +28,8 @@ test "no segments are offered for a message that none would fit" {
   tab = write("WWWWWW")
   expect verdict(tab)[1] == "More segments wouldn't be enough. Shorten it."
   tab.type("Position", "2")
+  expect verdict(tab)[1] == "More segments wouldn't be enough. Shorten it."
+  tab.type("Your message", "WWW")
   expect verdict(tab)[1].ends_with("or move it to wider rows.")
 }
 
