@@ -1,5 +1,6 @@
 // The controls for the message, and the page's verdict on it.
-import ../rules/balloon { segments_needed }
+import ../rules/balloon { Balloon, segments_needed }
+import ../rules/design { Design }
 import ../rules/font { letter_rows }
 import ../rules/grid { row_letter }
 import ../rules/level { level_of }
@@ -88,13 +89,15 @@ view TooWide() {
       </button>
       <span class="hint">"or shorten it."</span>
     </div>
-  } else if studio.balloon.stroke > 1 {
-    <p class="hint">"More segments wouldn't be enough. Shorten it, or move it to wider rows."</p>
-  } else if @current.copies > 2 {
-    <p class="hint">"More segments wouldn't be enough. Shorten it, or make fewer copies."</p>
   } else {
-    <p class="hint">"More segments wouldn't be enough. Shorten it."</p>
+    <p class="hint">"More segments wouldn't be enough. {advice(studio.design, studio.balloon)}"</p>
   }
+}
+
+fn advice(design: Design, made: Balloon) -> Literal {
+  if made.stroke > 1 { return "Shorten it, or move it to wider rows." }
+  if design.message.copies > 2 { return "Shorten it, or make fewer copies." }
+  "Shorten it."
 }
 
 view Colors() {

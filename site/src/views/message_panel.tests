@@ -1,7 +1,6 @@
 import test_tabs { BrowserTab, css }
 import ../helpers { open_room }
-import ../rules/balloon { Balloon }
-import ../rules/design { Design }
+import ../rules/shape { Shape }
 
 with test_tabs
 
@@ -86,4 +85,30 @@ test "the warning says that the end is cut off just when the balloon lacks some 
   is_whole = inked == squares * made.stroke * made.lettering.copies()
   expect describe_width(made.lettering).contains("cut off") == not is_whole
   expect is_whole or made.lettering.is_too_wide()
+}
+
+test "wider rows or fewer copies are advised just when following that advice works" {
+  design = each(
+    Design { segments: 72, rows: 12 },
+    Design { segments: 72, rows: 6, shape: Shape { width: 0, belly: 100, waist: 0, mouth: 0 } },
+  )
+
+  levels = List.filled_by(design.rows, row => level_of(row, design.rows))
+  for letters in 1..=6 {
+    for copies in 1..=max_copies {
+      for level in levels {
+        message = Message { words: "W".repeat(letters), copies, level }
+        if fits(design, message) { continue }
+        moving_works = levels.any(other => fits(design, Message { ..message, level: other }))
+        fewer_works = fits(design, Message { ..message, copies: 1 })
+        said = advice(Design { ..design, message }, Balloon(Design { ..design, message }))
+        expect said.contains("wider rows") == moving_works
+        expect said.contains("fewer copies") == (fewer_works and not moving_works)
+      }
+    }
+  }
+}
+
+fn fits(design: Design, message: Message) -> Bool {
+  not Balloon(Design { ..design, message }).lettering.is_too_wide()
 }
