@@ -124,8 +124,21 @@ fn row_heights(design: Design, envelope: Envelope) -> List<F64> {
 // Letters on rows that are half as wide take twice the segments, so that they aren't pinched.
 fn letter_stroke(design: Design, envelope: Envelope) -> Size {
   if not design.compensates { return 1 }
-  middle_row = design.message.first_row(design.rows) + letter_rows / 2
-  narrowing.pinch(envelope, middle_row).round().to_int_clamped(1, max_stroke)
+  stroke_from(design.message.first_row(design.rows), envelope)
+}
+
+fn stroke_from(first_row: Int, envelope: Envelope) -> Size {
+  narrowing.pinch(envelope, first_row + letter_rows / 2).round().to_int_clamped(1, max_stroke)
+}
+
+// The stroke that the letters would have on the widest rows that they can be moved to.
+pub fn Balloon.thinnest_stroke(self) -> Size {
+  var thinnest = @stroke
+  for first_row in 0..=@envelope.rows - letter_rows {
+    thinnest = min(thinnest, stroke_from(first_row, @envelope))
+  }
+
+  thinnest
 }
 
 fn choose_tissue(design: Design, cloth: Cloth, lettering: Lettering, panel: Panel) -> Tissue {

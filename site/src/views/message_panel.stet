@@ -94,10 +94,16 @@ view TooWide() {
   }
 }
 
+// This names another remedy only if the message would then fit on some number of segments.
 fn advice(design: Design, made: Balloon) -> Literal {
-  if made.stroke > 1 { return "Shorten it, or move it to wider rows." }
-  if design.message.copies > 2 { return "Shorten it, or make fewer copies." }
-  "Shorten it."
+  single = Design { ..design, message: Message { ..design.message, copies: 1 } }
+  if segments_needed(design, made.thinnest_stroke()) is not none {
+    "Shorten it, or move it to wider rows."
+  } else if segments_needed(single, made.stroke) is not none {
+    "Shorten it, or make fewer copies."
+  } else {
+    "Shorten it."
+  }
 }
 
 view Colors() {
