@@ -28,3 +28,19 @@ test "a row that has the widest point but is pinched below it isn't the widest r
   expect envelope.widest_step() / steps_per_row == 2
   expect mercator_heights(envelope)[3] == 0.0
 }
+
+// The layers' lemmas rely on this, since a row with no height would panic.
+test "each row has a height on the most extreme shapes too, with any number of rows" {
+  shape = Shape {
+    width: each(0, 100),
+    belly: each(0, 100),
+    shoulders: each(0, 100),
+    waist: each(0, 100),
+    mouth: each(0, 100),
+  }
+
+  for rows in grid.min_rows..=grid.max_rows {
+    heights = mercator_heights(Envelope(shape, 30, 8, rows))
+    for row in 1..rows { expect 0.999999 < heights[row] - heights[row - 1] < 100.0 }
+  }
+}
