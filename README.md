@@ -9,6 +9,22 @@ this one has been tried only in Chromium.
     stet test --scripts  # runs the tests, which need Node 22.15 or later and Chromium
     stet release         # writes the site to site/dist
 
+## Questions for the owner
+
+- **Should a motif that's too cramped to see get a warning?** With a lean of 4, chevrons that repeat
+  every two or three segments come out as plain bands. A spiral that's as thick as its repeat is
+  one solid color. The page still gives the snapped count.
+- **Should zero have its own shape?** It's drawn as an O. Another shape would change the chart of a
+  saved or shared balloon, which someone may be halfway through cutting.
+- **Should the cap have a color?** It isn't counted as a panel, so it has a template, but no tissue
+  and no line in the cutting list.
+- **Should Print also ask about letters that are left out, faint or painted over?** It asks only
+  about width. The Message tab warns of the first two.
+- **Should a message that's cut off lose copies instead?** It keeps them all, and the warnings say
+  that its end is lost.
+- **Should more be saved?** There's one design, and a browser that crashes can lose its last minute.
+  A shelf of designs in sturdier storage would mend both, and the saved ones would have to move.
+
 ## Using it
 
 - **Shape.** Pull the pins on the outline, and choose 8 to 72 segments, 6 to 24 rows and a height of
@@ -55,8 +71,9 @@ rules/layer.stet).
   alike, and they meet at the closing seam. A spiral or stripe that's one panel thick crosses a row
   at most once in each repeat.
 - Only tested: what each motif looks like within a repeat, and so that the eye counts exactly that
-  many. That's tried for each motif that repeats, in one color, with every number of segments and
-  every count that the page offers.
+  many. That's tried for each motif that repeats, with every number of segments and every count
+  that the page offers, but only in one color, one panel thick, with a lean of 3 and on even rows.
+  It doesn't hold for a cramped motif (see the first question).
 
 **A message that's too wide to read is flagged before printing** (rules/message.stet,
 rules/balloon.stet, printing.stet and app.stet).
@@ -69,11 +86,13 @@ rules/balloon.stet, printing.stet and app.stet).
 - Proved by Stet's experimental model of pages: the page starts printing only after its check of the
   message has passed or the person has said yes to a question, and after it has turned to the
   pattern. That check is of the design as it is when the check is made.
+- That proof is about calls of `Window.print()`, and wouldn't see the browser module's
+  `window.print()`. Nothing calls that, and package.stet refuses it in all but two files.
 - The proof starts from the columns that rules/font.stet spells.
 - Only tested: turning text into those columns, with a picture of every character. So are the
   warnings' words, and that Print does print, once and with the whole pattern drawn.
 - The browser's own Print menu can't be stopped for a question, so the warning also heads the
-  pattern's first page. That's tested in a PDF.
+  pattern's first page. That's tested in a PDF, and so is printing while a question is open.
 
 **Each panel has one color, compensating for narrow rows** (rules/balloon.stet and
 rules/narrowing.stet).
@@ -87,6 +106,11 @@ rules/narrowing.stet).
   they keep their angle as nearly as whole panels can. Letters on narrow rows spread over two or
   three times the segments. That the chart and the canvas show each panel's color is only tested too.
 
+**A person's design isn't replaced without a question** (opening.stet and rules/design.stet).
+- Only tested: that links and the Gallery ask first, and that no button on the drawer's tabs saves
+  over more than one part of a design.
+- Proved: clearing the painting removes all that's on the balloon, and none that's off it.
+
 **Checked at run time:** a saved design or a link that breaks a limit is refused as it's read. A
 length or a slant that isn't a finite number panics as it's rounded, and no proof rules that out.
 Tests on generated designs haven't met one.
@@ -98,8 +122,8 @@ Nobody has yet glued a model together from this pattern, or sent it to a real pr
 - Rows are shorter where the balloon is narrow. They're lettered from the mouth, without I and O.
 - A layer remembers the repeat that was asked for, and snaps again when the segments change. The
   number of copies of a message snaps too.
-- Accents are dropped. A character that the alphabet lacks is left out, and the page says so. A zero
-  is drawn as an O, and no other two characters of the alphabet look alike.
+- Accents are dropped. A character that the alphabet lacks is left out, and the page says so. Apart
+  from O and zero, no two characters of the alphabet look alike.
 - A message that's too wide can still be printed, and loses its end if there's no room for that.
   The warnings then say so.
 - A panel that was painted by hand keeps its row and segment when their numbers change. While it's
