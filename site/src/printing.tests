@@ -122,3 +122,52 @@ test "every warning says so when a message loses its end" {
   tab.click("Print anyway")
   expect tab.has_text(css("#too-wide"), "Its end is cut off after 24 segments")
 }
+
+fn write_on_fiesta(words: Str) -> BrowserTab {
+  tab = open_room()
+  tab.click("Message")
+  tab.type("Your message", words)
+  tab.click("Shape")
+  tab
+}
+
+fn question(tab: BrowserTab) -> Text { tab.texts(css("dialog")).join("") }
+fn first_page(tab: BrowserTab) -> Text { tab.texts(css(".leaf:first-child")).join("") }
+fn times_named(character: Str, text: Str) -> Int { text.split_text(character).list().size - 1 }
+
+test "Print asks about a character that's left out, and the first page names it once" {
+  set_time_limit(2m)
+  words = each("Søren", "ØØ")
+  tab = write_on_fiesta(words)
+  tab.click("Print")
+  expect times_named("Ø", question(tab)) == 1 and not question(tab).contains("too wide")
+  tab.click("Fix the message")
+  expect tab.is_focused("Your message") and not tab.is_visible("Assembly chart")
+  tab.click("Print")
+  tab.click("Print anyway")
+  expect times_named("Ø", first_page(tab)) == 1 and not first_page(tab).contains("too wide")
+
+  from_menu = write_on_fiesta(words)
+  from_menu.set_printing(true)
+  expect first_page(from_menu) == first_page(tab)
+}
+
+test "a message that's also too wide gets one question, which tells all that the first page does" {
+  tab = write_on_fiesta("Sørensen")
+  tab.click("Print")
+  asked = question(tab)
+  tab.click("Print anyway")
+  expect not tab.is_visible(css("dialog"))
+  for said in [asked, first_page(tab)] {
+    expect said.contains("too wide") and said.contains("It takes 29 segments, and 20 can be read")
+    expect said.contains("Its end is cut off") and said.contains("Left out: Ø.")
+  }
+}
+
+test "spaces and dropped accents aren't asked about" {
+  set_time_limit(2m)
+  tab = write_on_fiesta(each("Zoë", "A B", ""))
+  tab.click("Print")
+  expect not tab.is_visible(css("dialog"))
+  expect first_page(tab).starts_with("The Balloon Sewing Room")
+}
