@@ -15,6 +15,11 @@ claim before Window.print() {
   printing.is_message_too_wide returned false or dialog.confirm returned true
 }
 
+// The same goes for a message that has lost a character.
+claim before Window.print() {
+  printing.has_lost_characters returned false or dialog.confirm returned true
+}
+
 // It turns to the pattern first.
 claim before Window.print() { stage.show(:pattern) returned _ }
 

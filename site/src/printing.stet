@@ -2,6 +2,7 @@
 import browser
 import widgets/dialog
 import ./rules/balloon { Balloon }
+import ./rules/font
 import ./studio
 import ./views/drawer
 import ./views/message_panel { describe_width }
@@ -32,6 +33,12 @@ pub fn is_message_too_wide() -> Bool {
   claim result == Balloon(studio.design).lettering.is_too_wide()
 
   studio.balloon.lettering.is_too_wide()
+}
+
+pub fn has_lost_characters() -> Bool {
+  claim result == (font.spell(studio.design.message.words).missing.size > 0)
+
+  not studio.balloon.missing.is_empty()
 }
 
 // The browser's menu can't be stopped for a question, so the pattern's cover has the warning too.

@@ -16,12 +16,13 @@ const max_stroke = 3
 const least_contrast = 1.6
 
 // `tissues` is indexed by row and then by segment. `stroke` is how many segments wide the strokes
-// of the letters are.
+// of the letters are, and `missing` has the message's characters that are left out.
 pub type Balloon {
   pub readonly envelope: Envelope,
   pub readonly cloth: Cloth,
   pub readonly lettering: Lettering,
   pub readonly stroke: Size,
+  pub readonly missing: List<Text>,
   pub readonly tissues: List<List<Tissue>>,
 }
   claim @tissues.size == @envelope.rows
@@ -70,6 +71,7 @@ pub fn Balloon.new(design: Design) -> Balloon {
   claim message.is_spread(result.lettering.columns, spelled, result.stroke)
   claim result.lettering.copies() == copies and copies * result.lettering.period == design.segments
   claim result.lettering.first_row == design.message.first_row(design.rows)
+  claim result.missing == font.spell(design.message.words).missing
   claim 1 <= result.stroke <= if design.compensates { 3 } else { 1 }
 
   // So the flag goes by the words that were typed.
@@ -106,6 +108,7 @@ pub fn Balloon.new(design: Design) -> Balloon {
   cloth = Cloth { segments, rows, heights: row_heights(design, envelope) }
   stroke = letter_stroke(design, envelope)
   lettering = design.message.lay_out(segments, rows, stroke)
+  missing = font.spell(design.message.words).missing
   tissues = List.filled_by(rows, row => {
     List.filled_by(segments, segment => choose_tissue(design, cloth, lettering, Panel {
       row,
@@ -113,7 +116,7 @@ pub fn Balloon.new(design: Design) -> Balloon {
     }))
   })
 
-  Balloon { envelope, cloth, lettering, stroke, tissues }
+  Balloon { envelope, cloth, lettering, stroke, missing, tissues }
 }
 
 fn row_heights(design: Design, envelope: Envelope) -> List<F64> {
