@@ -18,8 +18,6 @@ this one has been tried only in Chromium.
   saved or shared balloon, which someone may be halfway through cutting.
 - **Should the cap have a color?** It isn't counted as a panel, so it has a template, but no tissue
   and no line in the cutting list.
-- **Should Print also ask about letters that are left out, faint or painted over?** It asks only
-  about width. The Message tab warns of the first two.
 - **Should a message that's cut off lose copies instead?** It keeps them all, and the warnings say
   that its end is lost.
 - **Should more be saved?** There's one design, and a browser that crashes can lose its last minute.
@@ -75,23 +73,25 @@ rules/layer.stet).
   that the page offers, but only in one color, one panel thick, with a lean of 3 and on even rows.
   It doesn't hold for a cramped motif (see the first question).
 
-**A message that's too wide to read is flagged before printing** (rules/message.stet,
-rules/balloon.stet, printing.stet and app.stet).
+**A message that's too wide to read, or has lost a character, is flagged before printing**
+(rules/message.stet, rules/balloon.stet, printing.stet and app.stet).
 - Proved: a balloon's lettering is the design's message, column for column. It counts as too wide
   exactly when it reaches more than 150° round the balloon, or comes closer than three segments to
   its next copy. No copy loses a column unless the message counts as cut off, and then it's too
   wide as well. Each copy that fits its share of the balloon is centered there, and only the squares
   of its letters are inked. Where more segments are offered, they're the fewest that fit all the
   copies at the present width of stroke.
-- Proved by Stet's experimental model of pages: the page starts printing only after its check of the
-  message has passed or the person has said yes to a question, and after it has turned to the
-  pattern. That check is of the design as it is when the check is made.
+- Proved by Stet's experimental model of pages: the page starts printing only after both checks of
+  the message have passed or the person has said yes to a question, and after it has turned to the
+  pattern. Each check is of the design as it is when the check is made.
 - That proof is about calls of `Window.print()`, and wouldn't see the browser module's
   `window.print()`. Nothing calls that, and package.stet refuses it in all but two files.
-- The proof starts from the columns that rules/font.stet spells.
-- Only tested: turning text into those columns, with a picture of every character. So are the
-  warnings' words, and that Print does print, once and with the whole pattern drawn.
-- The browser's own Print menu can't be stopped for a question, so the warning also heads the
+- The proof starts from the columns that rules/font.stet spells, and the characters that it says are
+  left out.
+- Only tested: finding those characters, and turning text into those columns, with a picture of
+  every character. So are the warnings' words, that one question tells of both faults, and that
+  Print does print, once and with the whole pattern drawn.
+- The browser's own Print menu can't be stopped for a question, so the warnings also head the
   pattern's first page. That's tested in a PDF, and so is printing while a question is open.
 
 **Each panel has one color, compensating for narrow rows** (rules/balloon.stet and
@@ -124,6 +124,7 @@ Nobody has yet glued a model together from this pattern, or sent it to a real pr
   number of copies of a message snaps too.
 - Accents are dropped. A character that the alphabet lacks is left out, and the page says so. Apart
   from O and zero, no two characters of the alphabet look alike.
+- Print doesn't ask about faint or painted-over letters, since the picture shows them.
 - A message that's too wide can still be printed, and loses its end if there's no room for that.
   The warnings then say so.
 - A panel that was painted by hand keeps its row and segment when their numbers change. While it's

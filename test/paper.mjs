@@ -13,9 +13,14 @@ const spiral = { motif: "spiral", tissues: ["cherry", "lemon", "teal", "navy"] }
 const cases = [
   { name: "the smallest balloon", design: { segments: 8, rows: 6, height_cm: 30 } },
   {
-    name: "templates that are larger than the paper, and a warning",
-    design: { segments: 8, rows: 6, height_cm: 150, shape: { width: 100 }, message: { words: "HI" } },
-    hasWarning: true,
+    name: "templates that are larger than the paper, and both warnings",
+    design: { segments: 8, rows: 6, height_cm: 150, shape: { width: 100 }, message: { words: "HØI" } },
+    warnings: 2,
+  },
+  {
+    name: "a message that has no letters left",
+    design: { segments: 8, rows: 6, height_cm: 30, message: { words: "ØØ" } },
+    warnings: 1,
   },
   {
     name: "a chart and a cutting list of several pages",
@@ -47,7 +52,7 @@ function addMarks() {
     svg.append(link);
   };
   const kinds = [
-    ["warning", "#too-wide b", markText],
+    ["warning", "#too-wide b, #left-out b", markText],
     ["title", ".leaf h2", markText],
     ["line", ".cutting tbody td:nth-child(2)", markText],
     ["chart", ".leaf figure svg", markDrawing],
@@ -83,10 +88,10 @@ function assertLength(actual, expected) {
   assert(Math.abs(actual - expected) < 0.2, `${expected} mm is printed as ${actual}`);
 }
 
-function checkPrintout(marks, counts, paper, hasWarning) {
+function checkPrintout(marks, counts, paper, warnings) {
   const marksOf = kind => marks.filter(mark => mark.kind === kind);
   const pagesOf = kind => marksOf(kind).map(mark => mark.page);
-  assert.deepEqual(pagesOf("warning"), hasWarning ? [0] : []);
+  assert.deepEqual(pagesOf("warning"), Array(warnings).fill(0));
   for (const kind of ["title", "line", "chart", "ruler", "sheet"]) {
     assert(counts[kind] > 0, `the pattern has no ${kind}`);
     assert.equal(marksOf(kind).length, counts[kind], `a ${kind} is lost, or split over two pages`);
@@ -134,7 +139,7 @@ async function printedInk(tab) {
 }
 
 await withTab(async tab => {
-  for (const { name, design, hasWarning } of cases) {
+  for (const { name, design, warnings = 0 } of cases) {
     for (const paper of papers) {
       console.log(`${paper.name}: ${name}`);
       await tab.open(design);
@@ -144,7 +149,7 @@ await withTab(async tab => {
       const size = { paperWidth: paper.width / mmPerInch, paperHeight: paper.height / mmPerInch };
       const { data } = await tab.send("Page.printToPDF", size);
       const marks = readMarks(Buffer.from(data, "base64").toString("latin1"));
-      checkPrintout(marks, await tab.run(() => counts), paper, hasWarning);
+      checkPrintout(marks, await tab.run(() => counts), paper, warnings);
     }
   }
 

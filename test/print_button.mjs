@@ -9,7 +9,7 @@ function recordPrintouts() {
   window.print = () => printouts.push({
     squares: document.querySelectorAll(".chart-row rect").length,
     templates: new Set([...document.querySelectorAll(".caption")].map(it => it.textContent)).size,
-    hasWarning: document.querySelector("#too-wide") !== null,
+    hasWarning: document.querySelector("#too-wide, #left-out") !== null,
     hasDialog: document.querySelector("dialog[open]") !== null,
   });
 }
@@ -34,15 +34,18 @@ await withTab(async tab => {
     await expectOnePrintout(tab, design, { hasWarning: false });
   }
 
-  const wordy = { rows: 6, segments: 12, message: { words: "HI" } };
-  console.log(JSON.stringify(wordy));
-  await tab.open(wordy);
-  await tab.run(recordPrintouts);
-  await tab.click("Print");
-  await tab.click("Fix the message");
-  await tab.until(() => document.activeElement.id === "words" && !document.querySelector("dialog"));
-  assert.deepEqual(await tab.run(() => printouts), []);
-  await tab.click("Print");
-  await tab.click("Print anyway");
-  await expectOnePrintout(tab, wordy, { hasWarning: true });
+  // These are too wide, lose a character, do both, and lose every character.
+  for (const words of ["HI", "HØ", "HØI", "ØØ"]) {
+    const design = { rows: 6, segments: 12, message: { words } };
+    console.log(JSON.stringify(design));
+    await tab.open(design);
+    await tab.run(recordPrintouts);
+    await tab.click("Print");
+    await tab.click("Fix the message");
+    await tab.until(() => document.activeElement.id === "words" && !document.querySelector("dialog"));
+    assert.deepEqual(await tab.run(() => printouts), []);
+    await tab.click("Print");
+    await tab.click("Print anyway");
+    await expectOnePrintout(tab, design, { hasWarning: true });
+  }
 });

@@ -5,16 +5,17 @@ import ./rules/balloon { Balloon }
 import ./rules/font
 import ./studio
 import ./views/drawer
-import ./views/message_panel { describe_width }
+import ./views/message_panel { describe_missing, describe_width }
 import ./views/stage
 
 pub action print_pattern() {
   skip if running
 
-  if is_message_too_wide() {
+  if is_message_too_wide() or has_lost_characters() {
+    (title, detail) = question_about(studio.balloon)
     is_wanted = await dialog.confirm(
-      "Your message is too wide to read",
-      detail: describe_width(studio.balloon.lettering),
+      title,
+      detail: detail,
       accept: "Print anyway",
       decline: "Fix the message",
     )
@@ -25,6 +26,14 @@ pub action print_pattern() {
   stage.show(:pattern)
   await next_draw()
   Window.print()
+}
+
+// The title and the detail of one question, which tells of all that's wrong with the message.
+fn question_about(made: Balloon) -> (Text, Text) {
+  (width, missing) = (describe_width(made.lettering), describe_missing(made.missing))
+  if made.missing.is_empty() { return ("Your message is too wide to read", width) }
+  if not made.lettering.is_too_wide() { return ("Your message can't be spelled in full", missing) }
+  ("Your message is too wide to read, and can't be spelled in full", "{width} {missing}")
 }
 
 pub fn is_message_too_wide() -> Bool {
@@ -41,5 +50,5 @@ pub fn has_lost_characters() -> Bool {
   not studio.balloon.missing.is_empty()
 }
 
-// The browser's menu can't be stopped for a question, so the pattern's cover has the warning too.
+// The browser's menu can't be stopped for a question, so the pattern's cover has the warnings too.
 pub fn show_pattern_when_printed() { window.on_beforeprint(_ => stage.show(:pattern)) }

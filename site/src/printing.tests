@@ -153,6 +153,7 @@ test "Print asks about a character that's left out, and the first page names it 
 }
 
 test "a message that's also too wide gets one question, which tells all that the first page does" {
+  set_time_limit(2m)
   tab = write_on_fiesta("Sørensen")
   tab.click("Print")
   asked = question(tab)

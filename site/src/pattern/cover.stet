@@ -4,7 +4,7 @@ import ../rules/grid { row_letter }
 import ../rules/piece { allowance_mm }
 import ../rules/tissue { Tissue }
 import ../studio
-import ../views/message_panel { describe_width }
+import ../views/message_panel { describe_missing, describe_width }
 import ../views/portrait { Portrait }
 import ./chart { Symbol }
 
@@ -15,6 +15,11 @@ pub view Cover() {
   if studio.balloon.lettering.is_too_wide() {
     <p id="too-wide">
       <b>"The message is too wide to read. "</b>{describe_width(studio.balloon.lettering)}
+    </p>
+  }
+  if not studio.balloon.missing.is_empty() {
+    <p id="left-out">
+      <b>"The message can't be spelled in full. "</b>{describe_missing(studio.balloon.missing)}
     </p>
   }
   <div class="front">

@@ -25,6 +25,10 @@ pub fn describe_width(placed: Lettering) -> Text {
   "{room} Its end is cut off after {placed.period} segments, where it begins again."
 }
 
+pub fn describe_missing(missing: [Text]) -> Text {
+  "Left out: {missing.join(" ")}. The alphabet has A to Z, digits and ♥ ! ? & + - ' : , ."
+}
+
 pub view MessagePanel() {
   task face_the_writer {
     restart on @current
@@ -51,8 +55,6 @@ pub view MessagePanel() {
 }
 
 view Verdict() {
-  live missing = font.spell(@current.words).missing
-
   if @lettering.width() == 0 {
     <p class="hint">"Each square of a letter is one panel, so short words work best."</p>
   } else if @lettering.is_too_wide() {
@@ -66,10 +68,8 @@ view Verdict() {
       "These rows are narrow, so each stroke is {studio.balloon.stroke} segments wide."
     </p>
   }
-  if not @missing.is_empty() {
-    <p class="alert warning">
-      "Left out: {@missing.join(" ")}. The alphabet has A to Z, digits and ♥ ! ? & + - ' : , ."
-    </p>
+  if not studio.balloon.missing.is_empty() {
+    <p class="alert warning">{describe_missing(studio.balloon.missing)}</p>
   }
   if studio.balloon.has_faint_letters() {
     <p class="alert warning">
