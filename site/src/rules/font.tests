@@ -74,6 +74,14 @@ test "a character that the alphabet lacks is reported once, and leaves no gap" {
   expect spell("🎈 H@I @") == Spelling { columns: spell("HI").columns, missing: ["🎈", "@"] }
 }
 
+test "just what is lost is reported, however it was typed" {
+  expect spell("Й И\u{306}").missing == ["Й"]
+  expect spell("A \u{301}B\u{200b}C").missing.is_empty()
+
+  // A heart on fire is a heart that's joined to a flame.
+  expect spell("❤️\u{200d}🔥") == Spelling { columns: spell("♥").columns, missing: ["🔥"] }
+}
+
 test "every glyph is a rectangle of five lines" {
   for character in alphabet.chars {
     lines = (glyph(character) else "").split(' ').list()
