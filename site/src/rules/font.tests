@@ -82,6 +82,30 @@ test "just what is lost is reported, however it was typed" {
   expect spell("❤️\u{200d}🔥") == Spelling { columns: spell("♥").columns, missing: ["🔥"] }
 }
 
+// Something that can be typed, what's drawn of it, and what a person would miss.
+table Keystroke  | typed: Str    | drawn: Str | lost: Str {
+  letter         | "a"           | "A"        | ""
+  accented       | "é"           | "E"        | ""
+  heart          | "❤"           | "♥"        | ""
+  space          | " "           | " "        | ""
+  no_break_space | "\u{a0}"      | " "        | ""
+  thin_space     | "\u{200b}"    | ""         | ""
+  joiner         | "\u{200d}"    | ""         | ""
+  accent         | "e \u{301}"   | "E "       | ""
+  small_slashed  | "ø"           | ""         | "Ø"
+  slashed        | "Ø"           | ""         | "Ø"
+  whole          | "й"           | ""         | "Й"
+  in_two_parts   | "и\u{306}"    | ""         | "Й"
+  flame          | "❤\u{200d}🔥" | "♥"        | "🔥"
+  clinging       | "a\u{e33}"    | "A"        | "\u{e33}"
+}
+
+test "each character is drawn, or is a space or an accent, or is named once" (keys: [Keystroke]) {
+  spelling = spell(keys.map(it => it.typed).join(""))
+  expect spelling.columns == spell(keys.map(it => it.drawn).join("")).columns
+  expect spelling.missing == Set.of(keys.map(it => "{it.lost}").filter(it => it != "")).keys()
+}
+
 test "every glyph is a rectangle of five lines" {
   for character in alphabet.chars {
     lines = (glyph(character) else "").split(' ').list()
