@@ -122,8 +122,9 @@ Nobody has yet glued a model together from this pattern, or sent it to a real pr
 - Rows are shorter where the balloon is narrow. They're lettered from the mouth, without I and O.
 - A layer remembers the repeat that was asked for, and snaps again when the segments change. The
   number of copies of a message snaps too.
-- Accents are dropped. A character that the alphabet lacks is left out, and the page says so. Apart
-  from O and zero, no two characters of the alphabet look alike.
+- Accents are dropped. A character that the alphabet lacks is left out, and the page says so. Spaces
+  don't count as left out, and nor do invisible characters, such as a zero-width space. Apart from O
+  and zero, no two characters of the alphabet look alike.
 - Print doesn't ask about faint or painted-over letters, since the picture shows them.
 - A message that's too wide can still be printed, and loses its end if there's no room for that.
   The warnings then say so.

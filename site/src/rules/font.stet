@@ -20,9 +20,10 @@ pub fn spell(text: Str) -> Spelling {
       if glyph_for(character) is some(picture) {
         spelling.add(picture, gap)
         gap = 1
-      } else if not spelling.missing.has(character) {
-        spelling.missing.push(character)
       }
+
+      lost = lost_part(character)
+      if not lost.is_empty() and not spelling.missing.has(lost) { spelling.missing.push(lost) }
     }
   }
 
@@ -43,6 +44,25 @@ fn glyph_for(character: Str) -> Literal? {
   for base in unicode.nfd(character).chars { return glyph(base) }
 
   none
+}
+
+// What isn't drawn of a character, apart from accents and what takes no room. That's nothing of É,
+// all of Ø, and the flame of a burning heart.
+fn lost_part(character: Str) -> Text {
+  var lost = "", is_base = true
+  for part in unicode.nfd(character).chars {
+    is_drawn = is_base and glyph(part) is not none
+    if not lost.is_empty() or not (is_drawn or is_never_missed(part)) { lost.push_char(part) }
+    is_base = false
+  }
+
+  // However it was typed, one character has one name.
+  unicode.nfc(unicode.split_suffix_where(lost, unicode.is_default_ignorable).0)
+}
+
+fn is_never_missed(part: Char) -> Bool {
+  is_accent = unicode.mark_category(part) is some(:nonspacing_mark | :enclosing_mark)
+  is_accent or unicode.is_default_ignorable(part)
 }
 
 // Each picture has five lines, from the top down.

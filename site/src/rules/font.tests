@@ -76,10 +76,14 @@ test "a character that the alphabet lacks is reported once, and leaves no gap" {
 
 test "just what is lost is reported, however it was typed" {
   expect spell("Й И\u{306}").missing == ["Й"]
+  expect spell("Ø\u{200d}Ø").missing == ["Ø"]
   expect spell("A \u{301}B\u{200b}C").missing.is_empty()
 
   // A heart on fire is a heart that's joined to a flame.
   expect spell("❤️\u{200d}🔥") == Spelling { columns: spell("♥").columns, missing: ["🔥"] }
+
+  // Hearts that are joined are one character, so only the first is drawn.
+  expect spell("❤\u{200d}❤") == Spelling { columns: spell("♥").columns, missing: ["❤"] }
 }
 
 // Something that can be typed, what's drawn of it, and what a person would miss.
@@ -89,8 +93,9 @@ table Keystroke  | typed: Str    | drawn: Str | lost: Str {
   heart          | "❤"           | "♥"        | ""
   space          | " "           | " "        | ""
   no_break_space | "\u{a0}"      | " "        | ""
-  thin_space     | "\u{200b}"    | ""         | ""
-  joiner         | "\u{200d}"    | ""         | ""
+  zero_width     | "\u{200b}"    | ""         | ""
+  joined_letter  | "a\u{200d}"   | "A"        | ""
+  joined_slashed | "ø\u{200d}"   | ""         | "Ø"
   accent         | "e \u{301}"   | "E "       | ""
   small_slashed  | "ø"           | ""         | "Ø"
   slashed        | "Ø"           | ""         | "Ø"
