@@ -1,4 +1,4 @@
-import test_tabs { BrowserTab, css, wait }
+import test_tabs { BrowserTab, css, open_tab, wait }
 import ./helpers { open_room }
 import ./rules/design { Design }
 import ./rules/message { Message }
@@ -171,4 +171,20 @@ test "spaces and dropped accents aren't asked about" {
   tab.click("Print")
   expect not tab.is_visible(css("dialog"))
   expect first_page(tab).starts_with("The Balloon Sewing Room")
+}
+
+test "a yes doesn't cover a message that another tab has changed since the question" {
+  set_time_limit(2m)
+  (words, fault) = each(("HØÞ", "Left out: Ø Þ."), ("HØI", "too wide"))
+  tab = open_room(design: Design { ..plain, message: Message { words: "HØ" } })
+  tab.click("Print")
+  other = open_tab("/")
+  other.click("Message")
+  other.type("Your message", words)
+  expect not question(tab).contains(fault)
+  tab.click("Print anyway")
+  expect question(tab).contains(fault) and not tab.is_visible("Assembly chart")
+  wait(1s)
+  tab.click("Print anyway")
+  expect first_page(tab).contains(fault) and not tab.is_visible(css("dialog"))
 }
