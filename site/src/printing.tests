@@ -173,18 +173,28 @@ test "spaces and dropped accents aren't asked about" {
   expect first_page(tab).starts_with("The Balloon Sewing Room")
 }
 
-test "a yes doesn't cover a message that another tab has changed since the question" {
-  set_time_limit(2m)
-  (words, fault) = each(("HØÞ", "Left out: Ø Þ."), ("HØI", "too wide"))
+test "Print asks again just when another tab has since given the message other faults" {
+  set_time_limit(5m)
+  (part, control, value, new_fault) = each(
+    ("Message", "Your message", "HØÞ", some("Left out: Ø Þ.")),
+    ("Message", "Your message", "HI", some("too wide")),
+    ("Message", "Copies", "4", some("too wide")),
+    ("Message", "Your message", "H", none),
+    ("Shape", "Segments", "13", none),
+  )
+
   tab = open_room(design: Design { ..plain, message: Message { words: "HØ" } })
   tab.click("Print")
   other = open_tab("/")
-  other.click("Message")
-  other.type("Your message", words)
-  expect not question(tab).contains(fault)
+  other.click(part)
+  other.type(control, value)
   tab.click("Print anyway")
-  expect question(tab).contains(fault) and not tab.is_visible("Assembly chart")
-  wait(1s)
-  tab.click("Print anyway")
-  expect first_page(tab).contains(fault) and not tab.is_visible(css("dialog"))
+  if new_fault is some(fault) {
+    expect question(tab).contains(fault) and not tab.is_visible("Assembly chart")
+    wait(1s)
+    tab.click("Print anyway")
+    expect first_page(tab).contains(fault)
+  }
+
+  expect tab.is_visible("Assembly chart") and not tab.is_visible(css("dialog"))
 }
