@@ -89,8 +89,9 @@ rules/layer.stet).
 - The proof starts from the columns that rules/font.stet spells, and the characters that it says are
   left out.
 - Only tested: finding those characters, and turning text into those columns, with a picture of
-  every character. So are the warnings' words, that one question tells of both faults, and that
-  Print does print, once and with the whole pattern drawn.
+  every character. So are the warnings' words, that one question tells of both faults, that it's
+  asked again if another tab changes them meanwhile, and that Print does print, once and with the
+  whole pattern drawn.
 - The browser's own Print menu can't be stopped for a question, so the warnings also head the
   pattern's first page. That's tested in a PDF, and so is printing while a question is open.
 

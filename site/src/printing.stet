@@ -11,7 +11,7 @@ import ./views/stage
 pub action print_pattern() {
   skip if running
 
-  if is_message_too_wide() or has_lost_characters() {
+  while is_message_too_wide() or has_lost_characters() {
     (title, detail) = question_about(studio.balloon)
     is_wanted = await dialog.confirm(
       title,
@@ -21,6 +21,9 @@ pub action print_pattern() {
     )
 
     if not is_wanted { return drawer.open_message() }
+
+    // Another tab may have changed the message meanwhile, and a yes covers only what was asked.
+    if question_about(studio.balloon) == (title, detail) { break }
   }
 
   stage.show(:pattern)
