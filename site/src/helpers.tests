@@ -12,3 +12,8 @@ pub fn open_room(design: Design = gallery.fiesta) -> BrowserTab {
   tab.set_frame_rate(4)
   tab
 }
+
+// The Gallery's design of that name.
+pub fn example(name: Str) -> Design {
+  gallery.examples.first_where(it => it.name == name)?.design else panic("there's no {name}")
+}
