@@ -3,7 +3,7 @@ import icons { Icon }
 import widgets/menus
 import widgets/range_slider { Range }
 import ../rules/grid { row_letter }
-import ../rules/layer { Layer, max_gap, max_lean, max_thickness, max_tissues }
+import ../rules/layer { Cloth, Layer, max_gap, max_lean, max_thickness, max_tissues }
 import ../rules/level { Span, row_at }
 import ../rules/repeat
 import ../rules/tissue { Tissue }
@@ -23,10 +23,19 @@ fn revise(id: u8, change: fn(edit Layer)) {
   studio.settle()
 }
 
-pub view LayerEditor(layer: Layer) {
-  live crowded_out =
-    layer.crowded_out(studio.balloon.cloth).map(tissue => tissue.label).join(" or ")
+fn warnings(layer: Layer, cloth: Cloth) -> List<Text> {
+  var said = List<Text>()
+  crowded_out = layer.crowded_out(cloth).map(tissue => tissue.label).join(" or ")
+  if not crowded_out.is_empty() {
+    said.push(
+      "This leaves no room for {crowded_out}. Try less thickness, fewer repeats or more rows."
+    )
+  }
 
+  said
+}
+
+pub view LayerEditor(layer: Layer) {
   <h2>{layer.motif.label}</h2>
   <Tissues layer={layer}/>
   <div>
@@ -68,10 +77,8 @@ pub view LayerEditor(layer: Layer) {
       on.switch={revise(layer.id, it => it.is_flipped = value)}
     />
   }
-  if not @crowded_out.is_empty() {
-    <p class="alert warning">
-      "This leaves no room for {@crowded_out}. Try less thickness, fewer repeats or more rows."
-    </p>
+  for i, warning in warnings(layer, studio.balloon.cloth) key i {
+    <p class="alert warning">{warning}</p>
   }
 }
 

@@ -1,5 +1,8 @@
 import test_tabs { BrowserTab, css }
 import ../helpers { example, open_room }
+import ../rules/balloon { Balloon }
+import ../rules/design { Design }
+import ../rules/message { Message }
 
 const unseen = "Its repeats can't be seen"
 
@@ -30,4 +33,22 @@ test "stripes that fill their repeat can't be seen, and leave no room" with test
   tab = open_colors("Sweetheart")
   tab.type("Thickness", "2")
   expect alerts(tab) == [unseen, "This leaves no room for Rose"]
+}
+
+fn is_warned(layer: Layer, design: Design, words: Str) -> Bool {
+  warnings(layer, Balloon(design).cloth).any(warning => warning.contains(words))
+}
+
+// The balloon with just this layer on it, over a tissue that the layer doesn't have.
+fn alone(layer: Layer, design: Design) -> Balloon {
+  base = Tissue.all.first_where(tissue => not layer.tissues.has(tissue)) else panic("it has all")
+  Balloon(Design { ..design, base, layers: [layer], message: Message {}, patches: Map() })
+}
+
+test "a layer is warned of just when it would look the same with no repeats" (
+  layer: Layer,
+  design: Design,
+) {
+  is_plain = alone(layer, design).tissues.all(row => Set.of(row).size == 1)
+  expect is_warned(layer, design, unseen) == (is_plain and layer.motif != :bands)
 }
