@@ -11,9 +11,6 @@ this one has been tried only in Chromium.
 
 ## Questions for the owner
 
-- **Should a motif that's too cramped to see get a warning?** With a lean of 4, chevrons that repeat
-  every two or three segments come out as plain bands. A spiral that's as thick as its repeat is
-  one solid color. The page still gives the snapped count.
 - **Should zero have its own shape?** It's drawn as an O. Another shape would change the chart of a
   saved or shared balloon, which someone may be halfway through cutting.
 - **Should the cap have a color?** It isn't counted as a panel, so it has a template, but no tissue
@@ -71,7 +68,14 @@ rules/layer.stet).
 - Only tested: what each motif looks like within a repeat, and so that the eye counts exactly that
   many. That's tried for each motif that repeats, with every number of segments and every count
   that the page offers, but only in one color, one panel thick, with a lean of 3 and on even rows.
-  It doesn't hold for a cramped motif (see the first question).
+  It doesn't hold for a cramped motif, which can come out plain.
+
+**A layer's controls warn when its motif is lost** (rules/layer.stet). These warnings don't make
+Print ask, and aren't on the pattern.
+- Its repeats can't be seen if each of its own rows is one color all the way round. The layer is
+  judged alone, whatever covers it, and bare counts as a color. Bands never get this warning.
+- Proved: a layer is judged so in just those cases.
+- Only tested: that the controls then show the warning.
 
 **A message that's too wide to read, or has lost a character, is flagged before printing**
 (rules/message.stet, rules/balloon.stet, printing.stet and app.stet).

@@ -7,6 +7,7 @@ test "no example sets off a warning" {
     expect not balloon.lettering.is_too_wide() and not balloon.has_faint_letters()
     for layer in example.design.layers {
       expect layer.crowded_out(balloon.cloth).is_empty()
+      expect not layer.has_unseen_repeats(balloon.cloth)
       expect repeat.snap(layer.repeats, example.design.segments) == layer.repeats
     }
   }

@@ -98,6 +98,38 @@ pub fn Layer.crowded_out(self, cloth: Cloth) -> List<Tissue> {
   unplaced
 }
 
+// Whether the layer is meant to repeat, but each of its rows is one color all the way round.
+pub fn Layer.has_unseen_repeats(self, cloth: Cloth) -> Bool {
+  // A bare panel has no tissue, so it counts as a color of its own.
+  spec is_plain = every row in 0..cloth.rows {
+    every segment in 0..cloth.segments {
+      @tissue_at(cloth, row, segment) == @tissue_at(cloth, row, 0)
+    }
+  }
+
+  claim result == (@motif != :bands and is_plain)
+
+  if not @motif.has_repeats { return false }
+  for row in 0..cloth.rows {
+    if not @is_one_color(cloth, row) { return false }
+  }
+
+  true
+}
+
+fn Layer.is_one_color(self, cloth: Cloth, row: Row) -> Bool {
+  claim result == every segment in 0..cloth.segments {
+    @tissue_at(cloth, row, segment) == @tissue_at(cloth, row, 0)
+  }
+
+  first = @tissue_at(cloth, row, 0)
+  for segment in 1..cloth.segments {
+    if @tissue_at(cloth, row, segment) != first { return false }
+  }
+
+  true
+}
+
 // Carried on past the closing seam, a pattern would give each panel the color that it already has.
 // So that seam never shows as a break.
 pub proof fn meets_itself(layer: Layer, cloth: Cloth, row: Row, segment: u8) {

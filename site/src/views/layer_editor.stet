@@ -25,6 +25,10 @@ fn revise(id: u8, change: fn(edit Layer)) {
 
 fn warnings(layer: Layer, cloth: Cloth) -> List<Text> {
   var said = List<Text>()
+  if layer.has_unseen_repeats(cloth) {
+    said.push("Its repeats can't be seen. Each of its rows is one color all the way round.")
+  }
+
   crowded_out = layer.crowded_out(cloth).map(tissue => tissue.label).join(" or ")
   if not crowded_out.is_empty() {
     said.push(
