@@ -5,6 +5,7 @@ import ../rules/design { Design }
 import ../rules/message { Message }
 
 const unseen = "Its repeats can't be seen"
+const backward = "It won't seem to wind the chosen way on rows"
 
 fn open_colors(name: Str) -> BrowserTab {
   tab = open_room(design: example(name))
@@ -51,4 +52,56 @@ test "a layer is warned of just when it would look the same with no repeats" (
 ) {
   is_plain = alone(layer, design).tissues.all(row => Set.of(row).size == 1)
   expect is_warned(layer, design, unseen) == (is_plain and layer.motif != :bands)
+}
+
+// Fiesta, with only Cherry in a thin spiral of 16 repeats.
+fn open_cherry_spiral() -> BrowserTab {
+  var design = example("Fiesta")
+  design.layers[0] = Layer { ..design.layers[0], tissues: [:cherry], thickness: 1, repeats: 16 }
+  tab = open_room(design: design)
+  tab.click("Colors")
+  tab
+}
+
+test "a spiral that turns back names the rows where it does, of those that it covers"
+    with test_tabs {
+  set_time_limit(2m)
+  tab = open_cherry_spiral()
+  expect alerts(tab) == ["{backward} A to D, F to G and R to V"]
+  tab.click("Wind the other way")
+  expect alerts(tab) == ["{backward} A to D, F to G and R to V"]
+  tab.type("Lowest row", "5")
+  tab.type("Highest row", "15")
+  expect tab.texts(css("#rows-covered")) == ["F to R"] and alerts(tab) == ["{backward} F to G"]
+  tab.type("Lowest row", "6")
+  expect alerts(tab) == []
+}
+
+test "a spiral is fine with steps of half a repeat, and a solid one only can't be seen"
+    with test_tabs {
+  set_time_limit(2m)
+  tab = open_cherry_spiral()
+  tab.type("Thickness", "3")
+  expect alerts(tab) == [unseen]
+  tab.type("Thickness", "1")
+  tab.type("Lean", "1")
+  expect alerts(tab) == []
+  tab.type("Lean", "2")
+  tab.type("Repeats", "12")
+  expect alerts(tab) == []
+  tab.type("Repeats", "16")
+  expect alerts(tab).size == 1
+  tab.click("Compensate for narrow rows")
+  expect alerts(tab) == []
+}
+
+test "a layer's warning doesn't make Print ask, and isn't on the pattern" with test_tabs {
+  set_time_limit(2m)
+  (control, warning) = each(("Lean", "{backward} A to C and E to F"), ("Thickness", unseen))
+  tab = open_colors("First flight")
+  tab.type(control, "4")
+  expect alerts(tab)[0] == warning
+  tab.click("Print")
+  expect not tab.is_visible(css("dialog")) and tab.is_visible("Assembly chart")
+  expect not tab.has_text(css(".booklet"), warning)
 }
