@@ -105,3 +105,46 @@ test "a layer's warning doesn't make Print ask, and isn't on the pattern" with t
   expect not tab.is_visible(css("dialog")) and tab.is_visible("Assembly chart")
   expect not tab.has_text(css(".booklet"), warning)
 }
+
+// The rows that a spiral's warning names, read back from its runs.
+fn rows_named(layer: Layer, cloth: Cloth) -> List<Text> {
+  var named = List<Text>()
+  letters = List.filled_by(cloth.rows, row => row_letter(row))
+  for warning in warnings(layer, cloth) {
+    runs = warning.cut('.').0.strip_prefix("{backward} ") else continue
+    for run in runs.replace(" and ", ", ").split_text(", ") {
+      ends = run.split_text(" to ").list().filter_map(end => letters.find("{end}"))
+      named.extend(letters[ends[0]..=ends[1]])
+    }
+  }
+
+  named
+}
+
+test "a spiral's warning names both rows of each step of over half a repeat, and no others" (
+  any_layer: Layer,
+  design: Design,
+) {
+  cloth = Balloon(design).cloth
+  layer = Layer { ..any_layer, motif: :spiral, tissues: [:cherry], thickness: each(1, 3) }
+
+  // One thread on the widest cloth shows how far the spiral moves.
+  thread = Layer { ..layer, repeats: 1, thickness: 1, is_flipped: false }
+  widest = Cloth { ..cloth, segments: 72 }
+  crossings = List.filled_by(cloth.rows, row => {
+    List.filled_by(72, segment => thread.tissue_at(widest, row, segment)).find(:cherry)
+  })
+
+  var expected = Set<Text>()
+  width = repeat.period(layer.repeats, design.segments)
+  for row in 1..cloth.rows {
+    (some(below), some(above)) = (crossings[row - 1], crossings[row]) else continue
+    if width > layer.thickness and F64((above - below).floor_mod(72)) > F64(width) / 2.0 {
+      expected.add(row_letter(row - 1))
+      expected.add(row_letter(row))
+    }
+  }
+
+  expect rows_named(layer, cloth) == expected.keys()
+  expect any_layer.motif == :spiral or rows_named(any_layer, cloth).is_empty()
+}
