@@ -74,8 +74,12 @@ rules/layer.stet).
 Print ask, and aren't on the pattern.
 - Its repeats can't be seen if each of its own rows is one color all the way round. The layer is
   judged alone, whatever covers it, and bare counts as a color. Bands never get this warning.
-- Proved: a layer is judged so in just those cases.
-- Only tested: that the controls then show the warning.
+- A spiral won't seem to wind the chosen way where it moves more than half a repeat sideways between
+  two neighboring rows of its own. Exactly half is fine. The warning names both rows of every such
+  step, as runs of letters. A spiral whose repeats can't be seen doesn't get this warning too.
+- Proved: a layer's repeats count as unseen in just those cases. Rows are named only for a spiral
+  whose repeats can be seen, and only rows of its own.
+- Only tested: which of its rows those are, and that the controls show the warnings.
 
 **A message that's too wide to read, or has lost a character, is flagged before printing**
 (rules/message.stet, rules/balloon.stet, printing.stet and app.stet).

@@ -69,15 +69,6 @@ fn add_to_lot(edit lots: List<Lot>, panel: Panel, tissue: Tissue) {
 
 // The lot's segments as a person counts them, with runs shortened, as in "1–3, 7".
 pub fn Lot.segment_list(self) -> Text {
-  var runs = List<(Int, Int)>()
-  for panel in @panels {
-    number = panel.segment + 1
-    if runs.last() is some((first, last)) and last + 1 == number {
-      runs[runs.size - 1] = (first, number)
-    } else {
-      runs.push((number, number))
-    }
-  }
-
+  runs = grid.runs(@panels.map(panel => panel.segment + 1))
   runs.map(((first, last)) => if first == last { "{first}" } else { "{first}–{last}" }).join(", ")
 }

@@ -8,6 +8,7 @@ test "no example sets off a warning" {
     for layer in example.design.layers {
       expect layer.crowded_out(balloon.cloth).is_empty()
       expect not layer.has_unseen_repeats(balloon.cloth)
+      expect layer.backward_rows(balloon.cloth).is_empty()
       expect repeat.snap(layer.repeats, example.design.segments) == layer.repeats
     }
   }

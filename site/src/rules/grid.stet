@@ -22,6 +22,21 @@ pub fn row_letter(row: Row) -> Text { row_letters[row..row + 1] }
 
 pub fn Panel.label(self) -> Text { "{row_letter(@row)}{@segment + 1}" }
 
+// The first and last of each stretch of numbers that follow one another.
+pub fn runs(numbers: [Int]) -> List<(Int, Int)> {
+  var found = List<(Int, Int)>()
+  for number in numbers {
+    if found.last() is some((first, last)) and last + 1 == number {
+      found[found.size - 1] = (first, number)
+    } else {
+      found.push((number, number))
+    }
+  }
+
+  found
+}
+
+expect runs([0, 1, 2, 4, 6, 7]) == [(0, 2), (4, 4), (6, 7)]
 expect Panel { row: 0, segment: 0 }.label() == "A1"
 expect Panel { row: 8, segment: 9 }.label() == "J10"
 expect Panel { row: max_rows - 1, segment: max_segments - 1 }.label() == "Z72"

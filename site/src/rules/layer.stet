@@ -73,17 +73,21 @@ pub fn Layer.tissue_at(self, cloth: Cloth, row: Row, segment: Size) -> Tissue? {
   if row < first_row or row > row_at(@span.high, cloth.rows) { return none }
 
   period = repeat.period(@repeats, cloth.segments)
-  slant = F64(@lean) / 2.0
   place = Place {
     period,
     across: segment % period,
     up: row - first_row,
-    shift: whole(cloth.heights[row] * slant) - whole(cloth.heights[first_row] * slant),
-    stride: cloth.row_height(row) * slant,
+    shift: @sideways(cloth, row) - @sideways(cloth, first_row),
+    stride: cloth.row_height(row) * @slant(),
   }
 
   @tissues.get(@color_number(place))
 }
+
+fn Layer.slant(self) -> F64 { F64(@lean) / 2.0 }
+
+// How many segments a slanting line has moved on this row, since the widest one.
+fn Layer.sideways(self, cloth: Cloth, row: Row) -> Int { whole(cloth.heights[row] * @slant()) }
 
 // The tissues that get no panel, because the repeats are too narrow or the rows too few.
 pub fn Layer.crowded_out(self, cloth: Cloth) -> List<Tissue> {
@@ -128,6 +132,26 @@ fn Layer.is_one_color(self, cloth: Cloth, row: Row) -> Bool {
   }
 
   true
+}
+
+// Both rows of each step where a spiral moves more than half a repeat, from the mouth up. The eye
+// joins each stripe to the nearest one on the next row, which there is the wrong one.
+pub fn Layer.backward_rows(self, cloth: Cloth) -> List<Row> {
+  claim every row in result { covers(self, cloth, row) }
+  claim if @motif != :spiral or @has_unseen_repeats(cloth) { result.is_empty() }
+
+  var rows = List<Row>()
+  if @motif != :spiral or @has_unseen_repeats(cloth) { return rows }
+  period = repeat.period(@repeats, cloth.segments)
+  for row in row_at(@span.low, cloth.rows)..row_at(@span.high, cloth.rows) {
+    step = @sideways(cloth, row + 1) - @sideways(cloth, row)
+    if 2 * step.abs() > period {
+      if rows.last() != row { rows.push(row) }
+      rows.push(row + 1)
+    }
+  }
+
+  rows
 }
 
 // Carried on past the closing seam, a pattern would give each panel the color that it already has.

@@ -29,6 +29,14 @@ fn warnings(layer: Layer, cloth: Cloth) -> List<Text> {
     said.push("Its repeats can't be seen. Each of its rows is one color all the way round.")
   }
 
+  runs = grid.runs(layer.backward_rows(cloth).map(row => Int(row)))
+  if not runs.is_empty() {
+    rows = listed(runs.map(((low, high)) => "{row_letter(low)} to {row_letter(high)}"), "and")
+    said.push(
+      "It won't seem to wind the chosen way on rows {rows}. It moves more than half a repeat at a step there."
+    )
+  }
+
   crowded_out = layer.crowded_out(cloth).map(tissue => tissue.label).join(" or ")
   if not crowded_out.is_empty() {
     said.push(
@@ -37,6 +45,12 @@ fn warnings(layer: Layer, cloth: Cloth) -> List<Text> {
   }
 
   said
+}
+
+// As in "A, B and C".
+fn listed(items: [Text], conjunction: Str) -> Text {
+  last = items.size - 1
+  if last == 0 { items[0] } else { "{items[..last].join(", ")} {conjunction} {items[last]}" }
 }
 
 pub view LayerEditor(layer: Layer) {
