@@ -148,3 +148,9 @@ test "a spiral's warning names both rows of each step of over half a repeat, and
   expect rows_named(layer, cloth) == expected.keys()
   expect any_layer.motif == :spiral or rows_named(any_layer, cloth).is_empty()
 }
+
+test "stripes with no room aren't told to take more rows" with test_tabs {
+  tab = open_colors("Sweetheart")
+  tab.type("Thickness", "2")
+  expect tab.is_visible("This leaves no room for Rose. Try less thickness or fewer repeats.")
+}
