@@ -154,3 +154,53 @@ test "stripes with no room aren't told to take more rows" with test_tabs {
   tab.type("Thickness", "2")
   expect tab.is_visible("This leaves no room for Rose. Try less thickness or fewer repeats.")
 }
+
+// Each design that a person could reach by following this advice for its only layer.
+fn following(advice: Str, design: Design) -> List<Design> {
+  layer = design.layers[0]
+  if advice == "a balloon with more rows" { return [Design { ..design, rows: grid.max_rows }] }
+  changed: List<Layer> = match advice {
+    "less thickness" => List.filled_by(layer.thickness, i => Layer { ..layer, thickness: i + 1 })
+    "fewer repeats" => List.filled_by(layer.repeats, i => Layer { ..layer, repeats: i + 1 })
+    "less lean" => List.filled_by(layer.lean, i => Layer { ..layer, lean: i + 1 })
+    "more rows" => [Layer { ..layer, span: Span {} }]
+    else => panic("nobody can try {advice}")
+  }
+
+  changed.map(it => Design { ..design, layers: [it] })
+}
+
+// The first three words of a warning tell it from the others.
+fn kinds(design: Design) -> List<Text> {
+  warnings(design.layers[0], Balloon(design).cloth).map(it => it.split(' ').list()[..3].join(" "))
+}
+
+test "advice is given just when following it ends that warning, and brings no other" (
+  layer: Layer,
+  any_design: Design,
+) {
+  set_time_limit(2m)
+  design = Design { ..any_design, layers: [layer], message: Message {}, patches: Map() }
+  before = kinds(design)
+  for i, warning in warnings(layer, Balloon(design).cloth) {
+    given = warning.cut_text(" Try ").1 else ""
+    advised = given.replace(".", "").replace(" or ", ", ").split_text(", ").list()
+    for advice in all_advice {
+      works = following(advice, design).any(changed => {
+        kinds(changed).all(kind => kind != before[i] and before.has(kind))
+      })
+
+      expect advised.has(advice) == works
+    }
+
+    expect given.is_empty() or advised.all(advice => all_advice.has(advice))
+  }
+}
+
+const all_advice: List<Text> = [
+  "less thickness",
+  "fewer repeats",
+  "less lean",
+  "more rows",
+  "a balloon with more rows",
+]
