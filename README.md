@@ -70,16 +70,20 @@ rules/layer.stet).
   that the page offers, but only in one color, one panel thick, with a lean of 3 and on even rows.
   It doesn't hold for a cramped motif, which can come out plain.
 
-**A layer's controls warn when its motif is lost** (rules/layer.stet). These warnings don't make
-Print ask, and aren't on the pattern.
+**A layer's controls warn when its motif is lost** (rules/layer.stet and rules/flaw.stet). These
+warnings don't make Print ask, and aren't on the pattern.
 - Its repeats can't be seen if each of its own rows is one color all the way round. The layer is
   judged alone, whatever covers it, and bare counts as a color. Bands never get this warning.
 - A spiral won't seem to wind the chosen way where it moves more than half a repeat sideways between
   two neighboring rows of its own. Exactly half is fine. The warning names both rows of every such
   step, as runs of letters. A spiral whose repeats can't be seen doesn't get this warning too.
+- A tissue that gets no panel is named too, beside either warning.
+- A warning advises a change only if some setting of that one control ends the warning, and brings no
+  other. If none does, it gives no advice.
 - Proved: a layer's repeats count as unseen in just those cases. Rows are named only for a spiral
   whose repeats can be seen, and only rows of its own.
-- Only tested: which of its rows those are, and that the controls show the warnings.
+- Only tested: which of its rows those are, the tissues with no room, the advice, and that the
+  controls show the warnings.
 
 **A message that's too wide to read, or has lost a character, is flagged before printing**
 (rules/message.stet, rules/balloon.stet, printing.stet and app.stet).

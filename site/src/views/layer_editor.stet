@@ -2,6 +2,8 @@
 import icons { Icon }
 import widgets/menus
 import widgets/range_slider { Range }
+import ../rules/design { Design }
+import ../rules/flaw { Flaw }
 import ../rules/grid { row_letter }
 import ../rules/layer { Cloth, Layer, max_gap, max_lean, max_thickness, max_tissues }
 import ../rules/level { Span, row_at }
@@ -23,28 +25,26 @@ fn revise(id: u8, change: fn(edit Layer)) {
   studio.settle()
 }
 
-fn warnings(layer: Layer, cloth: Cloth) -> List<Text> {
-  var said = List<Text>()
-  if layer.has_unseen_repeats(cloth) {
-    said.push("Its repeats can't be seen. Each of its rows is one color all the way round.")
-  }
+fn warnings(layer: Layer, design: Design, cloth: Cloth) -> List<Text> {
+  Flaw.all.filter(flaw => flaw.is_in(layer, cloth)).map(flaw => {
+    remedies = flaw.remedies(layer, design, cloth).map(remedy => "{remedy.label}")
+    advice = if remedies.is_empty() { "" } else { " Try {listed(remedies, "or")}." }
+    "{describe(flaw, layer, cloth)}{advice}"
+  })
+}
 
-  runs = grid.runs(layer.backward_rows(cloth).map(row => Int(row)))
-  if not runs.is_empty() {
-    rows = listed(runs.map(((low, high)) => "{row_letter(low)} to {row_letter(high)}"), "and")
-    said.push(
-      "It won't seem to wind the chosen way on rows {rows}. It moves more than half a repeat at a step there."
-    )
+fn describe(flaw: Flaw, layer: Layer, cloth: Cloth) -> Text {
+  match flaw {
+    :unseen => "Its repeats can't be seen. Each of its rows is one color all the way round."
+    :backward => {
+      runs = grid.runs(layer.backward_rows(cloth).map(row => Int(row)))
+      rows = listed(runs.map(((low, high)) => "{row_letter(low)} to {row_letter(high)}"), "and")
+      "It won't seem to wind the chosen way on rows {rows}. It takes steps of more than half a repeat there."
+    }
+    :crowded => {
+      "This leaves no room for {layer.crowded_out(cloth).map(tissue => tissue.label).join(" or ")}."
+    }
   }
-
-  crowded_out = layer.crowded_out(cloth).map(tissue => tissue.label).join(" or ")
-  if not crowded_out.is_empty() {
-    said.push(
-      "This leaves no room for {crowded_out}. Try less thickness, fewer repeats or more rows."
-    )
-  }
-
-  said
 }
 
 // As in "A, B and C".
@@ -95,7 +95,7 @@ pub view LayerEditor(layer: Layer) {
       on.switch={revise(layer.id, it => it.is_flipped = value)}
     />
   }
-  for i, warning in warnings(layer, studio.balloon.cloth) key i {
+  for i, warning in warnings(layer, studio.design, studio.balloon.cloth) key i {
     <p class="alert warning">{warning}</p>
   }
 }

@@ -1,7 +1,6 @@
 import test_tabs { BrowserTab, css }
 import ../helpers { example, open_room }
 import ../rules/balloon { Balloon }
-import ../rules/design { Design }
 import ../rules/message { Message }
 
 const unseen = "Its repeats can't be seen"
@@ -36,8 +35,8 @@ test "stripes that fill their repeat can't be seen, and leave no room" with test
   expect alerts(tab) == [unseen, "This leaves no room for Rose"]
 }
 
-fn is_warned(layer: Layer, design: Design, words: Str) -> Bool {
-  warnings(layer, Balloon(design).cloth).any(warning => warning.contains(words))
+fn warnings_on(design: Design, layer: Layer) -> List<Text> {
+  warnings(layer, design, Balloon(design).cloth)
 }
 
 // The balloon with just this layer on it, over a tissue that the layer doesn't have.
@@ -51,7 +50,8 @@ test "a layer is warned of just when it would look the same with no repeats" (
   design: Design,
 ) {
   is_plain = alone(layer, design).tissues.all(row => Set.of(row).size == 1)
-  expect is_warned(layer, design, unseen) == (is_plain and layer.motif != :bands)
+  is_warned = warnings_on(design, layer).any(warning => warning.starts_with(unseen))
+  expect is_warned == (is_plain and layer.motif != :bands)
 }
 
 // Fiesta, with only Cherry in a thin spiral of 16 repeats.
@@ -107,10 +107,10 @@ test "a layer's warning doesn't make Print ask, and isn't on the pattern" with t
 }
 
 // The rows that a spiral's warning names, read back from its runs.
-fn rows_named(layer: Layer, cloth: Cloth) -> List<Text> {
+fn rows_named(layer: Layer, design: Design) -> List<Text> {
   var named = List<Text>()
-  letters = List.filled_by(cloth.rows, row => row_letter(row))
-  for warning in warnings(layer, cloth) {
+  letters = List.filled_by(design.rows, row => row_letter(row))
+  for warning in warnings_on(design, layer) {
     runs = warning.cut('.').0.strip_prefix("{backward} ") else continue
     for run in runs.replace(" and ", ", ").split_text(", ") {
       ends = run.split_text(" to ").list().filter_map(end => letters.find("{end}"))
@@ -145,8 +145,8 @@ test "a spiral's warning names both rows of each step of over half a repeat, and
     }
   }
 
-  expect rows_named(layer, cloth) == expected.keys()
-  expect any_layer.motif == :spiral or rows_named(any_layer, cloth).is_empty()
+  expect rows_named(layer, design) == expected.keys()
+  expect any_layer.motif == :spiral or rows_named(any_layer, design).is_empty()
 }
 
 test "stripes with no room aren't told to take more rows" with test_tabs {
@@ -172,7 +172,7 @@ fn following(advice: Str, design: Design) -> List<Design> {
 
 // The first three words of a warning tell it from the others.
 fn kinds(design: Design) -> List<Text> {
-  warnings(design.layers[0], Balloon(design).cloth).map(it => it.split(' ').list()[..3].join(" "))
+  warnings_on(design, design.layers[0]).map(it => it.split(' ').list()[..3].join(" "))
 }
 
 test "advice is given just when following it ends that warning, and brings no other" (
@@ -182,7 +182,7 @@ test "advice is given just when following it ends that warning, and brings no ot
   set_time_limit(2m)
   design = Design { ..any_design, layers: [layer], message: Message {}, patches: Map() }
   before = kinds(design)
-  for i, warning in warnings(layer, Balloon(design).cloth) {
+  for i, warning in warnings_on(design, layer) {
     given = warning.cut_text(" Try ").1 else ""
     advised = given.replace(".", "").replace(" or ", ", ").split_text(", ").list()
     for advice in all_advice {
