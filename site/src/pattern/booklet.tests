@@ -1,7 +1,7 @@
 import colors
 import palette
 import test_tabs { BrowserTab, css }
-import ../helpers { open_room }
+import ../helpers { example, open_room }
 import ../rules/balloon { Balloon }
 import ../rules/design { Design }
 import ../rules/envelope { steps_per_row }
@@ -232,4 +232,39 @@ test "a template that is larger than the paper says how its sheets go together" 
     "Cap: this sheet is 1 of 2 across, and 2 of 2 down",
     "Cap: this sheet is 2 of 2 across, and 2 of 2 down",
   ]
+}
+
+// The cutting list has the cap once, in the tissue that its template and the instructions name.
+fn expect_cap(tab: BrowserTab, tissue: Tissue) {
+  lines = tab.texts(css(".cutting tbody tr")).filter(line => line.contains("Cap"))
+  expect lines == ["{tissue.symbol} {tissue.label} Cap 1"]
+  expect tab.texts(css(".caption")).last() == "Cap, cut 1 in {tissue.label}"
+  expect tab.has_text(css("#steps"), "cover that with {tissue.label} tissue")
+}
+
+test "the cap has the commonest tissue of the top row, and a tie goes to the first" {
+  set_time_limit(2m)
+  (name, tissue) = each(("Mesa", Tissue.ivory), ("Peppermint", :cherry), ("Fiesta", :violet))
+  expect_cap(open_pattern(example(name)), tissue)
+}
+
+test "the cap isn't counted as a panel" {
+  set_time_limit(2m)
+  tab = open_pattern(example("Fiesta"))
+  expect tab.has_text(css("#cutting-total"), "Cut 960 panels")
+  expect without_spaces(tab.texts(css("#key li"))).has("★Violet104")
+}
+
+test "the cap follows what's painted on the top row" {
+  set_time_limit(2m)
+  (segment, paint, tissue) = each((7, Tissue.ivory, Tissue.ivory), (0, :black, :cobalt))
+  var design = example("First flight")
+  design.patches[Panel { row: 5, segment }] = paint
+  tab = open_pattern(design)
+  expect_cap(tab, tissue)
+  counts = tab.texts(css(".cutting tbody td:nth-child(3)")).filter_map(count => count.to_int())
+  expect counts.sum() == 48 + 1 and tab.has_text(css("#cutting-total"), "Cut 48 panels")
+  tab.click("Colors")
+  tab.click("Clear them")
+  expect_cap(tab, :lemon)
 }
