@@ -1,6 +1,7 @@
 // The pattern's two tables. They can be sorted but not filtered, so a printout has every line.
 import fields
 import extra/data_table
+import ../rules/balloon { Balloon }
 import ../rules/cutting { Lot, cutting_list }
 import ../rules/grid { Row, row_letter }
 import ../rules/template { Template, edge_length, templates }
@@ -8,20 +9,38 @@ import ../rules/tissue { Tissue }
 import ../studio
 import ./chart { Symbol }
 
-pub data CuttingLine { tissue: Tissue, row: Text, count: Int, segments: Text }
+// The cap has no row.
+pub data CuttingLine { tissue: Tissue, row: Row?, count: Int, segments: Text }
 pub CuttingLine is fields.Fields
 
 fn CuttingLine.new(lot: Lot) -> CuttingLine {
   CuttingLine {
     tissue: lot.tissue,
-    row: row_letter(lot.row),
+    row: lot.row,
     count: lot.panels.size,
     segments: lot.segment_list(),
   }
 }
 
+fn CuttingLine.row_name(self) -> Text {
+  if @row is some(row) { row_letter(row) } else { "Cap" }
+}
+
+fn cutting_lines(balloon: Balloon) -> List<CuttingLine> {
+  // All that has a template is cut. There's a line for each lot of panels, and one for the cap.
+  spec lots = cutting_list(balloon)
+  claim result.size == lots.size + 1
+  claim every i, lot in lots {
+    (result[i].tissue, result[i].row, result[i].count) == (lot.tissue, lot.row, lot.panels.size)
+  }
+
+  claim result.count(line => line.row is none) == 1
+
+  cutting_list(balloon).map(lot => CuttingLine(lot))
+}
+
 pub view CuttingList() {
-  live lines = cutting_list(studio.balloon).map(lot => CuttingLine(lot))
+  live lines = cutting_lines(studio.balloon)
   live columns = [
     data_table.column("tissue", "Tissue"),
     data_table.column("row", "Row"),
@@ -31,7 +50,7 @@ pub view CuttingList() {
   var query = one_page
   live table = data_table.table(
     @lines,
-    line => "{line.row} {line.tissue.name}",
+    line => "{line.row_name()} {line.tissue.name}",
     @columns,
     @query,
     default_sort: "tissue",
@@ -46,6 +65,8 @@ pub view CuttingList() {
     view cell(line, field) {
       if field == "tissue" {
         <Symbol tissue={line.tissue}/>" {line.tissue.label}"
+      } else if field == "row" {
+        {line.row_name()}
       } else {
         {@table.cell_text(line, field)}
       }
