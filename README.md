@@ -13,8 +13,6 @@ this one has been tried only in Chromium.
 
 - **Should zero have its own shape?** It's drawn as an O. Another shape would change the chart of a
   saved or shared balloon, which someone may be halfway through cutting.
-- **Should the cap have a color?** It isn't counted as a panel, so it has a template, but no tissue
-  and no line in the cutting list.
 - **Should a message that's cut off lose copies instead?** It keeps them all, and the warnings say
   that its end is lost.
 - **Should more be saved?** There's one design, and a browser that crashes can lose its last minute.
@@ -53,11 +51,15 @@ and paper.mjs prints to PDFs. They run only with `--scripts`.
   the printout: each template's lines, notches and place, and that every sheet comes out whole and
   at true size on a page of its own, on A4 and US Letter.
 
-**The cutting list has every panel exactly once** (rules/cutting.stet).
+**The cutting list has every panel exactly once, and the cap exactly once** (rules/cutting.stet and
+pattern/lists.stet).
+- The cap takes the tissue that most panels of the top row have, painting included. A tie goes to
+  whichever comes first from segment 1. It isn't a panel, so it's in no count of panels.
 - Proved: every panel is listed once, nothing else is listed, and each is under its own row and
-  color. No two lines have the same row and color.
-- Only tested: writing the segments as "1–3, 7", the rows' letters, and that the table shows every
-  line.
+  color. No two lines have the same row and color. There's one more line, for one cap, and its
+  tissue follows that rule.
+- Only tested: writing the segments as "1–3, 7", the rows' letters, the totals, that the table shows
+  every line, and that the cap's template and the instructions name its tissue.
 
 **A repeat snaps to the nearest count that divides the segments** (rules/repeat.stet and
 rules/layer.stet).

@@ -165,6 +165,7 @@ test "the cutting list says how many of each tissue to cut for each row, and whe
     "○ Lemon D 7 1–2, 4–8",
     "○ Lemon E 7 1–2, 4–8",
     "○ Lemon F 7 1–2, 4–8",
+    "○ Lemon Cap 1",
     "■ Navy B 3 3–5",
     "■ Navy C 1 3",
     "■ Navy D 1 3",
@@ -187,8 +188,9 @@ test "the longest cutting list shows every line, however it's sorted" {
   tab = open_pattern(Design { segments: 72, rows: 24, layers })
   tab.click(css(".cutting th button", text: "Row"))
   counts = tab.texts(css(".cutting tbody td:nth-child(3)")).filter_map(count => count.to_int())
-  expect counts.size == 24 * 16 and counts.sum() == 24 * 72
+  expect counts.size == 24 * 16 + 1 and counts.sum() == 24 * 72 + 1
   expect tab.has_text(css("#cutting-total"), "Cut 1,728 panels")
+  expect tab.texts(css(".cutting tbody td:nth-child(2)"))[383..] == ["Z", "Cap"]
 }
 
 test "the seam lengths that are shown match from row to row" {
@@ -220,7 +222,7 @@ test "the side that is shown for a row is the length of its seam on the balloon"
 
 test "there is a template for each row, and one for the cap" {
   expect open_pattern(sampler).texts(css(".caption")).join("; ")
-    == "Row A, cut 8; Row B, cut 8; Row C, cut 8; Row D, cut 8; Row E, cut 8; Row F, cut 8; Cap, cut 1"
+    == "Row A, cut 8; Row B, cut 8; Row C, cut 8; Row D, cut 8; Row E, cut 8; Row F, cut 8; Cap, cut 1 in Lemon"
 }
 
 test "a template that is larger than the paper says how its sheets go together" {

@@ -1,5 +1,5 @@
 // The pattern's first page, which shows the balloon and says how to make it.
-import ../rules/cutting { cutting_list }
+import ../rules/cutting { cap_tissue, cutting_list }
 import ../rules/grid { row_letter }
 import ../rules/piece { allowance_mm }
 import ../rules/tissue { Tissue }
@@ -83,7 +83,7 @@ view Steps() {
     </li>
     <li>
       <b>"Hang it up. "</b>
-      "Knot a thread through the card cap, cover that with tissue, and glue it over the crown. This is a decoration, so keep it away from flames and hot bulbs."
+      "Knot a thread through the card cap, cover that with {cap_tissue(studio.balloon).label} tissue, and glue it over the crown. This is a decoration, so keep it away from flames and hot bulbs."
     </li>
   </ol>
 }

@@ -2,7 +2,7 @@
 import fields
 import extra/data_table
 import ../rules/balloon { Balloon }
-import ../rules/cutting { Lot, cutting_list }
+import ../rules/cutting { Lot, cap_tissue, cutting_list }
 import ../rules/grid { Row, row_letter }
 import ../rules/template { Template, edge_length, templates }
 import ../rules/tissue { Tissue }
@@ -35,12 +35,17 @@ fn cutting_lines(balloon: Balloon) -> List<CuttingLine> {
   }
 
   claim result.count(line => line.row is none) == 1
+  claim every line in result {
+    if line.row is none { line.tissue == cap_tissue(balloon) and line.count == 1 }
+  }
 
-  cutting_list(balloon).map(lot => CuttingLine(lot))
+  cap = CuttingLine { tissue: cap_tissue(balloon), row: none, count: 1, segments: "" }
+  cutting_list(balloon).map(lot => CuttingLine(lot)) + [cap]
 }
 
 pub view CuttingList() {
   live lines = cutting_lines(studio.balloon)
+  live panels = @lines.filter(line => line.row is not none).sum(line => line.count)
   live columns = [
     data_table.column("tissue", "Tissue"),
     data_table.column("row", "Row"),
@@ -59,7 +64,7 @@ pub view CuttingList() {
 
   <h2>"Cutting list"</h2>
   <p id="cutting-total">
-    "Cut {@lines.sum(line => line.count).with_commas()} panels in all, each with the template for its row."
+    "Cut {@panels.with_commas()} panels in all, each with the template for its row, and one cap."
   </p>
   <data_table.Table class="cutting" table={@table} label="Cutting list" cards={false}>
     view cell(line, field) {
@@ -74,8 +79,8 @@ pub view CuttingList() {
   </data_table.Table>
 }
 
-// No balloon has more lines than this.
-const one_page = data_table.Query { page_size: grid.max_rows * Tissue.all.size }
+// No balloon has more lines than this, of which one is the cap's.
+const one_page = data_table.Query { page_size: grid.max_rows * Tissue.all.size + 1 }
 
 pub data SeamLine { row: Text, bottom: Text, top: Text, left: Text, right: Text }
 pub SeamLine is fields.Fields

@@ -1,4 +1,5 @@
 // The sheets of templates. Their unit is the millimeter, and they print at true size.
+import ../rules/cutting { cap_tissue }
 import ../rules/grid { row_letter }
 import ../rules/piece { Piece }
 import ../rules/sheets { Sheet, Tile, sheet_height, sheet_width }
@@ -46,9 +47,13 @@ fn describe(tile: Tile, piece: Piece) -> Text {
 
 view Drawing(piece: Piece) {
   live center = piece.center()
-  live copies = if piece.row is none { 1 } else { studio.design.segments }
+  live to_cut = if piece.row is none {
+    "1 in {cap_tissue(studio.balloon).label}"
+  } else {
+    "{studio.design.segments}"
+  }
 
-  <text class="caption" x={@center.x} y="4">"{name_of(piece)}, cut {@copies}"</text>
+  <text class="caption" x={@center.x} y="4">"{name_of(piece)}, cut {@to_cut}"</text>
   <polygon class="cut" points={svg_points(piece.cut)}/>
   <polygon class="seam-line" points={svg_points(piece.seam)}/>
   for i, notch in piece.notches key i {

@@ -45,7 +45,7 @@ test "each template has its own caption, cutting line and seam line" {
       drawn = drawing(number, position)
       at = placement.piece
       caption = if at == 6 {
-        "Cap, cut 1"
+        "Cap, cut 1 in Ivory"
       } else {
         "Row {"ABCDEF"[at..=at]}, cut {design.segments}"
       }
@@ -93,6 +93,14 @@ test "no template runs off its sheet or into another, and each keeps its letter 
   for row, letter in tab.bounding_boxes(css(".letter")) {
     expect margins(letter, cuts[row]).all(margin => margin > 5.0)
   }
+}
+
+test "the smallest cap has room for its caption, with the longest name of a tissue" {
+  design = Design { shape: Shape { width: 0 }, height_cm: 30, segments: 8, rows: 6, base: :magenta }
+  tab = open_printout(design)
+  caption = tab.bounding_box(css(".caption", text: "Cap, cut 1 in Magenta"))
+  room = pieces(Balloon(design).envelope)[6].box.width
+  expect caption.width * 25.4 / 96.0 < F64(room)
 }
 
 test "the printed cutting line is 5 mm outside the seam line" {

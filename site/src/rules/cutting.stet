@@ -67,6 +67,22 @@ fn add_to_lot(edit lots: List<Lot>, panel: Panel, tissue: Tissue) {
   }
 }
 
+// The cap takes the tissue that most panels of the top row have. A tie goes to the one that comes
+// first from segment 1.
+pub fn cap_tissue(balloon: Balloon) -> Tissue {
+  spec top_row = balloon.tissues[balloon.envelope.rows - 1]
+  claim every other: Tissue { panels_of(other, top_row) <= panels_of(result, top_row) }
+  claim any first in 0..top_row.size {
+    top_row[first] == result
+      and every earlier in 0..first { panels_of(top_row[earlier], top_row) < panels_of(result, top_row) }
+  }
+
+  top = balloon.tissues[balloon.envelope.rows - 1]
+  top.max_by(tissue => top.count(other => other == tissue)) else panic("a row has no panels")
+}
+
+spec fn panels_of(tissue: Tissue, row: [Tissue]) -> Int { row.count(other => other == tissue) }
+
 // The lot's segments as a person counts them, with runs shortened, as in "1–3, 7".
 pub fn Lot.segment_list(self) -> Text {
   runs = grid.runs(@panels.map(panel => panel.segment + 1))
