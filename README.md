@@ -9,15 +9,6 @@ this one has been tried only in Chromium.
     stet test --scripts  # runs the tests, which need Node 22.15 or later and Chromium
     stet release         # writes the site to site/dist
 
-## Questions for the owner
-
-- **Should zero have its own shape?** It's drawn as an O. Another shape would change the chart of a
-  saved or shared balloon, which someone may be halfway through cutting.
-- **Should a message that's cut off lose copies instead?** It keeps them all, and the warnings say
-  that its end is lost.
-- **Should more be saved?** There's one design, and a browser that crashes can lose its last minute.
-  A shelf of designs in sturdier storage would mend both, and the saved ones would have to move.
-
 ## Using it
 
 - **Shape.** Pull the pins on the outline, and choose 8 to 72 segments, 6 to 24 rows and a height of
@@ -140,13 +131,16 @@ Nobody has yet glued a model together from this pattern, or sent it to a real pr
 - Accents are dropped. A character that the alphabet lacks is left out, and the page says so. Spaces
   don't count as left out, and nor do invisible characters, such as a zero-width space. Apart from O
   and zero, no two characters of the alphabet look alike.
+- Zero is drawn as an O, so that no saved chart changes.
 - Print doesn't ask about faint or painted-over letters, since the picture shows them.
 - A message that's too wide can still be printed, and loses its end if there's no room for that.
-  The warnings then say so.
+  It keeps all its copies, and the warnings say that it's cut off.
 - A panel that was painted by hand keeps its row and segment when their numbers change. While it's
   off the balloon, it isn't counted or cleared.
-- One design is saved, so a link or the Gallery asks before it replaces a design of your own. Undo
-  has 200 steps, and isn't saved. Tabs share the design, and a change in one clears the others' Undo.
+- One saved design is enough, since a link keeps any other. So a link or the Gallery asks before it
+  replaces a design of your own.
+- Undo has 200 steps, and isn't saved. Tabs share the design, and a change in one clears the others'
+  Undo.
 
 ## The code
 
