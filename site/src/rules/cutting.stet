@@ -73,8 +73,9 @@ pub fn cap_tissue(balloon: Balloon) -> Tissue {
   spec top_row = balloon.tissues[balloon.envelope.rows - 1]
   claim every other: Tissue { panels_of(other, top_row) <= panels_of(result, top_row) }
   claim any first in 0..top_row.size {
-    top_row[first] == result
-      and every earlier in 0..first { panels_of(top_row[earlier], top_row) < panels_of(result, top_row) }
+    top_row[first] == result and every earlier in 0..first {
+      panels_of(top_row[earlier], top_row) < panels_of(result, top_row)
+    }
   }
 
   top = balloon.tissues[balloon.envelope.rows - 1]
