@@ -61,7 +61,7 @@ rules/layer.stet).
 - Only tested: what each motif looks like within a repeat, and so that the eye counts exactly that
   many. That's tried for each motif that repeats, with every number of segments and every count
   that the page offers, but only in one color, one panel thick, with a lean of 3 and on even rows.
-  It doesn't hold for a cramped motif, which can come out plain.
+  It doesn't hold for a cramped motif, which can come out plain, and then gets a warning.
 
 **A layer's controls warn when its motif is lost** (rules/layer.stet and rules/flaw.stet). These
 warnings don't make Print ask, and aren't on the pattern.
@@ -71,8 +71,8 @@ warnings don't make Print ask, and aren't on the pattern.
   two neighboring rows of its own. Exactly half is fine. The warning names both rows of every such
   step, as runs of letters. A spiral whose repeats can't be seen doesn't get this warning too.
 - A tissue that gets no panel is named too, beside either warning.
-- A warning advises a change only if some setting of that one control ends the warning, and brings no
-  other. If none does, it gives no advice.
+- A warning can advise less thickness, fewer repeats, less lean or more rows. It names each only if
+  some setting of that one control ends the warning and brings no other, so it may give no advice.
 - Proved: a layer's repeats count as unseen in just those cases. Rows are named only for a spiral
   whose repeats can be seen, and only rows of its own.
 - Only tested: which of its rows those are, the tissues with no room, the advice, and that the

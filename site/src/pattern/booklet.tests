@@ -172,6 +172,9 @@ test "the cutting list says how many of each tissue to cut for each row, and whe
     "■ Navy E 1 3",
     "■ Navy F 1 3",
   ]
+
+  // Only numbers are set to the right.
+  expect tab.texts(css(".cutting th.numeric")) == ["Cut"]
 }
 
 test "the longest cutting list shows every line, however it's sorted" {

@@ -9,29 +9,28 @@ import ../rules/tissue { Tissue }
 import ../studio
 import ./chart { Symbol }
 
-// The cap has no row.
-pub data CuttingLine { tissue: Tissue, row: Row?, count: Int, segments: Text }
+// The cap has no row, so it sorts after them all.
+pub data CuttingLine { tissue: Tissue, row: Text?, count: Int, segments: Text }
 pub CuttingLine is fields.Fields
 
 fn CuttingLine.new(lot: Lot) -> CuttingLine {
   CuttingLine {
     tissue: lot.tissue,
-    row: lot.row,
+    row: row_letter(lot.row),
     count: lot.panels.size,
     segments: lot.segment_list(),
   }
 }
 
-fn CuttingLine.row_name(self) -> Text {
-  if @row is some(row) { row_letter(row) } else { "Cap" }
-}
+fn CuttingLine.row_name(self) -> Text { @row else "Cap" }
 
 fn cutting_lines(balloon: Balloon) -> List<CuttingLine> {
   // All that has a template is cut. There's a line for each lot of panels, and one for the cap.
   spec lots = cutting_list(balloon)
   claim result.size == lots.size + 1
   claim every i, lot in lots {
-    (result[i].tissue, result[i].row, result[i].count) == (lot.tissue, lot.row, lot.panels.size)
+    line = result[i]
+    line.tissue == lot.tissue and line.row == row_letter(lot.row) and line.count == lot.panels.size
   }
 
   claim result.count(line => line.row is none) == 1
