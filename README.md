@@ -16,11 +16,14 @@ this one has been tried only in Chromium.
 - **Colors.** Pile up to eight layers of spirals, chevrons, diamonds, stripes, checks and bands. The
   brush paints single panels over everything else, by the pointer or by the arrow keys and Enter.
 - **Message.** Each square of a letter is one panel, so 48 segments hold about five letters.
+- **Make.** Give the size of your tissue's sheets, 20 to 150 cm each way, and see how many to buy.
+  **Cut strips** joins panels of one tissue up a segment, so that there's less to cut and glue.
 - Look at it **Aloft**, in a **Night glow** or **Laid flat**. Drag to turn it, and point at a panel
   to measure it.
 - **Print** the **Pattern** at 100%, on A4 or US Letter. It has instructions, an assembly chart, a
-  cutting list and true-size templates. All the panels of a row share one template, and one that's
-  larger than the paper is spread over several sheets.
+  cutting list, a shopping list, drawings of where to cut each piece, and true-size templates. All
+  the single panels of a row share one template, and all the strips share one of a whole segment. A
+  template that's larger than the paper is spread over several sheets.
 
 The design is saved in the browser, and **Copy link** puts all of it in a link. Ctrl+Z undoes, and
 Ctrl+Shift+Z redoes.
@@ -42,7 +45,22 @@ and paper.mjs prints to PDFs. They run only with `--scripts`.
   the printout: each template's lines, notches and place, and that every sheet comes out whole and
   at true size on a page of its own, on A4 and US Letter.
 
-**The cutting list has every panel exactly once, and the cap exactly once** (rules/cutting.stet and
+**A piece is one panel, or a strip of several that's cut whole.**
+- With Cut strips off, every panel is a piece. With it on, a piece goes up its segment from the
+  mouth, and takes in the next panel if that has the same tissue and the longer piece fits a sheet.
+- A piece's box is the smallest upright rectangle round its cutting line, rounded up to whole
+  millimeters. It fits if it's no wider and no longer than the sheet. Pieces are never turned.
+- Edges and notches that join match, however two neighboring segments are divided.
+
+**The tissue on the shopping list is enough.**
+- Every piece that fits, and the cap if it does, is laid out exactly once, on its own tissue, wholly
+  on a sheet, and no boxes overlap.
+- No tissue needs more sheets than if its boxes were laid longest first, then widest, in lines
+  across one sheet after another.
+- A panel or cap that fits no sheet stays in the cutting list, with its template, but is in no
+  drawing or count of sheets. The Make tab and the shopping list warn of it, and Print doesn't ask.
+
+**The cutting list has every panel in exactly one piece, and the cap exactly once** (rules/cutting.stet and
 pattern/lists.stet).
 - The cap takes the tissue that most panels of the top row have, painting included. A tie goes to
   whichever comes first from segment 1. It isn't a panel, so it's in no count of panels.
@@ -137,6 +155,8 @@ Nobody has yet glued a model together from this pattern, or sent it to a real pr
   It keeps all its copies, and the warnings say that it's cut off.
 - A panel that was painted by hand keeps its row and segment when their numbers change. While it's
   off the balloon, it isn't counted or cleared.
+- The Make tab's settings are part of the design. Older designs and the Gallery's have strips off,
+  and sheets 50 cm wide by 75 long.
 - One saved design is enough, since a link keeps any other. So a link or the Gallery asks before it
   replaces a design of your own.
 - Undo has 200 steps, and isn't saved. Tabs share the design, and a change in one clears the others'
