@@ -35,7 +35,7 @@ the lists, the canvas and the printed templates. Two scripts in test/ drive the 
 Chromium, for what a page test can't see: print_button.mjs watches the call that starts printing,
 and paper.mjs prints to PDFs. They run only with `--scripts`.
 
-**Edges that join have matching lengths** (rules/template.stet and rules/piece.stet).
+**Edges that join have matching lengths** (rules/template.stet and rules/stencil.stet).
 - Proved: each panel's right edge is exactly as long as its neighbor's left, step by step, and its
   top is exactly as long as the bottom of the panel above. Its two notches are the same number of
   steps up. There's one template for each row, and one for the cap.

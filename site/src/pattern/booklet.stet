@@ -1,5 +1,5 @@
 // The sewing pattern, as it's previewed and printed.
-import ../rules/piece
+import ../rules/stencil
 import ../rules/sheets { arrange }
 import ../studio
 import ./chart { Chart }
@@ -8,8 +8,8 @@ import ./lists { CuttingList, SeamLengths }
 import ./template_sheets { TemplateSheet }
 
 pub view Booklet() {
-  live pieces = piece.pieces(studio.balloon.envelope)
-  live arranged = arrange(@pieces.map(it => it.box))
+  live stencils = stencil.stencils(studio.balloon.envelope)
+  live arranged = arrange(@stencils.map(it => it.box))
 
   <div class="booklet light">
     <article class="leaf"><Cover/></article>
@@ -17,7 +17,7 @@ pub view Booklet() {
     <article class="leaf"><CuttingList/><SeamLengths/></article>
     for i, sheet in @arranged key i {
       <article class="leaf">
-        <TemplateSheet sheet={sheet} pieces={@pieces} number={i + 1} count={@arranged.size}/>
+        <TemplateSheet sheet={sheet} stencils={@stencils} number={i + 1} count={@arranged.size}/>
       </article>
     }
   </div>

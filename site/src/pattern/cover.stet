@@ -1,7 +1,7 @@
 // The pattern's first page, which shows the balloon and says how to make it.
 import ../rules/cutting { cap_tissue, cutting_list }
 import ../rules/grid { row_letter }
-import ../rules/piece { allowance_mm }
+import ../rules/stencil { allowance_mm }
 import ../rules/tissue { Tissue }
 import ../studio
 import ../views/message_panel { describe_missing, describe_width }

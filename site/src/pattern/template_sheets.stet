@@ -1,14 +1,14 @@
 // The sheets of templates. Their unit is the millimeter, and they print at true size.
 import ../rules/cutting { cap_tissue }
 import ../rules/grid { row_letter }
-import ../rules/piece { Piece }
+import ../rules/stencil { Stencil }
 import ../rules/sheets { Sheet, Tile, sheet_height, sheet_width }
 import ../studio
 import ../views/outline { svg_points }
 
 const ruler_mm = 50
 
-pub view TemplateSheet(sheet: Sheet, pieces: [Piece], number: Int, count: Int) {
+pub view TemplateSheet(sheet: Sheet, stencils: [Stencil], number: Int, count: Int) {
   <header>
     <div>
       <h2>"Templates, {number} of {count}"</h2>
@@ -17,7 +17,7 @@ pub view TemplateSheet(sheet: Sheet, pieces: [Piece], number: Int, count: Int) {
     <Ruler/>
   </header>
   if sheet.tile is some(tile) {
-    <p class="tiling">{describe(tile, pieces[sheet.placements[0].piece])}</p>
+    <p class="tiling">{describe(tile, stencils[sheet.placements[0].stencil])}</p>
   }
   <svg
     class="sheet"
@@ -25,9 +25,9 @@ pub view TemplateSheet(sheet: Sheet, pieces: [Piece], number: Int, count: Int) {
     role="img"
     aria-label="Template sheet {number}"
   >
-    for placement in sheet.placements key placement.piece {
+    for placement in sheet.placements key placement.stencil {
       <g transform="translate({placement.x} {placement.y})">
-        <Drawing piece={pieces[placement.piece]}/>
+        <Drawing stencil={stencils[placement.stencil]}/>
       </g>
     }
     if sheet.tile is not none {
@@ -36,32 +36,32 @@ pub view TemplateSheet(sheet: Sheet, pieces: [Piece], number: Int, count: Int) {
   </svg>
 }
 
-fn name_of(piece: Piece) -> Text {
-  if piece.row is some(row) { "Row {row_letter(row)}" } else { "Cap" }
+fn name_of(stencil: Stencil) -> Text {
+  if stencil.row is some(row) { "Row {row_letter(row)}" } else { "Cap" }
 }
 
-fn describe(tile: Tile, piece: Piece) -> Text {
-  "{name_of(piece)}: this sheet is {tile.column + 1} of {tile.columns} across, and "
+fn describe(tile: Tile, stencil: Stencil) -> Text {
+  "{name_of(stencil)}: this sheet is {tile.column + 1} of {tile.columns} across, and "
     + "{tile.line + 1} of {tile.lines} down. Trim to the frames, and tape them edge to edge."
 }
 
-view Drawing(piece: Piece) {
-  live center = piece.center()
-  live to_cut = if piece.row is none {
+view Drawing(stencil: Stencil) {
+  live center = stencil.center()
+  live to_cut = if stencil.row is none {
     "1 in {cap_tissue(studio.balloon).label}"
   } else {
     "{studio.design.segments}"
   }
 
-  <text class="caption" x={@center.x} y="4">"{name_of(piece)}, cut {@to_cut}"</text>
-  <polygon class="cut" points={svg_points(piece.cut)}/>
-  <polygon class="seam-line" points={svg_points(piece.seam)}/>
-  for i, notch in piece.notches key i {
+  <text class="caption" x={@center.x} y="4">"{name_of(stencil)}, cut {@to_cut}"</text>
+  <polygon class="cut" points={svg_points(stencil.cut)}/>
+  <polygon class="seam-line" points={svg_points(stencil.seam)}/>
+  for i, notch in stencil.notches key i {
     reach = (notch.x - @center.x).sign() * 4.5
     <path d="M {notch.x} {notch.y} l {reach} -1 v 2 z"/>
   }
   <g transform="translate({@center.x} {@center.y})">
-    if piece.row is some(row) {
+    if stencil.row is some(row) {
       <text class="letter" y="1.5">{row_letter(row)}</text>
       <path class="arrow" d="M 0 -2.5 v -4 m -1.2 1.6 l 1.2 -1.6 l 1.2 1.6"/>
     } else {

@@ -3,7 +3,7 @@ import vectors { vec2 }
 import ../helpers { open_room }
 import ../rules/balloon { Balloon }
 import ../rules/design { Design }
-import ../rules/piece { pieces }
+import ../rules/stencil { stencils }
 import ../rules/shape { Point, Shape }
 import ../rules/sheets { arrange }
 
@@ -39,11 +39,11 @@ fn expect_polygon(tab: BrowserTab, selector: Str, outline: [Point]) {
 test "each template has its own caption, cutting line and seam line" {
   design = each(small, large)
   tab = open_printout(design)
-  all = pieces(Balloon(design).envelope)
+  all = stencils(Balloon(design).envelope)
   for number, sheet in arrange(all.map(it => it.box)) {
     for position, placement in sheet.placements {
       drawn = drawing(number, position)
-      at = placement.piece
+      at = placement.stencil
       caption = if at == 6 {
         "Cap, cut 1 in Ivory"
       } else {
@@ -60,13 +60,13 @@ test "each template has its own caption, cutting line and seam line" {
 test "each template is printed at its place on its sheet" {
   design = each(small, large)
   tab = open_printout(design)
-  all = pieces(Balloon(design).envelope)
+  all = stencils(Balloon(design).envelope)
   frames = tab.bounding_boxes(css("svg.sheet"))
   for number, sheet in arrange(all.map(it => it.box)) {
     corner = vec2(frames[number].x, frames[number].y)
     for position, placement in sheet.placements {
       seam = tab.bounding_box(css("{drawing(number, position)} .seam-line"))
-      planned = vec2(F64(placement.x), F64(placement.y)) + all[placement.piece].center()
+      planned = vec2(F64(placement.x), F64(placement.y)) + all[placement.stencil].center()
       expect (millimeters(middle_of(seam) - corner) - planned).length() < 0.2
     }
   }
@@ -99,7 +99,7 @@ test "the smallest cap has room for its caption, with the longest name of a tiss
   design = Design { shape: Shape { width: 0 }, height_cm: 30, segments: 8, rows: 6, base: :magenta }
   tab = open_printout(design)
   caption = tab.bounding_box(css(".caption", text: "Cap, cut 1 in Magenta"))
-  room = pieces(Balloon(design).envelope)[6].box.width
+  room = stencils(Balloon(design).envelope)[6].box.width
   expect caption.width * 25.4 / 96.0 < F64(room)
 }
 
@@ -117,7 +117,7 @@ test "the printed cutting line is 5 mm outside the seam line" {
 
 test "a panel's printed notches are level, and point at its seam line from the allowance" {
   tab = open_printout(small)
-  all = pieces(Balloon(small).envelope)
+  all = stencils(Balloon(small).envelope)
   seams = tab.bounding_boxes(css(".seam-line"))
   notches = tab.bounding_boxes(css("svg.sheet > g > path"))
   expect notches.size == 2 * small.rows

@@ -7,21 +7,21 @@ fn overlap(one: Placement, one_box: Extent, other: Placement, other_box: Extent)
   max(across, 0) * max(down, 0)
 }
 
-test "all of every piece is printed once, and none covers another" (sides: List<(Side, Side)>) {
+test "all of every stencil is printed once, and none covers another" (sides: List<(Side, Side)>) {
   shrink = each(1, 4)
   boxes = sides.map(((width, height)) => Extent {
     width: width.ceil_div(shrink),
     height: height.ceil_div(shrink),
   })
 
-  (corner, paper) = (Placement { piece: 0, x: 0, y: 0 }, Extent { width: 180, height: 222 })
+  (corner, paper) = (Placement { stencil: 0, x: 0, y: 0 }, Extent { width: 180, height: 222 })
   var printed = List.filled(boxes.size, 0)
   for sheet in arrange(boxes) {
     expect not sheet.placements.is_empty()
     for i, one in sheet.placements {
-      printed[one.piece] += overlap(one, boxes[one.piece], corner, paper)
+      printed[one.stencil] += overlap(one, boxes[one.stencil], corner, paper)
       for other in sheet.placements[..i] {
-        expect overlap(one, boxes[one.piece], other, boxes[other.piece]) == 0
+        expect overlap(one, boxes[one.stencil], other, boxes[other.stencil]) == 0
       }
     }
   }
@@ -29,7 +29,7 @@ test "all of every piece is printed once, and none covers another" (sides: List<
   expect printed == boxes.map(box => box.width * box.height)
 }
 
-test "a piece that just fits has one sheet, and a larger one is tiled" {
+test "a stencil that just fits has one sheet, and a larger one is tiled" {
   sheets = arrange([Extent { width: 180, height: 222 }, Extent { width: 200, height: 244 }])
   expect sheets.map(sheet => (sheet.placements[0].x, sheet.placements[0].y))
     == [(0, 0), (80, 100), (-100, 100), (80, -122), (-100, -122)]

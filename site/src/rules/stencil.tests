@@ -2,38 +2,38 @@ import ./envelope { HeightCm }
 import ./grid { RowCount, SegmentCount }
 import ./shape { Shape }
 
-fn check_pieces(envelope: Envelope) {
-  for piece in pieces(envelope) {
-    for i, from in piece.seam {
-      next = (i + 1) % piece.seam.size
-      along = (piece.seam[next] - from).normalize_or_zero()
+fn check_stencils(envelope: Envelope) {
+  for stencil in stencils(envelope) {
+    for i, from in stencil.seam {
+      next = (i + 1) % stencil.seam.size
+      along = (stencil.seam[next] - from).normalize_or_zero()
 
       // Each cut edge runs the same way as its seam, 5 mm outside it, and within the box.
-      expect (piece.cut[i] - from).cross(along).is_near(-5.0, 0.001)
-      expect (piece.cut[next] - from).cross(along).is_near(-5.0, 0.001)
-      expect (piece.cut[next] - piece.cut[i]).dot(along) > 0.0
-      expect -0.001 < piece.cut[i].x < F64(piece.box.width) + 0.001
-      expect 0.0 < piece.cut[i].y < F64(piece.box.height) + 0.001
+      expect (stencil.cut[i] - from).cross(along).is_near(-5.0, 0.001)
+      expect (stencil.cut[next] - from).cross(along).is_near(-5.0, 0.001)
+      expect (stencil.cut[next] - stencil.cut[i]).dot(along) > 0.0
+      expect -0.001 < stencil.cut[i].x < F64(stencil.box.width) + 0.001
+      expect 0.0 < stencil.cut[i].y < F64(stencil.box.height) + 0.001
     }
   }
 }
 
-test "every piece has an even allowance" (
+test "every stencil has an even allowance" (
   shape: Shape,
   height_cm: HeightCm,
   segments: SegmentCount,
   rows: RowCount,
 ) {
-  check_pieces(Envelope(shape, height_cm, segments, rows))
+  check_stencils(Envelope(shape, height_cm, segments, rows))
 }
 
-test "so do the pieces of the smallest and most sharply curved balloons" {
+test "so do the stencils of the smallest and most sharply curved balloons" {
   shape = Shape { width: each(0, 100), belly: each(0, 100), shoulders: 0, waist: 0, mouth: 0 }
-  check_pieces(Envelope(shape, 30, 8, 24))
+  check_stencils(Envelope(shape, 30, 8, 24))
 }
 
-test "a piece is printed with its top toward the top of the sheet" {
-  lowest = pieces(Envelope(Shape {}, 40, 8, 6))[0]
+test "a stencil is printed with its top toward the top of the sheet" {
+  lowest = stencils(Envelope(Shape {}, 40, 8, 6))[0]
   (bottom_right, top_right) = (lowest.seam[0], lowest.seam[steps_per_row])
   expect top_right.y < bottom_right.y and top_right.x > bottom_right.x
 }
@@ -46,9 +46,9 @@ fn length_of(line: [Point]) -> F64 {
 }
 
 // A panel's left and right edges, each from the bottom up. They're found by looking at the paper.
-fn sides_of(piece: Piece) -> (Outline, Outline) {
-  upward = piece.seam.sorted_by(point => -point.y)
-  middle = piece.center().x
+fn sides_of(stencil: Stencil) -> (Outline, Outline) {
+  upward = stencil.seam.sorted_by(point => -point.y)
+  middle = stencil.center().x
   (upward.filter(point => point.x < middle), upward.filter(point => point.x > middle))
 }
 
@@ -64,7 +64,7 @@ test "on paper, edges that join are equally long, and their notches meet" (
   rows: RowCount,
 ) {
   envelope = Envelope(shape, height_cm, segments, rows)
-  printed = pieces(envelope)
+  printed = stencils(envelope)
   var edge_below = envelope.girth(envelope.mouth().x) / F64(segments)
   for row in 0..rows {
     (left, right) = sides_of(printed[row])

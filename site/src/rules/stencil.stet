@@ -1,4 +1,4 @@
-// A piece is a template as it's printed, with a line to cut on outside the line to join on.
+// A stencil is a template as it's printed, with a line to cut on outside the line to join on.
 import vectors { vec2 }
 import ./envelope { Envelope, steps_per_row }
 import ./grid { Row }
@@ -7,23 +7,24 @@ import ./template { cap_outline, templates }
 
 pub const allowance_mm = 5
 
-// A piece's box has room for a caption above it.
+// A stencil's box has room for a caption above it.
 const caption_size = vec2(24.0, 6.0)
 
 pub type Outline = List<Point>
 pub data Extent { width: Size, height: Size } where width > 0 and height > 0
 
-// Points are in millimeters, right and down from the corner of the piece's box. The cap has no row.
-pub data Piece { row: Row?, seam: Outline, cut: Outline, notches: List<Point>, box: Extent }
+// Points are in millimeters, right and down from the corner of the stencil's box. The cap has no
+// row.
+pub data Stencil { row: Row?, seam: Outline, cut: Outline, notches: List<Point>, box: Extent }
 
-// Returns a piece for each row from the mouth up, and then the cap.
-pub fn pieces(envelope: Envelope) -> List<Piece> {
+// Returns a stencil for each row from the mouth up, and then the cap.
+pub fn stencils(envelope: Envelope) -> List<Stencil> {
   claim result.size == envelope.rows + 1 and result[envelope.rows].row is none
   claim every row: Row {
     if row < envelope.rows { result[row].row == row }
   }
 
-  var all = List<Piece>()
+  var all = List<Stencil>()
   for row, template in templates(envelope) {
     notches = template.notches().map(spot => spot.point())
     all.push(on_paper(row, template.outline(), notches))
@@ -33,17 +34,17 @@ pub fn pieces(envelope: Envelope) -> List<Piece> {
   all
 }
 
-pub fn Piece.center(self) -> Point {
+pub fn Stencil.center(self) -> Point {
   (low, high) = bounds(@seam)
   low.mix(high, 0.5)
 }
 
-fn on_paper(row: Row?, seam: [Point], notches: [Point]) -> Piece {
+fn on_paper(row: Row?, seam: [Point], notches: [Point]) -> Stencil {
   cut = with_allowance(seam)
   (low, high) = bounds(cut)
   size = vec2(max(high.x - low.x, caption_size.x), high.y - low.y + caption_size.y)
   origin = vec2((size.x - low.x - high.x) / 2.0, caption_size.y + high.y)
-  Piece {
+  Stencil {
     row,
     seam: flipped_onto(origin, seam),
     cut: flipped_onto(origin, cut),
@@ -56,7 +57,7 @@ fn flipped_onto(origin: Point, points: [Point]) -> List<Point> {
   points.map(point => origin + vec2(point.x, -point.y))
 }
 
-fn rounded_up(length: F64) -> Int { length.ceil().to_int() else panic("a piece has no size") }
+fn rounded_up(length: F64) -> Int { length.ceil().to_int() else panic("a stencil has no size") }
 
 // Moves each edge of a counterclockwise outline outward, and finds where the moved edges meet.
 fn with_allowance(outline: [Point]) -> Outline {
