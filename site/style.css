@@ -25,8 +25,9 @@
 .workbench { display: grid; grid-template: minmax(0, 1fr) / minmax(0, 1fr) min(24.5rem, 50%) }
 
 .drawer { display: flex; flex-direction: column; min-height: 0 }
-.drawer [role=tablist] { flex: none; margin: 0 1.25rem }
-.drawer [role=tab] { flex: 1; justify-content: center }
+.drawer [role=tablist] { flex: none; gap: 0.4rem; margin: 0 1.25rem }
+.drawer [role=tab] { flex: auto; justify-content: center; gap: 0.2rem }
+.drawer [role=tab] .badge { padding-inline: 0.2rem; font-size: 0.72rem }
 .drawer-panel { display: grid; grid-auto-rows: max-content; gap: 0.7rem; padding: 1rem 1.25rem 1.5rem; overflow-y: auto; flex: 1 }
 
 /* A line of running stitch follows each heading. */

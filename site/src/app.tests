@@ -16,9 +16,11 @@ test "every tab fits a small phone" {
   tab.resize(360, 700)
   tab.click("Message")
   tab.type("Your message", "WWWW")
-  for name in ["Shape", "Colors", "Gallery", "Pattern"] {
+  for name in ["Shape", "Colors", "Make", "Gallery", "Pattern"] {
     tab.click(name)
-    expect not tab.overflows_horizontally(css("html, .sight, .drawer-panel"))
+    expect not tab.overflows_horizontally(
+      css("html, .sight, .drawer [role=tablist], .drawer-panel")
+    )
   }
 }
 
@@ -39,7 +41,7 @@ test "each of the drawer's controls can be seen while it has the focus" {
   tab.click("Hold still")
   tab.resize(width, height)
   focused = css(".drawer :focus")
-  for name in ["Shape", "Colors", "Message", "Gallery"] {
+  for name in ["Shape", "Colors", "Message", "Make", "Gallery"] {
     tab.click(name)
     for key in ["tab", "shift+tab"] {
       tab.press(key)

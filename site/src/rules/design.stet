@@ -7,7 +7,7 @@ import ./layer { Layer, Motif }
 import ./level { Span }
 import ./message { Message }
 import ./shape { Shape }
-import ./tissue { Tissue }
+import ./tissue { SheetSize, Tissue }
 
 pub const max_layers = 8
 
@@ -26,6 +26,8 @@ pub data Design {
   // These are painted by hand. Any that are off the balloon wait for it to grow again.
   patches: Map<Panel, Tissue> = Map(),
   compensates: Bool = true,
+  cuts_strips: Bool = false,
+  sheet: SheetSize = SheetSize {},
 }
 
 Design is Json

@@ -5,6 +5,11 @@ test "any design comes back from its code" (design: Design) {
 test "a code that breaks a limit is refused" {
   text = each(
     `{"rows":5}`,
+    `{"sheet":{"width_cm":19}}`,
+    `{"sheet":{"width_cm":151}}`,
+    `{"sheet":{"length_cm":19}}`,
+    `{"sheet":{"length_cm":151}}`,
+    `{"sheet":{"width_cm":50.5}}`,
     `{"layers":[{"motif":"spiral","tissues":[]}]}`,
     `{"layers":[{"motif":"spiral","tissues":["navy"],"thickness":0}]}`,
     `{"layers":[{"motif":"bands","tissues":["navy"]},{"motif":"bands","tissues":["navy"]}]}`,

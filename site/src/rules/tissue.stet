@@ -33,6 +33,14 @@ pub fn Tissue.contrasting(self) -> Tissue {
   if on_dark > palette.contrast(@color(), Tissue.ivory.color()) { :navy } else { :ivory }
 }
 
+pub const min_sheet_cm = 20
+pub const max_sheet_cm = 150
+pub type SheetCm = Int where min_sheet_cm <= it <= max_sheet_cm
+
+// The size of the sheets that tissue is bought in. The grain runs along their length.
+pub data SheetSize { width_cm: SheetCm = 50, length_cm: SheetCm = 75 }
+SheetSize is Json
+
 test "no two tissues look alike, in color or in black and white" {
   expect Set.of(Tissue.all.map(tissue => tissue.color().rgba)).size == Tissue.all.size
   expect Set.of(Tissue.all.map(tissue => "{tissue.symbol}")).size == Tissue.all.size

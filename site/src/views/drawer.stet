@@ -3,6 +3,7 @@ import widgets/tabs
 import ../studio
 import ./colors_panel { ColorsPanel }
 import ./gallery_panel { GalleryPanel }
+import ./make_panel { MakePanel }
 import ./message_panel { MessagePanel }
 import ./shape_panel { ShapePanel }
 
@@ -10,6 +11,7 @@ table Part | label: Str {
   shape    | "Shape"
   colors   | "Colors"
   message  | "Message"
+  make     | "Make"
   gallery  | "Gallery"
 }
 
@@ -42,6 +44,7 @@ pub view Drawer() {
         :shape => <ShapePanel/>
         :colors => <ColorsPanel/>
         :message => <MessagePanel/>
+        :make => <MakePanel/>
         :gallery => <GalleryPanel/>
       }
     </tabs.Panel>
