@@ -22,6 +22,17 @@ pub fn row_letter(row: Row) -> Text { row_letters[row..row + 1] }
 
 pub fn Panel.label(self) -> Text { "{row_letter(@row)}{@segment + 1}" }
 
+// The rows of one piece. A single panel has one, and a strip has several.
+pub data Run { first: Row, last: Row } where first <= last
+
+pub fn Run.has(self, row: Int) -> Bool { @first <= row <= @last }
+pub fn Run.row_count(self) -> Int { @last - @first + 1 }
+pub fn Run.is_strip(self) -> Bool { @first < @last }
+
+pub fn Run.label(self) -> Text {
+  if @is_strip() { "{row_letter(@first)}–{row_letter(@last)}" } else { row_letter(@first) }
+}
+
 // The first and last of each stretch of numbers that follow one another.
 pub fn runs(numbers: [Int]) -> List<(Int, Int)> {
   var found = List<(Int, Int)>()
@@ -37,6 +48,7 @@ pub fn runs(numbers: [Int]) -> List<(Int, Int)> {
 }
 
 expect runs([0, 1, 2, 4, 6, 7]) == [(0, 2), (4, 4), (6, 7)]
+expect Run { first: 7, last: 13 }.label() == "H–P" and Run { first: 8, last: 8 }.label() == "J"
 expect Panel { row: 0, segment: 0 }.label() == "A1"
 expect Panel { row: 8, segment: 9 }.label() == "J10"
 expect Panel { row: max_rows - 1, segment: max_segments - 1 }.label() == "Z72"

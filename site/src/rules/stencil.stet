@@ -3,12 +3,15 @@ import vectors { vec2 }
 import ./envelope { Envelope, steps_per_row }
 import ./grid { Row }
 import ./shape { Point }
-import ./template { cap_outline, templates }
+import ./template { cap_outline, outline_of, templates }
 
 pub const allowance_mm = 5
 
 // A stencil's box has room for a caption above it.
 const caption_size = vec2(24.0, 6.0)
+
+// A length of just 58 mm can be worked out as a little more, and mustn't be rounded up to 59.
+const float_error = 0.000000001
 
 pub type Outline = List<Point>
 pub data Extent { width: Size, height: Size } where width > 0 and height > 0
@@ -27,7 +30,7 @@ pub fn stencils(envelope: Envelope) -> List<Stencil> {
   var all = List<Stencil>()
   for row, template in templates(envelope) {
     notches = template.notches().map(spot => spot.point())
-    all.push(on_paper(row, template.outline(), notches))
+    all.push(on_paper(row, outline_of([template]), notches))
   }
 
   all.push(on_paper(none, cap_outline(envelope), []))
@@ -37,6 +40,14 @@ pub fn stencils(envelope: Envelope) -> List<Stencil> {
 pub fn Stencil.center(self) -> Point {
   (low, high) = bounds(@seam)
   low.mix(high, 0.5)
+}
+
+// The smallest upright rectangle round the cutting line for this seam line. Unlike a stencil's box,
+// it has no room for a caption.
+pub fn cutting_box(seam: [Point]) -> Extent {
+  (low, high) = bounds(with_allowance(seam))
+  size = high - low
+  Extent { width: rounded_up(size.x - float_error), height: rounded_up(size.y - float_error) }
 }
 
 fn on_paper(row: Row?, seam: [Point], notches: [Point]) -> Stencil {

@@ -1,6 +1,8 @@
 import ./envelope { HeightCm }
+import ./gallery { fiesta }
 import ./grid { RowCount, SegmentCount }
 import ./shape { Shape }
+import ./template { whole_segment }
 
 fn check_stencils(envelope: Envelope) {
   for stencil in stencils(envelope) {
@@ -84,5 +86,39 @@ test "on paper, edges that join are equally long, and their notches meet" (
   expect cap.size == segments
   for i, corner in cap {
     expect length_of([corner, cap[(i + 1) % segments]]).is_near(edge_below, 0.002)
+  }
+}
+
+test "a strip's box has the allowance only round its outside" {
+  segment = whole_segment(Envelope(fiesta.shape, 80, 48, 20))
+  expect cutting_box(outline_of(segment[7..=13])) == Extent { width: 58, height: 479 }
+  expect cutting_box(outline_of(segment[7..=11])).height == 347
+  expect cutting_box(outline_of(segment[7..=10])).height == 278
+  expect cutting_box(outline_of(segment[11..=13])).height == 212
+}
+
+test "a box is rounded up, unless it's a whole number of millimeters already" {
+  for corner in 0..1000 {
+    for (height, expected) in [(48.0, 58), (48.001, 59)] {
+      seam = [vec2(10.0, 0.0), vec2(7.3, height), vec2(-7.3, height), vec2(-10.0, 0.0)]
+      moved = seam.map(point => point + vec2(0.0, F64(corner) * 0.137))
+      expect cutting_box(moved).height == expected
+    }
+  }
+}
+
+test "a single panel's box is the least that holds its printed cutting line" (
+  shape: Shape,
+  height_cm: HeightCm,
+  segments: SegmentCount,
+  rows: RowCount,
+) {
+  envelope = Envelope(shape, height_cm, segments, rows)
+  printed = stencils(envelope)
+  for row, panel in whole_segment(envelope) {
+    box = cutting_box(outline_of([panel]))
+    (low, high) = bounds(printed[row].cut)
+    expect -0.000001 < F64(box.width) - (high.x - low.x) < 1.0
+    expect -0.000001 < F64(box.height) - (high.y - low.y) < 1.0
   }
 }

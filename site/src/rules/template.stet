@@ -10,7 +10,7 @@ type Micrometers = Int where -longest <= it <= longest
 pub data Spot { x: Micrometers, y: Micrometers }
 
 // The seam lines down each side of a panel. Both run upward, and the middle of the bottom edge is
-// at the origin.
+// at the origin, or above it if the panel is part of a whole segment.
 pub data Template { left: List<Spot>, right: List<Spot> }
   where left.size == steps_per_row + 1 and right.size == left.size
 
@@ -49,12 +49,34 @@ pub fn templates(envelope: Envelope) -> List<Template> {
   claim every row in 1..result.size { edges_match(result[row - 1].top(), result[row].bottom()) }
 
   edge = unrolled_edge(envelope)
-  List.filled_by(envelope.rows, row => cut_out(edge, row * steps_per_row))
+  List.filled_by(envelope.rows, row => cut_out(edge, row, edge[row * steps_per_row].y))
 }
 
-fn cut_out(edge: [Spot], first: Size) -> Template {
-  right =
-    edge[first..=first + steps_per_row].map(spot => Spot { x: spot.x, y: spot.y - edge[first].y })
+// Returns the same templates as they lie in a whole segment. A strip is several of these in a row.
+pub fn whole_segment(envelope: Envelope) -> List<Template> {
+  claim result.size == envelope.rows
+
+  // Each stands on the one below, with no allowance between them.
+  claim every row in 1..result.size { result[row - 1].top() == result[row].bottom() }
+
+  // So it makes no difference to a seam whether the panel on either side of it is in a strip.
+  spec singles = templates(envelope)
+  claim every row, joined in result {
+    edges_match(joined.right, joined.left)
+      and edges_match(joined.right, singles[row].left)
+      and edges_match(singles[row].right, joined.left)
+      and edges_match(joined.top(), singles[row].top())
+      and edges_match(joined.bottom(), singles[row].bottom())
+  }
+
+  edge = unrolled_edge(envelope)
+  List.filled_by(envelope.rows, row => cut_out(edge, row, 0))
+}
+
+// `floor` is how far up the segment the template's origin is.
+fn cut_out(edge: [Spot], row: Size, floor: Micrometers) -> Template {
+  first = row * steps_per_row
+  right = edge[first..=first + steps_per_row].map(spot => Spot { x: spot.x, y: spot.y - floor })
   Template { left: right.map(spot => Spot { x: -spot.x, y: spot.y }), right }
 }
 
@@ -86,9 +108,11 @@ pub fn edge_length(edge: [Spot]) -> F64 {
   length
 }
 
-// The seam line all the way round, counterclockwise from the bottom right corner.
-pub fn Template.outline(self) -> List<Point> {
-  (@right + @left.reversed()).map(spot => spot.point())
+// The seam line round panels that stand on one another, counterclockwise from the bottom right.
+pub fn outline_of(panels: [Template]) -> List<Point> {
+  right = panels[0].right[..1] + panels.flat_map(panel => panel.right[1..])
+  left = panels[0].left[..1] + panels.flat_map(panel => panel.left[1..])
+  (right + left.reversed()).map(spot => spot.point())
 }
 
 // The cap closes the crown. It has a side for the top edge of each segment.
