@@ -1,8 +1,11 @@
-// What the page tests share.
+// What the tests share.
 import json
 import test_tabs { BrowserTab, open_blank_tab }
+import ./rules/balloon { Balloon }
 import ./rules/design { Design }
 import ./rules/gallery
+import ./rules/plan { Plan }
+import ./rules/tissue { SheetSize }
 
 // Opens the page on a saved design. It gets few frames, since each paints the whole balloon.
 pub fn open_room(design: Design = gallery.fiesta) -> BrowserTab {
@@ -17,3 +20,10 @@ pub fn open_room(design: Design = gallery.fiesta) -> BrowserTab {
 pub fn example(name: Str) -> Design {
   gallery.examples.first_where(it => it.name == name)?.design else panic("there's no {name}")
 }
+
+// The same, with strips on.
+pub fn in_strips(name: Str, length_cm: Int = 75) -> Design {
+  Design { ..example(name), cuts_strips: true, sheet: SheetSize { length_cm } }
+}
+
+pub fn plan_of(design: Design) -> Plan { Plan(Balloon(design), design.cuts_strips, design.sheet) }

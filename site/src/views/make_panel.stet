@@ -13,6 +13,10 @@ pub view MakePanel() {
   <p class="hint">
     "Panels of one tissue that follow one another up a segment are cut as one strip, as far as a sheet allows."
   </p>
+  <p id="pieces" role="status">
+    <strong>"{studio.plan.piece_count().with_commas()} pieces"</strong>
+    " to cut, and the cap."
+  </p>
   <h2>"Tissue"</h2>
   <Sizes/>
 }

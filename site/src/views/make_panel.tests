@@ -65,3 +65,25 @@ test "a link is refused if its sheets are too narrow or too wide" {
   tab.click("Make")
   expect tab.value("Sheet width") == if is_refused { "50" } else { "{width}" }
 }
+
+fn pieces(tab: BrowserTab) -> Text { tab.texts(css("#pieces strong")).join("") }
+
+test "the count of pieces follows the switch and the sheets, through a link and Undo" {
+  set_time_limit(2m)
+  tab = open_make(example("Fiesta"))
+  expect pieces(tab) == "960 pieces"
+  tab.click("Cut strips")
+  expect pieces(tab) == "656 pieces"
+  tab.type("Sheet length", "30")
+  expect pieces(tab) == "690 pieces"
+  expect tab.has_text(css("#summary"), "960 panels")
+  tab.click("Copy link")
+  link = tab.copied() else panic("no link was copied")
+  tab.click("Undo")
+  expect pieces(tab) == "656 pieces"
+  tab.close()
+
+  other = open_tab("/#{link.cut('#').1 else ""}", browser: "friend")
+  other.click("Make")
+  expect pieces(other) == "690 pieces" and settings(other) == (true, "50", "30")
+}
