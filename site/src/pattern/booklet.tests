@@ -1,8 +1,9 @@
 import colors
 import palette
 import test_tabs { BrowserTab, css }
-import ../helpers { example, open_room }
+import ../helpers { example, in_strips, open_room, plan_of }
 import ../rules/balloon { Balloon }
+import ../rules/cutting { cutting_list }
 import ../rules/design { Design }
 import ../rules/envelope { steps_per_row }
 import ../rules/grid { Panel }
@@ -194,6 +195,48 @@ test "the longest cutting list shows every line, however it's sorted" {
   expect counts.size == 24 * 16 + 1 and counts.sum() == 24 * 72 + 1
   expect tab.has_text(css("#cutting-total"), "Cut 1,728 panels")
   expect tab.texts(css(".cutting tbody td:nth-child(2)"))[383..] == ["Z", "Cap"]
+}
+
+test "with strips, the cutting list has a line for each tissue and run of rows" {
+  tab = open_pattern(in_strips("Lantern"))
+  expect tab.texts(css(".cutting tbody tr")) == [
+    "◆ Coral E–F 16 1–16",
+    "▲ Orange G–H 16 1–16",
+    "○ Lemon J–K 16 1–16",
+    "★ Violet A–B 16 1–16",
+    "+ Magenta C–D 16 1–16",
+    "· Ivory L–M 16 1–16",
+    "· Ivory Cap 1",
+  ]
+
+  expect tab.has_text(css("#cutting-total"), "Cut 192 panels in all, as 96 pieces, and one cap.")
+}
+
+test "strips change no count of panels" {
+  set_time_limit(2m)
+  tab = open_pattern(example("Fiesta"))
+  key = tab.texts(css("#key li"))
+  expect tab.has_text(css("#cutting-total"), "Cut 960 panels in all, as 960 pieces")
+  tab.click("Make")
+  tab.click("Cut strips")
+  expect tab.has_text(css("#cutting-total"), "Cut 960 panels in all, as 656 pieces")
+  expect tab.has_text(css("#facts"), "960 panels") and tab.texts(css("#key li")) == key
+  expect tab.texts(css(".cutting tbody tr")).any(line => line.starts_with("■ Navy H–P 24 1–4, "))
+}
+
+test "strips can make more lines than there are rows and tissues, and they all show" {
+  set_time_limit(3m)
+  var design = Design { segments: 72, rows: 24, cuts_strips: true }
+  for segment in 0..72 {
+    for row in 0..24 {
+      tissue = Tissue.all[(row / (1 + segment / 16) + segment) % 16]
+      design.patches[Panel { row, segment }] = tissue
+    }
+  }
+
+  lots = cutting_list(plan_of(design))
+  expect lots.size > 24 * 16 + 1
+  expect open_pattern(design).count(css(".cutting tbody tr")) == lots.size + 1
 }
 
 test "the seam lengths that are shown match from row to row" {

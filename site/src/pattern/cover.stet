@@ -43,11 +43,11 @@ pub view Cover() {
 }
 
 view Key() {
-  live lots = cutting_list(studio.balloon)
+  live lots = cutting_list(studio.plan)
 
   <ul id="key">
     for tissue in Tissue.all {
-      count = @lots.filter(lot => lot.tissue == tissue).sum(lot => lot.panels.size)
+      count = @lots.filter(lot => lot.tissue == tissue).sum(lot => lot.panel_count())
       if count > 0 {
         <li><Symbol tissue={tissue}/>"{tissue.label} "<b>"{count.with_commas()}"</b></li>
       }

@@ -1,9 +1,9 @@
 // The pattern's two tables. They can be sorted but not filtered, so a printout has every line.
 import fields
 import extra/data_table
-import ../rules/balloon { Balloon }
 import ../rules/cutting { Lot, cap_tissue, cutting_list }
 import ../rules/grid { Row, row_letter }
+import ../rules/plan { Plan }
 import ../rules/template { Template, edge_length, templates }
 import ../rules/tissue { Tissue }
 import ../studio
@@ -16,35 +16,36 @@ pub CuttingLine is fields.Fields
 fn CuttingLine.new(lot: Lot) -> CuttingLine {
   CuttingLine {
     tissue: lot.tissue,
-    row: row_letter(lot.row),
-    count: lot.panels.size,
+    row: lot.rows.label(),
+    count: lot.segments.size,
     segments: lot.segment_list(),
   }
 }
 
 fn CuttingLine.row_name(self) -> Text { @row else "Cap" }
 
-fn cutting_lines(balloon: Balloon) -> List<CuttingLine> {
-  // All that has a template is cut. There's a line for each lot of panels, and one for the cap.
-  spec lots = cutting_list(balloon)
+fn cutting_lines(plan: Plan) -> List<CuttingLine> {
+  // All that has a template is cut. There's a line for each lot of pieces, and one for the cap.
+  spec lots = cutting_list(plan)
   claim result.size == lots.size + 1
   claim every i, lot in lots {
     line = result[i]
-    line.tissue == lot.tissue and line.row == row_letter(lot.row) and line.count == lot.panels.size
+    line.tissue == lot.tissue and line.row == lot.rows.label() and line.count == lot.segments.size
   }
 
   claim result.count(line => line.row is none) == 1
   claim every line in result {
-    if line.row is none { line.tissue == cap_tissue(balloon) and line.count == 1 }
+    if line.row is none { line.tissue == cap_tissue(plan.balloon) and line.count == 1 }
   }
 
-  cap = CuttingLine { tissue: cap_tissue(balloon), row: none, count: 1, segments: "" }
-  cutting_list(balloon).map(lot => CuttingLine(lot)) + [cap]
+  cap = CuttingLine { tissue: cap_tissue(plan.balloon), row: none, count: 1, segments: "" }
+  cutting_list(plan).map(lot => CuttingLine(lot)) + [cap]
 }
 
 pub view CuttingList() {
-  live lines = cutting_lines(studio.balloon)
-  live panels = @lines.filter(line => line.row is not none).sum(line => line.count)
+  live lines = cutting_lines(studio.plan)
+  live pieces = @lines.filter(line => line.row is not none).sum(line => line.count)
+  live panels = cutting_list(studio.plan).sum(lot => lot.panel_count())
   live columns = [
     data_table.column("tissue", "Tissue"),
     data_table.column("row", "Row"),
@@ -63,7 +64,12 @@ pub view CuttingList() {
 
   <h2>"Cutting list"</h2>
   <p id="cutting-total">
-    "Cut {@panels.with_commas()} panels in all, each with the template for its row, and one cap."
+    "Cut {@panels.with_commas()} panels in all, as {@pieces.with_commas()} pieces, and one cap. "
+    if studio.plan.has_strips() {
+      "A single panel has the template for its row, and a strip is traced from the whole segment's."
+    } else {
+      "Each panel has the template for its row."
+    }
   </p>
   <data_table.Table class="cutting" table={@table} label="Cutting list" cards={false}>
     view cell(line, field) {
@@ -79,7 +85,7 @@ pub view CuttingList() {
 }
 
 // No balloon has more lines than this, of which one is the cap's.
-const one_page = data_table.Query { page_size: grid.max_rows * Tissue.all.size + 1 }
+const one_page = data_table.Query { page_size: grid.max_rows * grid.max_segments + 1 }
 
 pub data SeamLine { row: Text, bottom: Text, top: Text, left: Text, right: Text }
 pub SeamLine is fields.Fields

@@ -1,71 +1,88 @@
-// The cutting list gathers the panels into lots, each of which is cut from one tissue with one
-// template.
+// The cutting list gathers the pieces into lots, each of which is cut from one tissue in one shape.
 import ./balloon { Balloon }
-import ./grid { Panel, Row }
+import ./grid { Panel, Run, Segment }
+import ./plan { Plan }
 import ./tissue { Tissue }
 
-pub data Lot { tissue: Tissue, row: Row, panels: List<Panel> }
+// A lot has one piece for each of its segments.
+pub data Lot { tissue: Tissue, rows: Run, segments: List<Segment> }
 
+// How many of the listed pieces have this panel in them.
 spec fn times_listed(lots: [Lot], panel: Panel) -> Int {
-  lots.sum(lot => lot.panels.count(listed => listed == panel))
+  lots.sum(lot => {
+    if lot.rows.has(panel.row) { lot.segments.count(listed => listed == panel.segment) } else { 0 }
+  })
 }
 
 spec fn is_on(balloon: Balloon, panel: Panel) -> Bool {
   panel.row < balloon.envelope.rows and panel.segment < balloon.envelope.segments
 }
 
-spec fn is_cut_rightly(lot: Lot, balloon: Balloon) -> Bool {
-  lot.panels.size > 0 and every panel in lot.panels {
-    is_on(balloon, panel)
-      and panel.row == lot.row
-      and balloon.tissues[panel.row][panel.segment] == lot.tissue
+spec fn is_cut_rightly(lot: Lot, plan: Plan) -> Bool {
+  lot.segments.size > 0 and every segment in lot.segments {
+    segment < plan.balloon.envelope.segments
+      and lot.rows.last < plan.balloon.envelope.rows
+      and every row in lot.rows.first..=lot.rows.last {
+        plan.runs[segment][row] == lot.rows and plan.balloon.tissues[row][segment] == lot.tissue
+      }
   }
 }
 
-// The lots come a row at a time, from the mouth up.
-pub fn cutting_list(balloon: Balloon) -> List<Lot> {
-  // Every panel of the balloon is listed exactly once, and nothing else is listed.
+// The lots come in the order of their lowest rows, from the mouth up.
+pub fn cutting_list(plan: Plan) -> List<Lot> {
+  // Every panel of the balloon is in exactly one listed piece, and nothing else is listed.
   claim every panel: Panel {
-    times_listed(result, panel) == if is_on(balloon, panel) { 1 } else { 0 }
+    times_listed(result, panel) == if is_on(plan.balloon, panel) { 1 } else { 0 }
   }
 
-  // Nobody cuts a panel in the wrong color or the wrong shape.
-  claim every lot in result { is_cut_rightly(lot, balloon) }
+  // Nobody cuts a piece in the wrong color or the wrong shape.
+  claim every lot in result { is_cut_rightly(lot, plan) }
 
-  // The printed table tells its lines apart by row and tissue, so no two lots may share both.
+  // The printed table tells its lines apart by rows and tissue, so no two lots may share both.
   claim every later in 0..result.size {
     every earlier in 0..later {
-      result[earlier].row != result[later].row or result[earlier].tissue != result[later].tissue
+      result[earlier].rows != result[later].rows or result[earlier].tissue != result[later].tissue
     }
   }
 
   var lots = List<Lot>()
-  for row in 0..balloon.envelope.rows {
-    for segment in 0..balloon.envelope.segments {
-      invariant is_listed_up_to(lots, balloon, row, segment)
+  for row in 0..plan.balloon.envelope.rows {
+    for segment in 0..plan.balloon.envelope.segments {
+      invariant is_listed_up_to(lots, plan, row, segment)
 
       next = Panel { row, segment }
-      add_to_lot(edit lots, next, balloon.tissue_of(next))
+      rows = plan.run_of(next)
+      if rows.first == row {
+        add_to_lot(edit lots, plan.balloon.tissue_of(next), rows, segment)
+      }
     }
   }
 
   lots
 }
 
-spec fn is_listed_up_to(lots: [Lot], balloon: Balloon, row: Int, segment: Int) -> Bool {
+// A panel is listed along with the lowest one of its piece.
+spec fn is_listed_up_to(lots: [Lot], plan: Plan, row: Int, segment: Int) -> Bool {
   every panel: Panel {
-    is_done = panel.row < row or (panel.row == row and panel.segment < segment)
-    times_listed(lots, panel) == if is_on(balloon, panel) and is_done { 1 } else { 0 }
+    times_listed(lots, panel)
+      == if is_on(plan.balloon, panel) {
+        lowest = plan.runs[panel.segment][panel.row].first
+        if lowest < row or (lowest == row and panel.segment < segment) { 1 } else { 0 }
+      } else {
+        0
+      }
   }
 }
 
-fn add_to_lot(edit lots: List<Lot>, panel: Panel, tissue: Tissue) {
-  if lots.find_last_where(lot => lot.row == panel.row and lot.tissue == tissue) is some(at) {
-    lots[at].panels.push(panel)
+fn add_to_lot(edit lots: List<Lot>, tissue: Tissue, rows: Run, segment: Segment) {
+  if lots.find_last_where(lot => lot.rows == rows and lot.tissue == tissue) is some(at) {
+    lots[at].segments.push(segment)
   } else {
-    lots.push(Lot { tissue, row: panel.row, panels: [panel] })
+    lots.push(Lot { tissue, rows, segments: [segment] })
   }
 }
+
+pub fn Lot.panel_count(self) -> Int { @segments.size * @rows.row_count() }
 
 // The cap takes the tissue that most panels of the top row have. A tie goes to the one that comes
 // first from segment 1.
@@ -86,6 +103,6 @@ spec fn panels_of(tissue: Tissue, row: [Tissue]) -> Int { row.count(other => oth
 
 // The lot's segments as a person counts them, with runs shortened, as in "1–3, 7".
 pub fn Lot.segment_list(self) -> Text {
-  runs = grid.runs(@panels.map(panel => panel.segment + 1))
+  runs = grid.runs(@segments.map(segment => segment + 1))
   runs.map(((first, last)) => if first == last { "{first}" } else { "{first}–{last}" }).join(", ")
 }

@@ -1,31 +1,50 @@
+import ../helpers { plan_of }
 import ./design { Design }
 import ./layer { Layer }
 import ./level { Span }
+import ./tissue { SheetSize }
 
-test "each row has a lot for each of its tissues" {
+fn written_lots(cuts_strips: Bool) -> List<Text> {
   span = Span.of_rows(0, 1, 6)
   spiral = Layer { motif: :spiral, tissues: [:teal], repeats: 2, span }
-  balloon = Balloon(Design { segments: 8, rows: 6, layers: [spiral], compensates: false })
-  expect cutting_list(balloon).map(lot => "{lot.row} {lot.tissue.label} {lot.segment_list()}") == [
-    "0 Teal 1, 5",
-    "0 Ivory 2–4, 6–8",
-    "1 Ivory 1, 3–5, 7–8",
-    "1 Teal 2, 6",
-    "2 Ivory 1–8",
-    "3 Ivory 1–8",
-    "4 Ivory 1–8",
-    "5 Ivory 1–8",
+  design = Design { segments: 8, rows: 6, layers: [spiral], compensates: false }
+  lots =
+    cutting_list(plan_of(Design { ..design, cuts_strips, sheet: SheetSize { length_cm: 150 } }))
+  lots.map(lot => "{lot.rows.label()} {lot.tissue.label} {lot.segment_list()}")
+}
+
+test "each row has a lot for each of its tissues" {
+  expect written_lots(false) == [
+    "A Teal 1, 5",
+    "A Ivory 2–4, 6–8",
+    "B Ivory 1, 3–5, 7–8",
+    "B Teal 2, 6",
+    "C Ivory 1–8",
+    "D Ivory 1–8",
+    "E Ivory 1–8",
+    "F Ivory 1–8",
+  ]
+}
+
+test "with strips, each run of rows has one" {
+  expect written_lots(true) == [
+    "A Teal 1, 5",
+    "A Ivory 2, 6",
+    "A–F Ivory 3–4, 7–8",
+    "B–F Ivory 1, 5",
+    "B Teal 2, 6",
+    "C–F Ivory 2, 6",
   ]
 }
 
 test "a lot's written segments read back as its panels" (design: Design) {
-  for lot in cutting_list(Balloon(design)) {
+  for lot in cutting_list(plan_of(design)) {
     var numbers = List<Int>()
     for run in lot.segment_list().split_text(", ") {
       ends = run.split_text("–").list().filter_map(end => end.to_int())
       for number in ends[0]..=ends[ends.size - 1] { numbers.push(number) }
     }
 
-    expect numbers == lot.panels.map(panel => panel.segment + 1)
+    expect numbers == lot.segments.map(segment => segment + 1)
   }
 }
