@@ -1,5 +1,4 @@
 // The sewing pattern, as it's previewed and printed.
-import ../rules/stencil
 import ../rules/sheets { arrange }
 import ../studio
 import ./chart { Chart }
@@ -8,7 +7,7 @@ import ./lists { CuttingList, SeamLengths }
 import ./template_sheets { TemplateSheet }
 
 pub view Booklet() {
-  live stencils = stencil.stencils(studio.balloon.envelope)
+  live stencils = studio.plan.needed_stencils()
   live arranged = arrange(@stencils.map(it => it.box))
 
   <div class="booklet light">

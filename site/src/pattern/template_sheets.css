@@ -11,3 +11,5 @@ text { text-anchor: middle }
 .seam-line { fill: none; stroke: #b22f39; stroke-width: 0.25; stroke-dasharray: 2 1.2 }
 .arrow { fill: none; stroke: black; stroke-width: 0.3 }
 .frame { fill: none; stroke: #8a8480; stroke-width: 0.4 }
+.end-mark { fill: #1550b0; font-size: 2.5px }
+.end-mark polyline { stroke: #1550b0; stroke-width: 0.35; stroke-dasharray: 0.35 0.55 }

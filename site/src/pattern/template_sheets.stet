@@ -1,12 +1,15 @@
 // The sheets of templates. Their unit is the millimeter, and they print at true size.
 import ../rules/cutting { cap_tissue }
 import ../rules/grid { row_letter }
-import ../rules/stencil { Stencil }
+import ../rules/stencil { Line, Stencil, Stretch }
 import ../rules/sheets { Sheet, Tile, sheet_height, sheet_width }
 import ../studio
 import ../views/outline { svg_points }
 
 const ruler_mm = 50
+
+// In a row that has fewer millimeters than this, a mark's words would run into the row's letter.
+const least_room_for_words = 10.5
 
 pub view TemplateSheet(sheet: Sheet, stencils: [Stencil], number: Int, count: Int) {
   <header>
@@ -37,7 +40,11 @@ pub view TemplateSheet(sheet: Sheet, stencils: [Stencil], number: Int, count: In
 }
 
 fn name_of(stencil: Stencil) -> Text {
-  if stencil.row is some(row) { "Row {row_letter(row)}" } else { "Cap" }
+  match stencil.subject {
+    :row(row) => "Row {row_letter(row)}"
+    :whole_segment => "Whole segment"
+    :cap => "Cap"
+  }
 }
 
 fn describe(tile: Tile, stencil: Stencil) -> Text {
@@ -47,25 +54,61 @@ fn describe(tile: Tile, stencil: Stencil) -> Text {
 
 view Drawing(stencil: Stencil) {
   live center = stencil.center()
-  live to_cut = if stencil.row is none {
-    "1 in {cap_tissue(studio.balloon).label}"
-  } else {
-    "{studio.design.segments}"
+  live to_cut = match stencil.subject {
+    :row(row) => ", cut {studio.plan.singles_in(row)}"
+    :whole_segment => ""
+    :cap => ", cut 1 in {cap_tissue(studio.balloon).label}"
   }
 
-  <text class="caption" x={@center.x} y="4">"{name_of(stencil)}, cut {@to_cut}"</text>
+  <text class="caption" x={@center.x} y="4">"{name_of(stencil)}{@to_cut}"</text>
   <polygon class="cut" points={svg_points(stencil.cut)}/>
   <polygon class="seam-line" points={svg_points(stencil.seam)}/>
   for i, notch in stencil.notches key i {
     reach = (notch.x - @center.x).sign() * 4.5
     <path d="M {notch.x} {notch.y} l {reach} -1 v 2 z"/>
   }
-  <g transform="translate({@center.x} {@center.y})">
-    if stencil.row is some(row) {
+  match stencil.subject {
+    :row(row) => <g transform="translate({@center.x} {@center.y})">
       <text class="letter" y="1.5">{row_letter(row)}</text>
       <path class="arrow" d="M 0 -2.5 v -4 m -1.2 1.6 l 1.2 -1.6 l 1.2 1.6"/>
-    } else {
-      <circle r="0.8"/>
+    </g>
+    :whole_segment => <Rows stretches={stencil.stretches()} middle={@center.x}/>
+    :cap => <circle cx={@center.x} cy={@center.y} r="0.8"/>
+  }
+}
+
+// The letter of each row of a whole segment, and what's drawn where one row meets the next.
+view Rows(stretches: [Stretch], middle: F64) {
+  for row, above in stretches key row {
+    <g>
+      <text class="letter" x={middle} y={(above.bottom.left.y + above.top.left.y) / 2.0 + 1.5}>
+        {row_letter(row)}
+      </text>
+      if row > 0 {
+        below = stretches[row - 1]
+        <polyline
+          class="seam-line join"
+          points={svg_points([above.bottom.left, above.bottom.right])}
+        />
+        <Mark line={above.start} inward={-1.0} words="from {row_letter(row)}" across={below}/>
+        <Mark line={below.end} inward={1.0} words="to {row_letter(row - 1)}" across={above}/>
+      }
+    </g>
+  }
+}
+
+// Where a strip's end is cut, which is across the row beyond it. The arrowheads point into the
+// strip, and that's down the paper if `inward` is 1.
+view Mark(line: Line, inward: F64, words: Str, across: Stretch) {
+  live middle = line.left.mix(line.right, 0.5)
+
+  <g class="end-mark">
+    <polyline points={svg_points([line.left, line.right])}/>
+    for side, x in [line.left.x + 1.8, line.right.x - 1.8] key side {
+      <path d="M {x - 0.8} {@middle.y} h 1.6 l -0.8 {1.4 * inward} z"/>
+    }
+    if across.bottom.left.y - across.top.left.y >= least_room_for_words {
+      <text x={@middle.x} y={@middle.y + 0.9 + 2.3 * inward}>{words}</text>
     }
   </g>
 }

@@ -1,9 +1,9 @@
 import test_tabs { BoundingBox, BrowserTab, css }
 import vectors { vec2 }
-import ../helpers { open_room }
+import ../helpers { example, in_strips, open_room }
 import ../rules/balloon { Balloon }
 import ../rules/design { Design }
-import ../rules/stencil { stencils }
+import ../rules/stencil { segment_stencil, stencils }
 import ../rules/shape { Point, Shape }
 import ../rules/sheets { arrange }
 
@@ -145,5 +145,72 @@ test "sheets that are trimmed to their frames lose none of their template" {
   frames = tab.bounding_boxes(css(".frame"))
   for i, sheet in tab.bounding_boxes(css(".tiling + svg.sheet")) {
     expect margins(frames[i], sheet).all(margin => margin.abs() < 0.3)
+  }
+}
+
+// A template that's spread over several sheets has its caption on each.
+fn captions(design: Design) -> List<Text> {
+  tab = open_room(design: design)
+  tab.click("Pattern")
+  var distinct = List<Text>()
+  for caption in tab.texts(css(".caption")) {
+    if distinct.last() != caption { distinct.push(caption) }
+  }
+
+  distinct
+}
+
+test "a row has a template only if some of it is cut singly, and strips share one" {
+  set_time_limit(3m)
+  expect captions(in_strips("Lantern")) == ["Whole segment", "Cap, cut 1 in Ivory"]
+  expect captions(in_strips("First flight")) == captions(example("First flight"))
+  expect captions(example("Fiesta")).size == 21
+
+  fiesta = captions(in_strips("Fiesta"))
+  for caption in ["Whole segment", "Row A, cut 48", "Row D, cut 24", "Row K, cut 4"] {
+    expect fiesta.has(caption)
+  }
+
+  expect not fiesta.any(caption => caption.starts_with("Row E"))
+}
+
+// How many millimeters these parts of the first template are below the top of its seam line.
+fn levels_of(tab: BrowserTab, parts: Str) -> List<F64> {
+  seam = tab.bounding_box(css("{drawing(0, 0)} > .seam-line"))
+  boxes = tab.bounding_boxes(css("{drawing(0, 0)} {parts}"))
+  boxes.map(box => millimeters(middle_of(box) - vec2(seam.x, seam.y)).y)
+}
+
+test "the whole segment has each row's letter and notches, and marks 5 mm beyond each seam" {
+  set_time_limit(2m)
+  design = Design { ..small, cuts_strips: true }
+  tab = open_printout(design)
+  drawn = drawing(0, 0)
+  whole = segment_stencil(Balloon(design).envelope)
+  expect_polygon(tab, "{drawn} .cut", whole.cut)
+  expect_polygon(tab, "{drawn} > .seam-line", whole.seam)
+  expect tab.texts(css("{drawn} .letter")).join("") == "ABCDEF"
+  expect tab.texts(css("{drawn} .end-mark")).join(", ")
+    == "from B, to A, from C, to B, from D, to C, from E, to D, from F, to E"
+
+  (notches, letters) = (levels_of(tab, "> path"), levels_of(tab, ".letter"))
+  (joins, marks) = (levels_of(tab, ".join"), levels_of(tab, ".end-mark polyline"))
+  expect notches.size == 12 and joins.size == 5
+  singles = stencils(Balloon(design).envelope)
+  var level = 0.0
+  for row in reverse 0..6 {
+    single = singles[row]
+    (row_top, row_bottom) = (single.seam[8].y, single.seam[0].y)
+    for notch in notches[2 * row..2 * row + 2] {
+      expect notch.is_near(level + single.notches[0].y - row_top, 0.2)
+    }
+
+    expect level < letters[row] < level + row_bottom - row_top
+    level += row_bottom - row_top
+    if row > 0 {
+      expect joins[row - 1].is_near(level, 0.2)
+      expect marks[2 * row - 2].is_near(level + 5.0, 0.2)
+      expect marks[2 * row - 1].is_near(level - 5.0, 0.2)
+    }
   }
 }

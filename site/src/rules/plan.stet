@@ -2,7 +2,7 @@
 // and is cut whole. The cap isn't one of them.
 import ./balloon { Balloon }
 import ./grid { Panel, Row, Run }
-import ./stencil { Extent, cutting_box }
+import ./stencil { Extent, Stencil, cutting_box, segment_stencil, stencils }
 import ./template { Template, outline_of, whole_segment }
 import ./tissue { SheetSize }
 
@@ -89,3 +89,12 @@ pub fn Plan.piece_count(self) -> Int {
 }
 
 pub fn Plan.has_strips(self) -> Bool { @runs.any(column => column.any(run => run.is_strip())) }
+
+// How many of the row's panels aren't in strips.
+pub fn Plan.singles_in(self, row: Row) -> Int { @runs.count(column => not column[row].is_strip()) }
+
+pub fn Plan.needed_stencils(self) -> List<Stencil> {
+  envelope = @balloon.envelope
+  singles = stencils(envelope).filter(it => not (it.subject is :row(row) and @singles_in(row) == 0))
+  if @has_strips() { [segment_stencil(envelope)] + singles } else { singles }
+}

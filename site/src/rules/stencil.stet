@@ -3,7 +3,7 @@ import vectors { vec2 }
 import ./envelope { Envelope, steps_per_row }
 import ./grid { Row }
 import ./shape { Point }
-import ./template { cap_outline, outline_of, templates }
+import ./template { cap_outline, outline_of, templates, whole_segment }
 
 pub const allowance_mm = 5
 
@@ -16,25 +16,65 @@ const float_error = 0.000000001
 pub type Outline = List<Point>
 pub data Extent { width: Size, height: Size } where width > 0 and height > 0
 
-// Points are in millimeters, right and down from the corner of the stencil's box. The cap has no
-// row.
-pub data Stencil { row: Row?, seam: Outline, cut: Outline, notches: List<Point>, box: Extent }
+pub type Subject = row(Row) | whole_segment | cap
+
+// Points are in millimeters, right and down from the corner of the stencil's box.
+pub data Stencil {
+  subject: Subject,
+  seam: Outline,
+  cut: Outline,
+  notches: List<Point>,
+  box: Extent,
+}
+
+pub data Line { left: Point, right: Point }
+
+// One row of the whole segment's stencil. A strip that starts with this row is cut at `start`, and
+// one that ends with it is cut at `end`.
+pub data Stretch { bottom: Line, top: Line, start: Line, end: Line }
 
 // Returns a stencil for each row from the mouth up, and then the cap.
 pub fn stencils(envelope: Envelope) -> List<Stencil> {
-  claim result.size == envelope.rows + 1 and result[envelope.rows].row is none
+  claim result.size == envelope.rows + 1 and result[envelope.rows].subject == :cap
   claim every row: Row {
-    if row < envelope.rows { result[row].row == row }
+    if row < envelope.rows { result[row].subject == :row(row) }
   }
 
   var all = List<Stencil>()
   for row, template in templates(envelope) {
     notches = template.notches().map(spot => spot.point())
-    all.push(on_paper(row, outline_of([template]), notches))
+    all.push(on_paper(:row(row), outline_of([template]), notches))
   }
 
-  all.push(on_paper(none, cap_outline(envelope), []))
+  all.push(on_paper(:cap, cap_outline(envelope), []))
   all
+}
+
+// Every strip is traced from this one.
+pub fn segment_stencil(envelope: Envelope) -> Stencil {
+  panels = whole_segment(envelope)
+  notches = panels.flat_map(panel => panel.notches().map(spot => spot.point()))
+  on_paper(:whole_segment, outline_of(panels), notches)
+}
+
+// The rows from the mouth up. A strip's ends are just those that its end panels would have alone.
+pub fn Stencil.stretches(self) -> List<Stretch> {
+  require @subject == :whole_segment
+
+  half = @seam.size / 2
+  (right, left) = (@seam[..half], @seam[half..].reversed())
+  List.filled_by(half / steps_per_row, row => {
+    (low, high) = (row * steps_per_row, (row + 1) * steps_per_row)
+
+    // Paper is measured downward, so this way round is the counterclockwise one.
+    cut = with_allowance(left[low..=high] + right[low..=high].reversed())
+    Stretch {
+      bottom: Line { left: left[low], right: right[low] },
+      top: Line { left: left[high], right: right[high] },
+      start: Line { left: cut[0], right: cut[cut.size - 1] },
+      end: Line { left: cut[steps_per_row], right: cut[steps_per_row + 1] },
+    }
+  })
 }
 
 pub fn Stencil.center(self) -> Point {
@@ -50,13 +90,13 @@ pub fn cutting_box(seam: [Point]) -> Extent {
   Extent { width: rounded_up(size.x - float_error), height: rounded_up(size.y - float_error) }
 }
 
-fn on_paper(row: Row?, seam: [Point], notches: [Point]) -> Stencil {
+fn on_paper(subject: Subject, seam: [Point], notches: [Point]) -> Stencil {
   cut = with_allowance(seam)
   (low, high) = bounds(cut)
   size = vec2(max(high.x - low.x, caption_size.x), high.y - low.y + caption_size.y)
   origin = vec2((size.x - low.x - high.x) / 2.0, caption_size.y + high.y)
   Stencil {
-    row,
+    subject,
     seam: flipped_onto(origin, seam),
     cut: flipped_onto(origin, cut),
     notches: flipped_onto(origin, notches),

@@ -5,7 +5,7 @@ import ./shape { Shape }
 import ./template { whole_segment }
 
 fn check_stencils(envelope: Envelope) {
-  for stencil in stencils(envelope) {
+  for stencil in stencils(envelope) + [segment_stencil(envelope)] {
     for i, from in stencil.seam {
       next = (i + 1) % stencil.seam.size
       along = (stencil.seam[next] - from).normalize_or_zero()
@@ -120,5 +120,53 @@ test "a single panel's box is the least that holds its printed cutting line" (
     (low, high) = bounds(printed[row].cut)
     expect -0.000001 < F64(box.width) - (high.x - low.x) < 1.0
     expect -0.000001 < F64(box.height) - (high.y - low.y) < 1.0
+  }
+}
+
+fn lengths_to_notches(side: [Point], notches: [Point]) -> List<F64> {
+  var lengths = List<F64>()
+  for i, point in side {
+    if notches.has(point) { lengths.push(length_of(side[..=i])) }
+  }
+
+  lengths
+}
+
+test "on paper, the whole segment's seams, notches and marks are those of the single panels" (
+  shape: Shape,
+  height_cm: HeightCm,
+  segments: SegmentCount,
+  rows: RowCount,
+) {
+  envelope = Envelope(shape, height_cm, segments, rows)
+  (whole, singles) = (segment_stencil(envelope), stencils(envelope))
+  (left, right) = sides_of(whole)
+  expect whole.stretches().size == rows and whole.notches.size == 2 * rows
+
+  var reached = 0.0
+  for row, stretch in whole.stretches() {
+    single = singles[row]
+    side = sides_of(single).0
+    for edge in [left, right] {
+      to_notch = reached + length_to_notch(side, single.notches)
+      expect lengths_to_notches(edge, whole.notches)[row].is_near(to_notch, 0.001)
+    }
+
+    reached += length_of(side)
+    for (edge, corner) in [(left, stretch.top.left), (right, stretch.top.right)] {
+      expect lengths_to_notches(edge, [corner])[0].is_near(reached, 0.001)
+    }
+
+    // The single panel's stencil can be laid on this row, so that their corners all meet.
+    shift = stretch.bottom.right - single.seam[0]
+    for (point, expected) in [
+      (stretch.bottom.left, single.seam[17]),
+      (stretch.start.right, single.cut[0]),
+      (stretch.end.right, single.cut[8]),
+      (stretch.end.left, single.cut[9]),
+      (stretch.start.left, single.cut[17]),
+    ] {
+      expect (point - shift - expected).length() < 0.001
+    }
   }
 }
