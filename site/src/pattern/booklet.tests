@@ -108,6 +108,50 @@ test "each square is printed beside its row's letter and above its segment's num
   }
 }
 
+test "with strips, the chart keeps every square, and frames each piece" {
+  tab = open_pattern(Design { ..sampler, cuts_strips: true })
+  squares = tab.bounding_boxes(css(".chart-row rect"))
+  expect squares.size == 48 and without_spaces(tab.texts(css(".chart-row")))[4] == "B○○■■■○○○B"
+
+  // The labels of the squares whose middles are in each frame.
+  framed = tab.bounding_boxes(css(".piece")).map(frame => {
+    var labels = List<Text>()
+    for i, square in reverse squares {
+      (x, y) = (square.x + square.width / 2.0, square.y + square.height / 2.0)
+      if frame.x < x < frame.x + frame.width and frame.y < y < frame.y + frame.height {
+        labels.push(Panel { row: 5 - i / 8, segment: i % 8 }.label())
+      }
+    }
+
+    labels.join("")
+  })
+
+  expect framed.join(" ")
+    == "A1 B1C1D1E1F1 A2B2C2D2E2F2 A3 B3C3D3E3F3 A4 B4 C4D4E4F4 A5 B5 C5D5E5F5 "
+      + "A6B6C6D6E6F6 A7B7C7D7E7F7 A8B8C8D8E8F8"
+}
+
+test "each block of a wide chart frames its own segments' pieces" {
+  var design = Design { segments: 26, rows: 6, height_cm: 40, cuts_strips: true }
+  design.patches[Panel { row: 2, segment: 25 }] = :black
+  tab = open_pattern(design)
+  expect tab.count(css("[aria-label='Chart of segments 1 to 13'] .piece")) == 13
+  expect tab.count(css("[aria-label='Chart of segments 14 to 26'] .piece")) == 15
+}
+
+test "the instructions tell of strips only when there are some" {
+  set_time_limit(2m)
+  (design, has_strips) = each(
+    (example("Lantern"), false),
+    (in_strips("Lantern"), true),
+    (in_strips("First flight"), false),
+  )
+  tab = open_pattern(design)
+  expect tab.has_text(css("#steps"), "strip") == has_strips
+  expect tab.has_text(css("#steps"), "Trace the strips.") == has_strips
+  expect tab.has_text(css("#steps"), "A strip is joined at its ends") == has_strips
+}
+
 test "the cover's key shows each tissue in its own color" {
   tab = open_pattern(patchwork())
   for i, tissue in Tissue.all {

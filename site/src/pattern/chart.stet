@@ -18,6 +18,9 @@ pub view Chart() {
   <h2>"Assembly chart"</h2>
   <p>
     "This is the outside of the balloon. Each column is a segment, with the mouth at the bottom. Tick its circle when it's joined."
+    if studio.plan.has_strips() {
+      " Each piece has its own frame, so the squares in one frame are cut as one strip."
+    }
   </p>
   for block in 0..@blocks {
     <Block first={@segments * block / @blocks} end={@segments * (block + 1) / @blocks}/>
@@ -32,6 +35,7 @@ view Block(first: Int, end: Int) {
 
   <figure>
     <svg
+      class.framed={studio.plan.has_strips()}
       viewBox="{-side} -1 {(@columns + 2) * side} {(@rows + 2) * side}"
       style.max-height="{(@rows + 2) * 8}mm"
       role="img"
@@ -52,11 +56,24 @@ view Block(first: Int, end: Int) {
           <circle cx={middle} cy={side + 5} r="5"/>
         </g>
       }
+      if studio.plan.has_strips() {
+        for column in 0..@columns { <Frames segment={first + column} x={column * side}/> }
+      }
     </svg>
     <figcaption>
       "The right edge of segment {end} joins the left edge of segment {@next}."
     </figcaption>
   </figure>
+}
+
+// A white gap round a dark line shows on every tissue, even between two pieces of the same one.
+view Frames(segment: Int, x: Int) {
+  for run in studio.plan.pieces_of(segment) key run.first {
+    y = (studio.design.rows - 1 - run.last) * side
+    height = run.row_count() * side
+    <rect class="gap" x={x} y={y} width={side} height={height}/>
+    <rect class="piece" x={x + 1} y={y + 1} width={side - 2} height={height - 2}/>
+  }
 }
 
 view Square(tissue: Tissue, x: Int) {

@@ -1,4 +1,8 @@
 .front { display: grid; grid-template-columns: repeat(auto-fit, minmax(65mm, 1fr)); align-items: center; gap: 6mm }
+
+/* This leaves room on the page for the step about strips. */
+.smaller { justify-self: center; width: min(100%, 64mm) }
+
 .maker { margin-bottom: 2mm; color: #b22f39; font-size: 8.5pt; font-weight: 700; letter-spacing: 0.14em; text-transform: uppercase }
 
 #key { display: grid; grid-template-columns: 1fr 1fr; gap: 1.5mm 8mm; margin: 0; padding: 0 }

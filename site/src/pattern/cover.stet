@@ -23,7 +23,7 @@ pub view Cover() {
     </p>
   }
   <div class="front">
-    <div><Portrait balloon={studio.balloon} pixels={630}/></div>
+    <div class.smaller={studio.plan.has_strips()}><Portrait balloon={studio.balloon} pixels={630}/></div>
     <div>
       <p class="maker">"The Balloon Sewing Room"</p>
       <h2>"A tissue balloon to hang from the ceiling"</h2>
@@ -57,6 +57,8 @@ view Key() {
 
 view Steps() {
   live envelope = studio.balloon.envelope
+  live has_strips = studio.plan.has_strips()
+  live part = if @has_strips { "piece" } else { "panel" }
   live mouth_cm = @envelope.girth(@envelope.mouth().x) / 10.0
   live belly_cm = @envelope.girth(@envelope.radius()) / 10.0
 
@@ -65,13 +67,20 @@ view Steps() {
       <b>"Make the templates. "</b>
       "Check the ruler on a template sheet, glue the sheets to card, and cut on the solid lines. All the panels of a row have one shape."
     </li>
+    if @has_strips {
+      <li>
+        <b>"Trace the strips. "</b>
+        "Keep the whole segment's template in one piece. For a strip such as B–D, trace its sides and all their notches between the dotted lines “from B” and “to D”, whose arrowheads point into the strip, and rule across at those lines. At the mouth or the crown, trace the template's own end."
+      </li>
+    }
     <li>
-      <b>"Cut the panels. "</b>
-      "Follow the cutting list, stacking the tissue to cut several at once. Pencil each panel's notches, and its row and segment, such as A1, at its top edge."
+      <b>"Cut the {@part}s. "</b>
+      "Follow the cutting list, stacking the tissue to cut several at once. Pencil each {@part}'s notches, and its row and segment, such as A1, at its top edge."
     </li>
     <li>
       <b>"Join each segment. "</b>
-      "Read a column of the assembly chart upward, from row A to row {row_letter(@envelope.rows - 1)}. Overlap the panels by {2 * allowance_mm} mm, so that one seam line lies on the other, and glue."
+      "Read a column of the assembly chart upward, from row A to row {row_letter(@envelope.rows - 1)}. Overlap the {@part}s by {2 * allowance_mm} mm, so that one seam line lies on the other, and glue."
+      if @has_strips { " A strip is joined at its ends, just as a panel is, and has a notch for each row to match in the next step." }
     </li>
     <li>
       <b>"Join the segments. "</b>
