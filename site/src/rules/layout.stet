@@ -1,0 +1,161 @@
+// Lays the pieces and the cap out on sheets of tissue, which says how many sheets to buy.
+import ./cutting { Lot, cap_tissue, cutting_list }
+import ./grid { Run }
+import ./plan { Plan, box_of, fits }
+import ./stencil { Extent, cutting_box }
+import ./template { cap_outline }
+import ./tissue { SheetSize, Tissue }
+
+// A piece, or the cap, which has no rows.
+pub data Cutout { tissue: Tissue, rows: Run?, box: Extent }
+
+pub fn Cutout.label(self) -> Text {
+  if @rows is some(run) { run.label() } else { "Cap" }
+}
+
+pub data Batch { cutout: Cutout, count: Size }
+
+// The corner of the cutout's box is this many millimeters across and down its sheet.
+pub data Place { cutout: Cutout, x: Int, y: Int }
+
+pub data Layout { tissue: Tissue, places: List<Place> }
+
+// Sheets that have the same layout are stacked, and cut together.
+pub data Stack { layout: Layout, sheets: Size }
+
+// There's a batch for each line of the cutting list.
+fn batches(plan: Plan) -> List<Batch> {
+  spec lots = cutting_list(plan)
+  claim result.size == lots.size + 1
+  claim every i, lot in lots {
+    cutout = result[i].cutout
+    cutout.tissue == lot.tissue
+      and cutout.rows == lot.rows
+      and cutout.box == box_of(plan.flat, lot.rows)
+      and result[i].count == lot.segments.size
+  }
+
+  claim result[lots.size].count == 1 and result[lots.size].cutout.rows is none
+  claim result[lots.size].cutout.tissue == cap_tissue(plan.balloon)
+  claim result[lots.size].cutout.box == cutting_box(cap_outline(plan.balloon.envelope))
+
+  box = cutting_box(cap_outline(plan.balloon.envelope))
+  cap = Batch { cutout: Cutout { tissue: cap_tissue(plan.balloon), rows: none, box }, count: 1 }
+  cutting_list(plan).map(lot => batch_of(lot, plan)) + [cap]
+}
+
+fn batch_of(lot: Lot, plan: Plan) -> Batch {
+  cutout = Cutout { tissue: lot.tissue, rows: lot.rows, box: box_of(plan.flat, lot.rows) }
+  Batch { cutout, count: lot.segments.size }
+}
+
+spec fn times_wanted(wanted: [Batch], cutout: Cutout) -> Int {
+  wanted.sum(batch => if batch.cutout == cutout { batch.count } else { 0 })
+}
+
+spec fn times_on(layout: Layout, cutout: Cutout) -> Int {
+  layout.places.count(place => place.cutout == cutout)
+}
+
+spec fn times_cut(stacks: [Stack], cutout: Cutout) -> Int {
+  stacks.sum(stack => stack.sheets * times_on(stack.layout, cutout))
+}
+
+spec fn are_apart(one: Place, other: Place) -> Bool {
+  one.x + one.cutout.box.width <= other.x
+    or other.x + other.cutout.box.width <= one.x
+    or one.y + one.cutout.box.height <= other.y
+    or other.y + other.cutout.box.height <= one.y
+}
+
+// The sheet isn't wasted, and each box is on its own tissue, wholly on the sheet and clear of the
+// rest.
+spec fn can_be_cut(layout: Layout, sheet: SheetSize) -> Bool {
+  layout.places.size > 0 and every later, place in layout.places {
+    place.cutout.tissue == layout.tissue
+      and 0 <= place.x <= 10 * sheet.width_cm - place.cutout.box.width
+      and 0 <= place.y <= 10 * sheet.length_cm - place.cutout.box.height
+      and every earlier in 0..later { are_apart(layout.places[earlier], place) }
+  }
+}
+
+// `misfits` are too large for any sheet, and so are in no stack.
+pub data Shopping { stacks: List<Stack>, misfits: List<Batch> }
+
+pub fn Shopping.new(plan: Plan) -> Shopping {
+  // All that's in the cutting list is laid out exactly once if it fits, and warned of if it
+  // doesn't.
+  spec listed = batches(plan)
+  claim every cutout: Cutout {
+    wanted = times_wanted(listed, cutout)
+    times_cut(result.stacks, cutout) == if fits(cutout.box, plan.sheet) { wanted } else { 0 }
+  }
+
+  claim result.misfits == listed.filter(batch => not fits(batch.cutout.box, plan.sheet))
+  claim every stack in result.stacks { stack.sheets > 0 and can_be_cut(stack.layout, plan.sheet) }
+
+  // No layout is drawn twice.
+  claim every later, stack in result.stacks {
+    every earlier in 0..later { result.stacks[earlier].layout != stack.layout }
+  }
+
+  all = batches(plan)
+  Shopping {
+    stacks: stacked(lay_out(longest_first(all), plan.sheet)),
+    misfits: all.filter(batch => not fits(batch.cutout.box, plan.sheet)),
+  }
+}
+
+fn longest_first(all: [Batch]) -> List<Batch> {
+  all.sorted_by(it => (Int(it.cutout.tissue), -it.cutout.box.height, -it.cutout.box.width))
+}
+
+// Returns a layout for each sheet.
+fn lay_out(wanted: [Batch], sheet: SheetSize) -> List<Layout> {
+  var packer = Packer { sheet }
+  for batch in wanted {
+    if not fits(batch.cutout.box, sheet) { continue }
+    for _ in 0..batch.count { packer.add(batch.cutout) }
+  }
+
+  packer.layouts
+}
+
+// Boxes go in lines across one sheet after another. The last line lies between `top` and `bottom`,
+// and is filled as far as `x`.
+type Packer {
+  sheet: SheetSize,
+  layouts: List<Layout> = [],
+  x: Int = 0,
+  top: Int = 0,
+  bottom: Int = 0,
+}
+
+fn Packer.add(edit self, cutout: Cutout) {
+  if @x + cutout.box.width > 10 * @sheet.width_cm { (@x, @top) = (0, @bottom) }
+  if @layouts.last()?.tissue != cutout.tissue or @top + cutout.box.height > 10 * @sheet.length_cm {
+    @layouts.push(Layout { tissue: cutout.tissue, places: [] })
+    (@x, @top, @bottom) = (0, 0, 0)
+  }
+
+  @layouts[@layouts.size - 1].places.push(Place { cutout, x: @x, y: @top })
+  @x += cutout.box.width
+  @bottom = max(@bottom, @top + cutout.box.height)
+}
+
+fn stacked(layouts: [Layout]) -> List<Stack> {
+  var stacks = List<Stack>()
+  for layout in layouts {
+    if stacks.find_last_where(stack => stack.layout == layout) is some(at) {
+      stacks[at].sheets += 1
+    } else {
+      stacks.push(Stack { layout, sheets: 1 })
+    }
+  }
+
+  stacks
+}
+
+pub fn Shopping.sheets_of(self, tissue: Tissue) -> Int {
+  @stacks.sum(stack => if stack.layout.tissue == tissue { stack.sheets } else { 0 })
+}
