@@ -4,6 +4,7 @@ import extra/undo
 import ./rules/balloon { Balloon }
 import ./rules/design { Design }
 import ./rules/gallery
+import ./rules/layout { Shopping }
 import ./rules/plan { Plan }
 
 live saved = storage.slot("design", gallery.fiesta, on.outside_change: follow_other_tab())
@@ -11,6 +12,7 @@ live saved = storage.slot("design", gallery.fiesta, on.outside_change: follow_ot
 pub var design: Design = @saved.value
 pub live balloon = Balloon(@design)
 pub live plan = Plan(@balloon, @design.cuts_strips, @design.sheet)
+pub live shopping = Shopping(@plan)
 
 // The design as it was before the drag or the typing that's under way, if any is.
 var settled: Design = @saved.value

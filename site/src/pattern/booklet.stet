@@ -4,6 +4,7 @@ import ../studio
 import ./chart { Chart }
 import ./cover { Cover }
 import ./lists { CuttingList, SeamLengths }
+import ./shopping_list { ShoppingList }
 import ./template_sheets { TemplateSheet }
 
 pub view Booklet() {
@@ -14,6 +15,7 @@ pub view Booklet() {
     <article class="leaf"><Cover/></article>
     <article class="leaf"><Chart/></article>
     <article class="leaf"><CuttingList/><SeamLengths/></article>
+    <article class="leaf"><h2>"Shopping list"</h2><ShoppingList/></article>
     for i, sheet in @arranged key i {
       <article class="leaf">
         <TemplateSheet sheet={sheet} stencils={@stencils} number={i + 1} count={@arranged.size}/>

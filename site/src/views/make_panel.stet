@@ -1,4 +1,5 @@
-// The controls for how the model is cut, and from what.
+// The controls for how the model is cut and from what, and the tissue that this takes.
+import ../pattern/shopping_list { ShoppingList }
 import ../rules/tissue { max_sheet_cm, min_sheet_cm }
 import ../studio
 import ./controls { Slider, Switch }
@@ -19,6 +20,8 @@ pub view MakePanel() {
   </p>
   <h2>"Tissue"</h2>
   <Sizes/>
+  <h2>"Shopping list"</h2>
+  <ShoppingList/>
 }
 
 view Sizes() {

@@ -1,0 +1,73 @@
+// The tissue to buy, as both the pattern and the Make tab show it.
+import fields
+import extra/data_table
+import ../rules/layout { Batch, Shopping }
+import ../rules/tissue { Tissue }
+import ../studio
+import ./chart { Symbol }
+
+pub data ShoppingLine { tissue: Tissue, sheets: Int }
+pub ShoppingLine is fields.Fields
+
+fn shopping_lines(shopping: Shopping) -> List<ShoppingLine> {
+  // Each tissue's line has all the sheets that are laid out, and none that's needed is left off.
+  claim every line in result {
+    line.sheets == shopping.sheets_of(line.tissue) and line.sheets > 0
+  }
+
+  claim every tissue: Tissue {
+    if shopping.sheets_of(tissue) > 0 { result.any(line => line.tissue == tissue) }
+  }
+
+  lines = Tissue.all.map(tissue => ShoppingLine { tissue, sheets: shopping.sheets_of(tissue) })
+  lines.filter(line => line.sheets > 0)
+}
+
+pub view ShoppingList() {
+  live sheet = studio.design.sheet
+  live lines = shopping_lines(studio.shopping)
+  live total = @lines.sum(line => line.sheets)
+  live columns = [
+    data_table.column("tissue", "Tissue", sortable: false),
+    data_table.column("sheets", "Sheets", sortable: false, numeric: true),
+  ]
+  live table = data_table.table(@lines, line => "{line.tissue.name}", @columns)
+
+  <div class="shopping">
+    <p class="total">
+      "Buy "<b>{@total.with_noun("sheet", "sheets")}</b>
+      " in all, {@sheet.width_cm} cm wide by {@sheet.length_cm} cm long."
+    </p>
+    if not studio.shopping.misfits.is_empty() { <Misfits batches={studio.shopping.misfits}/> }
+    if not @lines.is_empty() {
+      <data_table.Table table={@table} label="Shopping list" cards={false}>
+        view cell(line, field) {
+          if field == "tissue" {
+            <Symbol tissue={line.tissue}/>" {line.tissue.label}"
+          } else {
+            {@table.cell_text(line, field)}
+          }
+        }
+      </data_table.Table>
+    }
+  </div>
+}
+
+view Misfits(batches: [Batch]) {
+  <div class="misfits alert warning">
+    <p>
+      <strong>"Too large for a sheet. "</strong>
+      "These are in the cutting list, but no tissue is counted for them, and they aren't laid out."
+    </p>
+    <ul>
+      for i, batch in batches key i { <li>{describe(batch)}</li> }
+    </ul>
+  </div>
+}
+
+fn describe(batch: Batch) -> Text {
+  (tissue, box) = (batch.cutout.tissue.label, batch.cutout.box)
+  size = "{box.width} mm wide by {box.height} long"
+  if batch.cutout.rows is none { return "{tissue}: 1 cap, {size}" }
+  "{tissue}, row {batch.cutout.label()}: {batch.count.with_noun("panel", "panels")}, {size}"
+}
