@@ -26,6 +26,13 @@ const cases = [
     name: "a chart and a cutting list of several pages",
     design: { segments: 72, rows: 24, height_cm: 150, layers: [spiral] },
   },
+  {
+    name: "strips, and layouts that are drawn in parts",
+    design: {
+      segments: 72, rows: 24, height_cm: 90, shape: { width: 0 }, message: { words: "HI" },
+      cuts_strips: true, sheet: { width_cm: 122, length_cm: 150 },
+    },
+  },
 ];
 
 // A PDF says in plain text where each of its links is. So this puts links on the parts that matter,
@@ -55,7 +62,8 @@ function addMarks() {
     ["warning", "#too-wide b, #left-out b", markText],
     ["title", ".leaf h2", markText],
     ["line", ".cutting tbody td:nth-child(2)", markText],
-    ["chart", ".leaf figure svg", markDrawing],
+    ["chart", ".leaf figure:not(.layout) svg", markDrawing],
+    ["layout", ".layout svg", markDrawing],
     ["ruler", ".ruler svg", markDrawing],
     ["sheet", "svg.sheet", markDrawing],
   ];
@@ -92,7 +100,7 @@ function checkPrintout(marks, counts, paper, warnings) {
   const marksOf = kind => marks.filter(mark => mark.kind === kind);
   const pagesOf = kind => marksOf(kind).map(mark => mark.page);
   assert.deepEqual(pagesOf("warning"), Array(warnings).fill(0));
-  for (const kind of ["title", "line", "chart", "ruler", "sheet"]) {
+  for (const kind of ["title", "line", "chart", "layout", "ruler", "sheet"]) {
     assert(counts[kind] > 0, `the pattern has no ${kind}`);
     assert.equal(marksOf(kind).length, counts[kind], `a ${kind} is lost, or split over two pages`);
   }

@@ -34,6 +34,14 @@ await withTab(async tab => {
     await expectOnePrintout(tab, design, { hasWarning: false });
   }
 
+  // Rows C and D of this fit no sheet of tissue, which Print doesn't ask about.
+  const tall = { rows: 6, segments: 8, height_cm: 150 };
+  await tab.open(tall);
+  await tab.run(recordPrintouts);
+  await tab.click("Print");
+  await expectOnePrintout(tab, tall, { hasWarning: false });
+  assert.equal(await tab.run(() => document.querySelectorAll(".booklet .misfits li").length), 2);
+
   // These are too wide, lose a character, do both, and lose every character.
   for (const words of ["HI", "HØ", "HØI", "ØØ"]) {
     const design = { rows: 6, segments: 12, message: { words } };

@@ -3,6 +3,7 @@ import ../rules/sheets { arrange }
 import ../studio
 import ./chart { Chart }
 import ./cover { Cover }
+import ./layouts { Layouts }
 import ./lists { CuttingList, SeamLengths }
 import ./shopping_list { ShoppingList }
 import ./template_sheets { TemplateSheet }
@@ -15,7 +16,7 @@ pub view Booklet() {
     <article class="leaf"><Cover/></article>
     <article class="leaf"><Chart/></article>
     <article class="leaf"><CuttingList/><SeamLengths/></article>
-    <article class="leaf"><h2>"Shopping list"</h2><ShoppingList/></article>
+    <article class="leaf"><h2>"Shopping list"</h2><ShoppingList/><Layouts/></article>
     for i, sheet in @arranged key i {
       <article class="leaf">
         <TemplateSheet sheet={sheet} stencils={@stencils} number={i + 1} count={@arranged.size}/>

@@ -51,7 +51,7 @@ test "a wide chart is split into blocks that have each segment once" {
   expect tab.texts(css(".chart-number")) == List.filled_by(26, i => "{i + 1}")
   rows = without_spaces(tab.texts(css(".chart-row")))
   expect rows[4] == "B○○○○○○○○○○○■■B" and rows[10] == "B■○○○○○○○○○○○○B"
-  expect tab.texts(css("figcaption")) == [
+  expect tab.texts(css("[aria-label^=Chart] + figcaption")) == [
     "The right edge of segment 13 joins the left edge of segment 14.",
     "The right edge of segment 26 joins the left edge of segment 1.",
   ]

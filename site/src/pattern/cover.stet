@@ -75,7 +75,7 @@ view Steps() {
     }
     <li>
       <b>"Cut the {@part}s. "</b>
-      "Follow the cutting list, stacking the tissue to cut several at once. Pencil each {@part}'s notches, and its row and segment, such as A1, at its top edge."
+      "Follow the cutting list and the layouts, stacking the tissue to cut several at once. Pencil each {@part}'s notches, and its row and segment, such as A1, at its top edge."
     </li>
     <li>
       <b>"Join each segment. "</b>

@@ -57,7 +57,7 @@ view Misfits(batches: [Batch]) {
   <div class="misfits alert warning">
     <p>
       <strong>"Too large for a sheet. "</strong>
-      "These are in the cutting list, but no tissue is counted for them, and they aren't laid out."
+      "These are in the cutting list, but no tissue is counted for them, and they aren't laid out. Each size is a width by a length."
     </p>
     <ul>
       for i, batch in batches key i { <li>{describe(batch)}</li> }
@@ -67,7 +67,7 @@ view Misfits(batches: [Batch]) {
 
 fn describe(batch: Batch) -> Text {
   (tissue, box) = (batch.cutout.tissue.label, batch.cutout.box)
-  size = "{box.width} mm wide by {box.height} long"
+  size = "{box.width} by {box.height} mm"
   if batch.cutout.rows is none { return "{tissue}: 1 cap, {size}" }
   "{tissue}, row {batch.cutout.label()}: {batch.count.with_noun("panel", "panels")}, {size}"
 }

@@ -39,10 +39,7 @@ test "panels that fit no sheet are warned of, and can still be cut" {
   tab = open_both_lists(tall)
   expect listed(tab, ".misfits li").sorted()
     == ["Cherry", "Cobalt", "Ivory", "Lemon"].flat_map(name => {
-      [
-        "{name}, row C: 2 panels, 522 mm wide by 413 long",
-        "{name}, row D: 2 panels, 527 mm wide by 436 long",
-      ]
+      ["{name}, row C: 2 panels, 522 by 413 mm", "{name}, row D: 2 panels, 527 by 436 mm"]
     })
 
   expect tab.has_text(css("#cutting-total"), "Cut 48 panels")
@@ -64,5 +61,5 @@ test "when even the cap fits no sheet, there's nothing to buy" {
   misfits = listed(tab, ".misfits li")
 
   // An octagon is 1.848 times its radius across, and the crown's radius is 134.4 mm.
-  expect misfits.size == 7 and misfits[6] == "Ivory: 1 cap, 259 mm wide by 259 long"
+  expect misfits.size == 7 and misfits[6] == "Ivory: 1 cap, 259 by 259 mm"
 }

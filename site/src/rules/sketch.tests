@@ -1,0 +1,51 @@
+import ../helpers { plan_of }
+import ./design { Design }
+import ./layout { Shopping }
+import ./shape { Shape }
+
+fn check_sketches(design: Design) {
+  for stack in Shopping(plan_of(design)).stacks {
+    drawn = sketches(stack.layout, design.sheet)
+    for sketch in drawn {
+      expect sketch.area.width <= 180 * sketch.shrink and sketch.area.height <= 222 * sketch.shrink
+    }
+
+    // Each box has one name in it, which is whole, and is its own.
+    expect drawn.sum(sketch => sketch.names.size) == stack.layout.places.size
+    for place in stack.layout.places {
+      box = place.cutout.box
+      own = Area { left: place.x, top: place.y, width: box.width, height: box.height }
+      sketch =
+        drawn.first_where(it => it.names.any(name => own.has(name))) else panic("a box has no name")
+      name = sketch.names.first_where(it => own.has(it)) else panic("a box has no name")
+      expect name.text == place.cutout.label() and sketch.places.has(place)
+      expect is_within(name, sketch.shrink, own) and is_within(name, sketch.shrink, sketch.area)
+    }
+  }
+}
+
+// A monospace character is 0.6 of its type's size across.
+fn is_within(name: Name, shrink: Int, area: Area) -> Bool {
+  size = type_size * F64(shrink)
+  length = 0.6 * size * F64(name.text.char_count())
+  (width, height) = if name.is_turned { (size, length) } else { (length, size) }
+  F64(area.left) + width / 2.0 <= name.x <= F64(area.left + area.width) - width / 2.0
+    and F64(area.top) + height / 2.0 <= name.y <= F64(area.top + area.height) - height / 2.0
+}
+
+test "any layout's drawings fit a page, and name each box once" (design: Design) {
+  set_time_limit(2m)
+  check_sketches(design)
+}
+
+test "so do those of the narrowest pieces, on the smallest and the largest sheets" {
+  set_time_limit(2m)
+  check_sketches(Design {
+    shape: Shape { width: 0 },
+    height_cm: each(30, 150),
+    segments: 72,
+    rows: 24,
+    cuts_strips: each(false, true),
+    sheet: SheetSize { width_cm: each(20, 150), length_cm: each(20, 150) },
+  })
+}
