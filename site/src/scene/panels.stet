@@ -35,7 +35,7 @@ pub fn paint_panels(pen: Pen, figure: Figure, balloon: Balloon, light: Light, si
     "rgb(45 25 45 / 0.4)"
   }
 
-  for face in figure.faces {
+  for face in (figure.pieces else figure.faces) {
     if face.is_outside != (side == :outside) { continue }
     color = tissue_colors[Int(balloon.tissue_of(face.panel))]
     (low, high) = (face.rungs[0], face.rungs[face.rungs.size - 1])

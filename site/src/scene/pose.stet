@@ -5,6 +5,7 @@ import math { pi }
 import vectors { Vec3, vec2, vec3 }
 import ../rules/envelope { Envelope, steps_per_row }
 import ../rules/grid { Panel }
+import ../rules/plan { Plan }
 import ../rules/shape { Point }
 
 pub type Direction = Vec3<F64>
@@ -20,8 +21,9 @@ pub data Rung { left: Point, right: Point, facing: Direction, rise: F64 }
 // A panel, or the part of one that shows the same side to the viewer.
 pub data Face { panel: Panel, rungs: List<Rung>, is_outside: Bool }
 
-// The faces are in the order to paint them. `scale` is in pixels to a millimeter.
-pub data Figure { faces: List<Face>, mouth: Point, scale: F64 }
+// The faces are in the order to paint them. `scale` is in pixels to a millimeter. Where strips are
+// shown, `pieces` are painted in place of the faces, and each has its lowest panel.
+pub data Figure { faces: List<Face>, pieces: List<Face>?, mouth: Point, scale: F64 }
 
 // The viewer looks up at the balloon by this many radians.
 pub const full_tilt = 0.2
@@ -46,14 +48,17 @@ fn Pose.wrap(self) -> F64 { max(1.0 - ease(0.35, 1.0, @flatness), 0.00001) }
 // Flat panels are drawn a little apart, so that each can be seen.
 fn Pose.spread(self) -> F64 { 1.0 + 0.1 * ease(0.7, 1.0, @flatness) }
 
-pub fn Pose.figure(self, envelope: Envelope) -> Figure {
+// With `strips`, the rows aren't spread. So a strip keeps its shape, and no panel moves from under
+// the brush when one is divided.
+pub fn Pose.figure(self, envelope: Envelope, strips: Plan? = none) -> Figure {
   ribs = @ribs(envelope)
   radius = envelope.radius() * envelope.half_angle().sin() * @spread()
     / (envelope.half_angle() * @wrap()).tan()
   (low, high) = (ribs[0].at.y, ribs[ribs.size - 1].at.y)
   width = 2.0 * radius * min(pi * @wrap(), pi / 2.0).sin()
   scale = min(@size.x / width, @size.y / ((high - low) * @spread()))
-  row_gap = (high - low) * (@spread() - 1.0) / F64(envelope.rows - 1)
+  row_spread = if strips is none { @spread() } else { 1.0 }
+  row_gap = (high - low) * (row_spread - 1.0) / F64(envelope.rows - 1)
   hinges = List.filled_by(envelope.segments, segment => @hinge(envelope, segment, radius))
 
   var inside = List<Face>(), outside = List<Face>()
@@ -73,7 +78,36 @@ pub fn Pose.figure(self, envelope: Envelope) -> Figure {
 
   inside.append(outside)
   mouth = @center + vec2(0.0, (high - low) / 2.0 * scale * full_tilt.cos())
-  Figure { faces: inside, mouth, scale }
+  pieces = if strips is some(plan) and @curl() == 0.0 { some(joined(inside, plan)) } else { none }
+  Figure { faces: inside, pieces, mouth, scale }
+}
+
+// Once the segments are straight, each panel has one face, and a piece's faces all show one side.
+fn joined(faces: [Face], plan: Plan) -> List<Face> {
+  var pieces = List<Face>(), above = List.filled(plan.runs.size, List<Rung>())
+  for face in faces {
+    (row, segment) = (face.panel.row, face.panel.segment)
+    run = plan.run_of(face.panel)
+    above[segment] = if row == run.last { face.rungs } else { face.rungs + above[segment][1..] }
+    if row == run.first { pieces.push(Face { ..face, rungs: parted(above[segment]) }) }
+  }
+
+  pieces
+}
+
+// Takes a pixel off each end of a piece, to leave a gap between it and the next.
+fn parted(take rungs: List<Rung>) -> List<Rung> {
+  for (end, next) in [(0, 1), (rungs.size - 1, rungs.size - 2)] {
+    (from, to) = (rungs[end], rungs[next])
+    share = min(1.0 / (to.left.y - from.left.y).abs(), 1.0)
+    rungs[end] = Rung {
+      ..from,
+      left: from.left.mix(to.left, share),
+      right: from.right.mix(to.right, share),
+    }
+  }
+
+  rungs
 }
 
 fn Pose.ribs(self, envelope: Envelope) -> List<Rib> {

@@ -1,3 +1,4 @@
+import ../helpers { in_strips, plan_of }
 import ../rules/shape { Shape }
 import ../rules/template { edge_length, templates }
 
@@ -39,4 +40,26 @@ test "a point on the screen finds the panel that's drawn there" {
       expect figure.panel_at(face.middle()) == face.panel
     }
   }
+}
+
+test "laid flat, each strip is drawn in one piece, in its own shape, with a gap at each end" {
+  plan = plan_of(in_strips("Fiesta", length_cm: 30))
+  figure = Pose { ..pose, flatness: 1.0 }.figure(plan.balloon.envelope, strips: plan)
+  pieces = figure.pieces else panic("no strips are shown")
+  expect pieces.size == 690 and figure.faces.size == 960
+  for piece in pieces {
+    run = plan.run_of(piece.panel)
+    expect piece.rungs.size == run.row_count() * steps_per_row + 1
+    (low, high) = (piece.rungs[0].left.y, piece.rungs[piece.rungs.size - 1].left.y)
+    length = plan.flat[run.last].top()[0].point().y - plan.flat[run.first].bottom()[0].point().y
+    expect 1.0 < length * figure.scale - (low - high) < 2.01
+  }
+}
+
+test "strips change nothing on a whole balloon, and dividing one moves no panel" {
+  (long, short) = (plan_of(in_strips("Fiesta")), plan_of(in_strips("Fiesta", length_cm: 30)))
+  envelope = long.balloon.envelope
+  expect pose.figure(envelope, strips: long) == pose.figure(envelope)
+  flat = Pose { ..pose, flatness: each(0.6, 0.8, 1.0) }
+  expect flat.figure(envelope, strips: long).faces == flat.figure(envelope, strips: short).faces
 }

@@ -2,6 +2,7 @@
 import vectors { vec2 }
 import ../rules/balloon { Balloon }
 import ../rules/grid { Segment }
+import ../rules/plan { Plan }
 import ../rules/shape { Point }
 import ./pose { Figure, Pose, ease }
 
@@ -80,7 +81,7 @@ pub fn Scene.bring_to_front(edit self, balloon: Balloon, segment: Segment) {
 }
 
 // Aloft, the balloon leaves room for its basket.
-pub fn Scene.figure(self, balloon: Balloon) -> Figure {
+pub fn Scene.figure(self, balloon: Balloon, strips: Plan? = none) -> Figure {
   bob = 0.008 * (@seconds * 0.7).sin()
   landed = ease(0.0, 1.0, @flatness)
   Pose {
@@ -88,5 +89,5 @@ pub fn Scene.figure(self, balloon: Balloon) -> Figure {
     flatness: @flatness,
     center: @size.times(vec2(0.5, 0.45 + bob).mix(vec2(0.508, 0.5), landed)),
     size: @size.times(vec2(0.86, 0.68).mix(vec2(0.92, 0.72), landed)),
-  }.figure(balloon.envelope)
+  }.figure(balloon.envelope, strips: strips)
 }

@@ -14,7 +14,7 @@ canvas { position: absolute; inset: 0; width: 100%; height: 100%; outline-offset
   font-size: 0.85rem;
   pointer-events: none;
 }
-#tag strong { display: block }
+#tag strong, .strip { display: block }
 
 @media (pointer: coarse) {
   .keys { display: none }

@@ -9,6 +9,7 @@ import ../rules/template { edge_length, templates }
 import ../scene/panels { outline_panel }
 import ../scene/pen { pen_for, size_of }
 import ../scene/picture { paint_scene }
+import ../scene/pose { Figure }
 import ../scene/scene { Scene, Sight }
 import ../studio
 import ./brush { BrushTools }
@@ -58,9 +59,18 @@ fn animate(canvas: HTMLCanvasElement) {
   }
 }
 
+// Strips show only on the mat.
+fn current_figure() -> Figure {
+  if @scene.flatness == 0.0 or not studio.design.cuts_strips {
+    return @scene.figure(studio.balloon)
+  }
+
+  @scene.figure(studio.balloon, strips: studio.plan)
+}
+
 fn paint(canvas: HTMLCanvasElement) {
   pen = pen_for(canvas) else return
-  figure = @scene.figure(studio.balloon)
+  figure = current_figure()
   paint_scene(pen, @scene, figure, studio.balloon)
   @pointed_panel = if @pointer is some(at) { figure.panel_at(at) } else { none }
   if @marked_panel is some(panel) { outline_panel(pen, figure, panel) }
@@ -85,7 +95,7 @@ fn follow(event: PointerEvent) {
     @scene.turn_by((from.x - to.x) / (2.0 * min(event.width, event.height)))
   } else {
     @scene.motion = :still
-    brush.apply(@scene.figure(studio.balloon).panels_along(from, to))
+    brush.apply(current_figure().panels_along(from, to))
   }
 }
 
@@ -174,6 +184,11 @@ view Tag() {
       "Top {edge_length(template.top()).to_fixed(0)}, "
       "bottom {edge_length(template.bottom()).to_fixed(0)}, "
       "sides {edge_length(template.left).to_fixed(0)} mm"
+      if @sight == :flat and studio.plan.run_of(panel).is_strip() {
+        run = studio.plan.run_of(panel)
+        side = @flat[run.first..=run.last].sum(part => edge_length(part.left))
+        <span class="strip">"In strip {run.label()}, with sides of {side.to_fixed(1)} mm"</span>
+      }
     } else if brush.tool is some(tool) {
       {tool.hint}
       <span class="keys">", or use the arrow keys and Enter"</span>

@@ -1,8 +1,10 @@
 import json
 import test_tabs { BrowserTab, TestColor, css, wait }
-import ../helpers { open_room }
+import ../helpers { in_strips, open_room, plan_of }
+import ../rules/balloon { Balloon }
 import ../rules/design { Design }
 import ../rules/layer { Layer }
+import ../rules/tissue { SheetSize }
 
 with test_tabs
 
@@ -227,4 +229,54 @@ test "the keys paint nothing once their panel has been resized away" {
   tab.type("Segments", "8")
   tab.press_in(css("#stage"), "enter")
   expect painted_panels(tab) == []
+}
+
+// Opens the page with nothing moving, and with this view showing at once.
+fn open_view(design: Design, sight: Str) -> BrowserTab {
+  tab = open_room(design: design)
+  tab.set_reduced_motion(true)
+  tab.reload()
+  tab.click(sight)
+  wait(1s)
+  tab
+}
+
+test "laid flat, a strip has no gap in it, and there's one where it ends" {
+  set_time_limit(2m)
+  (length_cm, gaps) = each((75, 0), (40, 1))
+  tab = open_view(
+    Design { ..striped, cuts_strips: true, sheet: SheetSize { length_cm } },
+    "Laid flat",
+  )
+
+  // This goes down the middle of segment 2, which is lemon.
+  is_lemon = List.filled_by(330, i => tab.color_at(css("#stage"), 179.0, 200.0 + F64(i)).r > 240)
+  expect is_lemon[0] and is_lemon[329]
+  var found = 0
+  for i in 1..is_lemon.size {
+    if is_lemon[i - 1] and not is_lemon[i] { found += 1 }
+  }
+
+  expect found == gaps
+}
+
+test "laid flat, pointing at a panel names its strip, which it doesn't aloft" {
+  set_time_limit(2m)
+  var design = in_strips("Sweetheart")
+  design.patches[Panel { row: 2, segment: 0 }] = :black
+  tab = open_view(design, "Laid flat")
+  figure = Scene { size: vec2(888.0, 732.0), flatness: 1.0 }.figure(
+    Balloon(design),
+    strips: plan_of(design),
+  )
+  for (row, named, strip) in [(4, "E1, Magenta", "In strip D–G,"), (2, "C1, Black", "")] {
+    face = figure.faces.first_where(it => it.panel == Panel { row, segment: 0 })
+      else panic("it's not drawn")
+    expect tag_at(tab, face.middle().x, face.middle().y).starts_with(named)
+    expect tab.texts(css("#tag .strip")).join("").cut_text(" with").0 == strip
+  }
+
+  tab.click("Aloft")
+  aloft = tag_at(tab, 444.0, 420.0)
+  expect aloft.contains("sides") and not aloft.contains("strip")
 }
