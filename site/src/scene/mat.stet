@@ -1,15 +1,24 @@
 // Paints the cutting mat that the panels are laid out on.
 import browser
+import colors
+import palette
 import ../rules/envelope { Envelope }
 import ../rules/grid { row_letter }
 import ../rules/shape { Point }
+import ../rules/tissue { Tissue }
 import ./pen { Pen }
 import ./pose { Figure }
 
 const square = 24
+const mat_color = "#24534b"
+
+// Whether each tissue is about as dark as the mat is.
+pub const is_lost_on_mat: List<Bool> = Tissue.all.map(tissue => {
+  palette.contrast(tissue.color(), colors.parse(mat_color) else panic("the mat has no color")) < 2.0
+})
 
 pub fn paint_mat(pen: Pen, size: Point) {
-  pen.fill_style = "#24534b"
+  pen.fill_style = mat_color
   pen.fill_rect(0, 0, size.x, size.y)
   for at in square..max(size.x, size.y).to_int_clamped(0, 10_000) by square {
     pen.fill_style = if at % (5 * square) == 0 { "#3a6a60" } else { "#2b5b52" }

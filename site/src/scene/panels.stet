@@ -4,8 +4,9 @@ import vectors { Vec3, vec3 }
 import ../rules/balloon { Balloon }
 import ../rules/grid { Panel }
 import ../rules/tissue { Tissue }
-import ./pen { Pen }
-import ./pose { Face, Figure, Rung }
+import ./mat { is_lost_on_mat }
+import ./pen { Pen, faded }
+import ./pose { Face, Figure, Rung, ease }
 
 type Rgb = Vec3<F64>
 
@@ -25,17 +26,22 @@ pub data Light { flatness: F64 = 0.0, darkness: F64 = 0.0, flame: F64 = 1.0 }
 pub type Side = inside | outside
 
 pub fn paint_panels(pen: Pen, figure: Figure, balloon: Balloon, light: Light, side: Side) {
+  faces = figure.pieces else figure.faces
   pen.line_join = :round
+  if side == :outside {
+    faded(pen, ease(0.8, 1.0, light.flatness), () => paint_rims(pen, faces, balloon, figure.scale))
+  }
+
   pen.line_width = min(0.8, figure.scale * balloon.envelope.radius() / 200.0)
 
-  // On the mat, a pale edge keeps dark tissues from getting lost.
+  // On the mat, a dark edge wouldn't show.
   pen.stroke_style = if light.flatness > 0.8 {
     "rgb(255 255 255 / 0.3)"
   } else {
     "rgb(45 25 45 / 0.4)"
   }
 
-  for face in (figure.pieces else figure.faces) {
+  for face in faces {
     if face.is_outside != (side == :outside) { continue }
     color = tissue_colors[Int(balloon.tissue_of(face.panel))]
     (low, high) = (face.rungs[0], face.rungs[face.rungs.size - 1])
@@ -45,6 +51,18 @@ pub fn paint_panels(pen: Pen, figure: Figure, balloon: Balloon, light: Light, si
     pen.fill_style = shading
     trace_face(pen, face)
     pen.fill()
+    pen.stroke()
+  }
+}
+
+// A pale rim makes a dark piece stand out on the mat. It's painted first, so it hides no tissue,
+// and it's greenish, so that it isn't taken for one.
+fn paint_rims(pen: Pen, faces: [Face], balloon: Balloon, scale: F64) {
+  pen.stroke_style = "#b5d8cb"
+  pen.line_width = min(2.4, scale * balloon.envelope.radius() / 50.0)
+  for face in faces {
+    if not is_lost_on_mat[Int(balloon.tissue_of(face.panel))] { continue }
+    trace_face(pen, face)
     pen.stroke()
   }
 }

@@ -4,7 +4,7 @@ import ../helpers { in_strips, open_room, plan_of }
 import ../rules/balloon { Balloon }
 import ../rules/design { Design }
 import ../rules/layer { Layer }
-import ../rules/tissue { SheetSize }
+import ../rules/tissue { SheetSize, Tissue }
 
 with test_tabs
 
@@ -279,4 +279,16 @@ test "laid flat, pointing at a panel names its strip, which it doesn't aloft" {
   tab.click("Aloft")
   aloft = tag_at(tab, 444.0, 420.0)
   expect aloft.contains("sides") and not aloft.contains("strip")
+}
+
+test "laid flat, a dark piece has a pale rim, and keeps its own color" {
+  set_time_limit(2m)
+  (base, color) = each((Tissue.navy, (0x1c, 0x2a, 0x5e)), (:black, (0x22, 0x21, 0x26)))
+  design = Design { ..striped, base, layers: [], cuts_strips: each(false, true) }
+  tab = open_view(design, "Laid flat")
+
+  // This goes from the mat into segment 1, where that's widest.
+  across = List.filled_by(12, i => tab.color_at(css("#stage"), 42.0 + F64(i), 345.0))
+  expect across[0].r < 70 and across.any(it => it.r > 130 and it.g > 130)
+  expect across[11] == TestColor { r: color.0, g: color.1, b: color.2, a: 255 }
 }
