@@ -23,7 +23,9 @@ pub view Cover() {
     </p>
   }
   <div class="front">
-    <div class.smaller={studio.plan.has_strips()}><Portrait balloon={studio.balloon} pixels={630}/></div>
+    <div class.smaller={studio.plan.has_strips()}>
+      <Portrait balloon={studio.balloon} pixels={630}/>
+    </div>
     <div>
       <p class="maker">"The Balloon Sewing Room"</p>
       <h2>"A tissue balloon to hang from the ceiling"</h2>
@@ -80,7 +82,9 @@ view Steps() {
     <li>
       <b>"Join each segment. "</b>
       "Read a column of the assembly chart upward, from row A to row {row_letter(@envelope.rows - 1)}. Overlap the {@part}s by {2 * allowance_mm} mm, so that one seam line lies on the other, and glue."
-      if @has_strips { " A strip is joined at its ends, just as a panel is, and has a notch for each row to match in the next step." }
+      if @has_strips {
+        " A strip is joined at its ends, just as a panel is, and has a notch for each row to match in the next step."
+      }
     </li>
     <li>
       <b>"Join the segments. "</b>

@@ -57,6 +57,16 @@ spec fn times_on(layout: Layout, cutout: Cutout) -> Int {
   layout.places.count(place => place.cutout == cutout)
 }
 
+spec fn times_laid(layouts: [Layout], cutout: Cutout) -> Int {
+  layouts.sum(layout => times_on(layout, cutout))
+}
+
+spec fn are_distinct(stacks: [Stack]) -> Bool {
+  every later, stack in stacks {
+    every earlier in 0..later { stacks[earlier].layout != stack.layout }
+  }
+}
+
 spec fn times_cut(stacks: [Stack], cutout: Cutout) -> Int {
   stacks.sum(stack => stack.sheets * times_on(stack.layout, cutout))
 }
@@ -95,9 +105,7 @@ pub fn Shopping.new(plan: Plan) -> Shopping {
   claim every stack in result.stacks { stack.sheets > 0 and can_be_cut(stack.layout, plan.sheet) }
 
   // No layout is drawn twice.
-  claim every later, stack in result.stacks {
-    every earlier in 0..later { result.stacks[earlier].layout != stack.layout }
-  }
+  claim are_distinct(result.stacks)
 
   all = batches(plan)
   Shopping {
@@ -112,10 +120,31 @@ fn longest_first(all: [Batch]) -> List<Batch> {
 
 // Returns a layout for each sheet.
 fn lay_out(wanted: [Batch], sheet: SheetSize) -> List<Layout> {
+  claim every layout in result { can_be_cut(layout, sheet) }
+  claim every cutout: Cutout {
+    times_laid(result, cutout)
+      == if fits(cutout.box, sheet) { times_wanted(wanted, cutout) } else { 0 }
+  }
+
   var packer = Packer { sheet }
-  for batch in wanted {
+  for at, batch in wanted {
+    invariant packer.sheet == sheet
+    invariant every cutout: Cutout {
+      done = times_wanted(wanted[..at], cutout)
+      times_laid(packer.layouts, cutout) == if fits(cutout.box, sheet) { done } else { 0 }
+    }
+
     if not fits(batch.cutout.box, sheet) { continue }
-    for _ in 0..batch.count { packer.add(batch.cutout) }
+    spec before = packer.layouts
+    for added in 0..batch.count {
+      invariant packer.sheet == sheet
+      invariant every cutout: Cutout {
+        times_laid(packer.layouts, cutout)
+          == times_laid(before, cutout) + if cutout == batch.cutout { added } else { 0 }
+      }
+
+      packer.add(batch.cutout)
+    }
   }
 
   packer.layouts
@@ -130,8 +159,25 @@ type Packer {
   top: Int = 0,
   bottom: Int = 0,
 }
+  claim 0 <= @x and 0 <= @top <= @bottom
+  claim every layout in @layouts { can_be_cut(layout, @sheet) }
+
+  // Each box on the last sheet is above that line, or in the part of it that's filled.
+  claim if @layouts.last() is some(layout) {
+    every place in layout.places {
+      (right, low) = (place.x + place.cutout.box.width, place.y + place.cutout.box.height)
+      low <= @top or (low <= @bottom and right <= @x)
+    }
+  }
 
 fn Packer.add(edit self, cutout: Cutout) {
+  proved require fits(cutout.box, @sheet)
+  claim @sheet == old @sheet
+  claim every other: Cutout {
+    times_laid(@layouts, other)
+      == times_laid(old @layouts, other) + if other == cutout { 1 } else { 0 }
+  }
+
   if @x + cutout.box.width > 10 * @sheet.width_cm { (@x, @top) = (0, @bottom) }
   if @layouts.last()?.tissue != cutout.tissue or @top + cutout.box.height > 10 * @sheet.length_cm {
     @layouts.push(Layout { tissue: cutout.tissue, places: [] })
@@ -144,8 +190,19 @@ fn Packer.add(edit self, cutout: Cutout) {
 }
 
 fn stacked(layouts: [Layout]) -> List<Stack> {
+  claim every cutout: Cutout { times_cut(result, cutout) == times_laid(layouts, cutout) }
+  claim every stack in result { stack.sheets > 0 and layouts.has(stack.layout) }
+  claim are_distinct(result)
+
   var stacks = List<Stack>()
-  for layout in layouts {
+  for done, layout in layouts {
+    invariant every cutout: Cutout {
+      times_cut(stacks, cutout) == times_laid(layouts[..done], cutout)
+    }
+
+    invariant every stack in stacks { stack.sheets > 0 and layouts.has(stack.layout) }
+    invariant are_distinct(stacks)
+
     if stacks.find_last_where(stack => stack.layout == layout) is some(at) {
       stacks[at].sheets += 1
     } else {
@@ -157,5 +214,7 @@ fn stacked(layouts: [Layout]) -> List<Stack> {
 }
 
 pub fn Shopping.sheets_of(self, tissue: Tissue) -> Int {
+  claim result == @stacks.filter(stack => stack.layout.tissue == tissue).sum(stack => stack.sheets)
+
   @stacks.sum(stack => if stack.layout.tissue == tissue { stack.sheets } else { 0 })
 }

@@ -22,6 +22,9 @@ pub fn Template.notches(self) -> [Spot; 2] {
   // Both are the same number of steps up, so they meet when edges that match are joined.
   claim any step in 1..steps_per_row { result[0] == @left[step] and result[1] == @right[step] }
 
+  // That number is the same for every panel, so a strip's notches meet those of single panels.
+  claim result[0] == @left[4] and result[1] == @right[4]
+
   middle = steps_per_row / 2
   [@left[middle], @right[middle]]
 }
@@ -38,6 +41,14 @@ spec fn squared_distance(a: Spot, b: Spot) -> Int {
   (a.x - b.x) * (a.x - b.x) + (a.y - b.y) * (a.y - b.y)
 }
 
+// `joined` is a panel of a strip, and `single` is one of the same row that's cut by itself.
+spec fn joins_alike(joined: Template, single: Template) -> Bool {
+  edges_match(joined.right, single.left)
+    and edges_match(single.right, joined.left)
+    and edges_match(joined.top(), single.top())
+    and edges_match(joined.bottom(), single.bottom())
+}
+
 // Returns each row's template, from the mouth up.
 pub fn templates(envelope: Envelope) -> List<Template> {
   claim result.size == envelope.rows
@@ -48,35 +59,42 @@ pub fn templates(envelope: Envelope) -> List<Template> {
   // Its top edge joins the bottom edge of the panel above.
   claim every row in 1..result.size { edges_match(result[row - 1].top(), result[row].bottom()) }
 
-  edge = unrolled_edge(envelope)
-  List.filled_by(envelope.rows, row => cut_out(edge, row, edge[row * steps_per_row].y))
+  // It makes no difference to a seam if the panel on its other side is in a strip.
+  spec joined = whole_segment(envelope)
+  claim every row, single in result { joins_alike(joined[row], single) }
+
+  whole_segment(envelope).map(lowered)
 }
 
-// Returns the same templates as they lie in a whole segment. A strip is several of these in a row.
+fn lowered(joined: Template) -> Template {
+  claim edges_match(result.left, joined.left) and edges_match(result.right, joined.right)
+  claim edges_match(result.top(), joined.top()) and edges_match(result.bottom(), joined.bottom())
+
+  floor = joined.right[0].y
+  Template {
+    left: joined.left.map(spot => Spot { x: spot.x, y: spot.y - floor }),
+    right: joined.right.map(spot => Spot { x: spot.x, y: spot.y - floor }),
+  }
+}
+
+// Returns the templates as they lie in a whole segment. A strip is several of these in a row.
 pub fn whole_segment(envelope: Envelope) -> List<Template> {
   claim result.size == envelope.rows
 
-  // Each stands on the one below, with no allowance between them.
+  // Two strips match along each row that they share.
+  claim every panel in result { edges_match(panel.right, panel.left) }
+
+  // Each panel stands on the one below, with no allowance between them.
   claim every row in 1..result.size { result[row - 1].top() == result[row].bottom() }
 
-  // So it makes no difference to a seam whether the panel on either side of it is in a strip.
-  spec singles = templates(envelope)
-  claim every row, joined in result {
-    edges_match(joined.right, joined.left)
-      and edges_match(joined.right, singles[row].left)
-      and edges_match(singles[row].right, joined.left)
-      and edges_match(joined.top(), singles[row].top())
-      and edges_match(joined.bottom(), singles[row].bottom())
-  }
-
   edge = unrolled_edge(envelope)
-  List.filled_by(envelope.rows, row => cut_out(edge, row, 0))
+  List.filled_by(
+    envelope.rows,
+    row => mirrored(edge[row * steps_per_row..=(row + 1) * steps_per_row]),
+  )
 }
 
-// `floor` is how far up the segment the template's origin is.
-fn cut_out(edge: [Spot], row: Size, floor: Micrometers) -> Template {
-  first = row * steps_per_row
-  right = edge[first..=first + steps_per_row].map(spot => Spot { x: spot.x, y: spot.y - floor })
+fn mirrored(take right: List<Spot>) -> Template {
   Template { left: right.map(spot => Spot { x: -spot.x, y: spot.y }), right }
 }
 
