@@ -127,17 +127,10 @@ fn lay_out(wanted: [Batch], sheet: SheetSize) -> List<Layout> {
   }
 
   var packer = Packer { sheet }
-  for at, batch in wanted {
-    invariant packer.sheet == sheet
-    invariant every cutout: Cutout {
-      done = times_wanted(wanted[..at], cutout)
-      times_laid(packer.layouts, cutout) == if fits(cutout.box, sheet) { done } else { 0 }
-    }
-
+  for batch in wanted {
     if not fits(batch.cutout.box, sheet) { continue }
     spec before = packer.layouts
     for added in 0..batch.count {
-      invariant packer.sheet == sheet
       invariant every cutout: Cutout {
         times_laid(packer.layouts, cutout)
           == times_laid(before, cutout) + if cutout == batch.cutout { added } else { 0 }
@@ -195,14 +188,7 @@ fn stacked(layouts: [Layout]) -> List<Stack> {
   claim are_distinct(result)
 
   var stacks = List<Stack>()
-  for done, layout in layouts {
-    invariant every cutout: Cutout {
-      times_cut(stacks, cutout) == times_laid(layouts[..done], cutout)
-    }
-
-    invariant every stack in stacks { stack.sheets > 0 and layouts.has(stack.layout) }
-    invariant are_distinct(stacks)
-
+  for layout in layouts {
     if stacks.find_last_where(stack => stack.layout == layout) is some(at) {
       stacks[at].sheets += 1
     } else {

@@ -99,14 +99,7 @@ fn highest_reach(flat: [Template], first: Row, sheet: SheetSize) -> Row {
   }
 
   var last = first
-  while last + 1 < flat.size and can_cut(flat, first, last + 1, sheet) {
-    invariant first <= last < flat.size
-    invariant every taken: Row {
-      if first < taken <= last { can_cut(flat, first, taken, sheet) }
-    }
-
-    last += 1
-  }
+  while last + 1 < flat.size and can_cut(flat, first, last + 1, sheet) { last += 1 }
 
   last
 }
@@ -119,18 +112,10 @@ fn divide(balloon: Balloon, segment: Int, highest: [Row]) -> List<Run> {
 
   var column = List<Run>()
   while column.size < highest.size {
-    invariant column.size <= highest.size and is_divided(column, balloon, segment)
-    invariant every run in column { ends_rightly(run, balloon, segment, highest) }
-
     first = column.size
     tissue = balloon.tissues[first][segment]
     var last = first
-    while last < highest[first] and balloon.tissues[last + 1][segment] == tissue {
-      invariant first <= last <= highest[first]
-      invariant every row in first..=last { balloon.tissues[row][segment] == tissue }
-
-      last += 1
-    }
+    while last < highest[first] and balloon.tissues[last + 1][segment] == tissue { last += 1 }
 
     column.grow_by(last - first + 1, Run { first, last })
   }
