@@ -62,7 +62,13 @@ view Drawing(sketch: Sketch, stack: Stack) {
     font-size={type_size * F64(sketch.shrink)}
     stroke-width={0.2 * F64(sketch.shrink)}
   >
-    <rect class="tissue" width={10 * @sheet.width_cm} height={10 * @sheet.length_cm}/>
+    // The outer half of this line is beyond the drawing's edge.
+    <rect
+      class="tissue"
+      width={10 * @sheet.width_cm}
+      height={10 * @sheet.length_cm}
+      stroke-width={0.6 * F64(sketch.shrink)}
+    />
     <g class="boxes" fill={stack.layout.tissue.hex}>
       for i, place in sketch.places key i {
         <rect
