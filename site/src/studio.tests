@@ -81,6 +81,7 @@ fn parts_changed(tab: BrowserTab) -> Int {
     kept.layers == own_work.layers,
     kept.message == own_work.message,
     kept.patches == own_work.patches,
+    (kept.cuts_strips, kept.sheet) == (own_work.cuts_strips, own_work.sheet),
   ].count(is_same => not is_same)
 }
 
@@ -99,7 +100,7 @@ fn buttons(tab: BrowserTab) -> List<Text> {
 
 test "no press of any button saves over more than one part of a person's design" {
   set_time_limit(5m)
-  part = each("Shape", "Colors", "Message", "Gallery")
+  part = each("Shape", "Colors", "Message", "Make", "Gallery")
   tab = open_room(design: own_work)
   tab.set_reduced_motion(true)
   tab.reload()
