@@ -38,37 +38,49 @@ and paper.mjs prints to PDFs. They run only with `--scripts`.
 **Edges that join have matching lengths** (rules/template.stet and rules/stencil.stet).
 - Proved: each panel's right edge is exactly as long as its neighbor's left, step by step, and its
   top is exactly as long as the bottom of the panel above. Its two notches are the same number of
-  steps up. There's one template for each row, and one for the cap.
+  steps up. All of that holds whether either panel is in a strip or cut singly, so it doesn't
+  matter how two neighboring segments are divided.
 - The proof stops before a template is turned into millimeters and put on paper.
 - Only tested: that edges and notches still match there, that those are the lengths that the round
   balloon needs, that the cap at the crown fits, and that the allowance is 5 mm all round. So is
   the printout: each template's lines, notches and place, and that every sheet comes out whole and
-  at true size on a page of its own, on A4 and US Letter.
+  at true size on a page of its own, on A4 and US Letter. So is the whole segment's template, with
+  its notches and its marks for a strip's ends.
 
-**A piece is one panel, or a strip of several that's cut whole.**
+**A piece is one panel, or a strip of several that's cut whole** (rules/plan.stet).
 - With Cut strips off, every panel is a piece. With it on, a piece goes up its segment from the
   mouth, and takes in the next panel if that has the same tissue and the longer piece fits a sheet.
 - A piece's box is the smallest upright rectangle round its cutting line, rounded up to whole
   millimeters. It fits if it's no wider and no longer than the sheet. Pieces are never turned.
-- Edges and notches that join match, however two neighboring segments are divided.
+- Proved: each segment is divided by just that rule, so a piece has one tissue and every strip's box
+  fits. There's a template for each row that has a single panel, one of the whole segment if there's
+  a strip, and one for the cap. No other row has one.
+- Only tested: measuring a box, the counts of pieces and of single panels, the chart's frames, the
+  instructions, and what Laid flat shows and names.
 
-**The tissue on the shopping list is enough.**
-- Every piece that fits, and the cap if it does, is laid out exactly once, on its own tissue, wholly
-  on a sheet, and no boxes overlap.
-- No tissue needs more sheets than if its boxes were laid longest first, then widest, in lines
-  across one sheet after another.
-- A panel or cap that fits no sheet stays in the cutting list, with its template, but is in no
-  drawing or count of sheets. The Make tab and the shopping list warn of it, and Print doesn't ask.
-
-**The cutting list has every panel in exactly one piece, and the cap exactly once** (rules/cutting.stet and
-pattern/lists.stet).
+**The cutting list has every panel in exactly one piece, and the cap exactly once**
+(rules/cutting.stet and pattern/lists.stet).
 - The cap takes the tissue that most panels of the top row have, painting included. A tie goes to
-  whichever comes first from segment 1. It isn't a panel, so it's in no count of panels.
-- Proved: every panel is listed once, nothing else is listed, and each is under its own row and
-  color. No two lines have the same row and color. There's one more line, for one cap, and its
-  tissue follows that rule.
+  whichever comes first from segment 1. It's in no count of panels or pieces.
+- Proved: every panel is in one listed piece, nothing else is listed, and each piece is under its
+  own rows and color. No two lines have the same rows and color. There's one more line, for one cap,
+  and its tissue follows that rule.
 - Only tested: writing the segments as "1–3, 7", the rows' letters, the totals, that the table shows
   every line, and that the cap's template and the instructions name its tissue.
+
+**The tissue on the shopping list is enough** (rules/layout.stet, rules/sketch.stet and
+pattern/shopping_list.stet).
+- Each tissue's boxes are laid longest first, then widest, in lines across one sheet after another.
+  That may not be the fewest sheets. Identical sheets are drawn once, with how many to stack.
+- A panel or cap that fits no sheet stays in the cutting list, with its template, but is in no
+  drawing or count of sheets. The Make tab and the shopping list warn of it, and Print doesn't ask.
+- Proved: every piece in the cutting list whose box fits, and the cap if its box does, is laid out
+  exactly once, on its own tissue, wholly on a sheet, and no boxes overlap. Nothing else is laid
+  out, no sheet is empty, and no two stacks have the same layout. All that doesn't fit is set aside
+  for the warning. Each tissue's line on the shopping list has as many sheets as are laid out.
+- The proof starts from the boxes, and stops before the layouts are drawn.
+- Only tested: that no tissue takes more sheets than those lines do, the total, the warning's words,
+  and the drawings: their scale, and that each box is in its place and is legibly named.
 
 **A repeat snaps to the nearest count that divides the segments** (rules/repeat.stet and
 rules/layer.stet).
@@ -156,7 +168,16 @@ Nobody has yet glued a model together from this pattern, or sent it to a real pr
 - A panel that was painted by hand keeps its row and segment when their numbers change. While it's
   off the balloon, it isn't counted or cleared.
 - The Make tab's settings are part of the design. Older designs and the Gallery's have strips off,
-  and sheets 50 cm wide by 75 long.
+  and sheets 50 cm wide by 75 long. So opening one from the Gallery resets them, after the usual
+  question.
+- On the whole segment's template, dotted lines mark where a strip from or to each row is cut. They
+  are the ends that the row's panel would have alone, so where eight segments curve most sharply,
+  they can miss the template's edge by 1.5 mm. In a row under 10.5 mm tall they have no words, just
+  arrowheads.
+- A layout is drawn at 1:10, or larger if its names need that to be in 7-point type. One that's then
+  too large for a page is drawn in parts.
+- Laid flat with strips on, the rows aren't spread apart. So a strip keeps its shape, and painting
+  one moves no panel. A tissue that's about as dark as the mat has a pale rim there.
 - One saved design is enough, since a link keeps any other. So a link or the Gallery asks before it
   replaces a design of your own.
 - Undo has 200 steps, and isn't saved. Tabs share the design, and a change in one clears the others'
