@@ -33,7 +33,8 @@ pub fn box_of(flat: [Template], run: Run) -> Extent {
 
 // A piece is never turned, since tissue has a grain.
 pub fn fits(box: Extent, sheet: SheetSize) -> Bool {
-  claim result == (box.width.ceil_div(10) <= sheet.width_cm and box.height.ceil_div(10) <= sheet.length_cm)
+  claim result
+    == (box.width.ceil_div(10) <= sheet.width_cm and box.height.ceil_div(10) <= sheet.length_cm)
 
   box.width <= 10 * sheet.width_cm and box.height <= 10 * sheet.length_cm
 }
