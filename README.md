@@ -24,6 +24,8 @@ this one has been tried only in Chromium.
   cutting list, a shopping list, drawings of where to cut each piece, and true-size templates. All
   the single panels of a row share one template, and all the strips share one of a whole segment. A
   template that's larger than the paper is spread over several sheets.
+- To print only some parts, untick the others above the pages. The ticks last until a reload, and
+  aren't part of the design.
 
 The design is saved in the browser, and **Copy link** puts all of it in a link. Ctrl+Z undoes, and
 Ctrl+Shift+Z redoes.
@@ -128,7 +130,8 @@ warnings don't make Print ask, and aren't on the pattern.
   asked again if another tab changes them meanwhile, and that Print does print, once and with the
   whole pattern drawn.
 - The browser's own Print menu can't be stopped for a question, so the warnings also head the
-  pattern's first page. That's tested in a PDF, and so is printing while a question is open.
+  first page that's printed, whichever parts are ticked. That's tested in a PDF, and so is printing
+  while a question is open.
 
 **Each panel has one color, compensating for narrow rows** (rules/balloon.stet and
 rules/narrowing.stet).
@@ -141,6 +144,11 @@ rules/narrowing.stet).
 - Only tested: the compensation. Slanting patterns are laid out on a Mercator map of the balloon, so
   they keep their angle as nearly as whole panels can. Letters on narrow rows spread over two or
   three times the segments. That the chart and the canvas show each panel's color is only tested too.
+
+**Just the ticked parts are shown and printed** (rules/parts.stet and pattern/booklet.stet).
+- They keep their usual order, and each begins a new page. Each is printed in full, with the same
+  figures and at the same size as in the whole pattern. The last ticked box can't be unticked.
+- Ticking never changes the design. The ticks aren't saved, linked, undone or shared between tabs.
 
 **A person's design isn't replaced without a question** (opening.stet and rules/design.stet).
 - Only tested: that links and the Gallery ask first, and that no button on the drawer's tabs saves
@@ -165,6 +173,8 @@ Nobody has yet glued a model together from this pattern, or sent it to a real pr
 - Print doesn't ask about faint or painted-over letters, since the picture shows them.
 - A message that's too wide can still be printed, and loses its end if there's no room for that.
   It keeps all its copies, and the warnings say that it's cut off.
+- Print asks about the message whichever parts are ticked. A sheet of templates has no room for the
+  warnings, so with only Templates ticked, any warnings get a page of their own before the first.
 - A panel that was painted by hand keeps its row and segment when their numbers change. While it's
   off the balloon, it isn't counted or cleared.
 - The Make tab's settings are part of the design. Older designs and the Gallery's have strips off,
