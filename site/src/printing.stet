@@ -53,5 +53,5 @@ pub fn has_lost_characters() -> Bool {
   not studio.balloon.missing.is_empty()
 }
 
-// The browser's menu can't be stopped for a question, so the pattern's cover has the warnings too.
+// The browser's menu can't be stopped for a question, so the first page has the warnings too.
 pub fn show_pattern_when_printed() { window.on_beforeprint(_ => stage.show(:pattern)) }

@@ -1,4 +1,4 @@
-import test_tabs { BrowserTab, css, open_tab, wait }
+import test_tabs { BrowserTab, css, open_tab, role, wait }
 import ./helpers { open_room }
 import ./rules/design { Design }
 import ./rules/message { Message }
@@ -13,7 +13,7 @@ test "a balloon with nothing wrong goes straight to the printer" {
   tab = open_room(design: plain)
   tab.click("Print")
   expect not tab.is_visible(css("dialog")) and not tab.is_visible(css("#too-wide"))
-  expect tab.is_visible("Assembly chart")
+  expect tab.is_visible(role(:heading, "Assembly chart"))
 }
 
 test "a message that is too wide is flagged first, by the button or by the keys" {
@@ -21,10 +21,10 @@ test "a message that is too wide is flagged first, by the button or by the keys"
   if each(true, false) { tab.click("Print") } else { tab.press("ctrl+p") }
   expect tab.has_text(css("dialog"), "It takes 7 segments, and 5 can be read from one side.")
   tab.click("Fix the message")
-  expect tab.is_focused("Your message") and not tab.is_visible("Assembly chart")
+  expect tab.is_focused("Your message") and not tab.is_visible(role(:heading, "Assembly chart"))
   tab.click("Print")
   tab.click("Print anyway")
-  expect tab.is_visible("Assembly chart") and tab.is_visible(css("#too-wide"))
+  expect tab.is_visible(role(:heading, "Assembly chart")) and tab.is_visible(css("#too-wide"))
 }
 
 test "each press of Print goes by the message as it is then, even in the middle of typing" {
@@ -142,7 +142,7 @@ test "Print asks about a character that's left out, and the first page names it 
   tab.click("Print")
   expect times_named("Ø", question(tab)) == 1 and not question(tab).contains("too wide")
   tab.click("Fix the message")
-  expect tab.is_focused("Your message") and not tab.is_visible("Assembly chart")
+  expect tab.is_focused("Your message") and not tab.is_visible(role(:heading, "Assembly chart"))
   tab.click("Print")
   tab.click("Print anyway")
   expect times_named("Ø", first_page(tab)) == 1 and not first_page(tab).contains("too wide")
@@ -190,11 +190,11 @@ test "Print asks again just when another tab has since given the message other f
   other.type(control, value)
   tab.click("Print anyway")
   if new_fault is some(fault) {
-    expect question(tab).contains(fault) and not tab.is_visible("Assembly chart")
+    expect question(tab).contains(fault) and not tab.is_visible(role(:heading, "Assembly chart"))
     wait(1s)
     tab.click("Print anyway")
     expect first_page(tab).contains(fault)
   }
 
-  expect tab.is_visible("Assembly chart") and not tab.is_visible(css("dialog"))
+  expect tab.is_visible(role(:heading, "Assembly chart")) and not tab.is_visible(css("dialog"))
 }

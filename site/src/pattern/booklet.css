@@ -4,8 +4,13 @@
 .leaf :global(h3) { margin-top: 6mm; padding-bottom: 1mm; border-bottom: 1.5px dashed #b99b88; font-size: 13pt }
 .leaf :global(h2 + p) { margin-bottom: 3mm }
 
+#too-wide, #left-out { padding: 3mm; border: 2px solid #b22f39; border-radius: 2mm; color: #8e1f28 }
+#too-wide + #left-out { margin-top: 2mm }
+#too-wide + :global(h2), #left-out + :global(h2) { margin-top: 4mm }
+
 @media screen {
-  .booklet { display: grid; grid-template-columns: minmax(0, 206mm); justify-content: center; gap: 1rem; padding: 4.2rem 0.75rem 2rem }
+  .desk { display: grid; grid-template-columns: minmax(0, 206mm); justify-content: center; gap: 1rem; padding: 4.2rem 0.75rem 2rem }
+  .booklet { display: grid; grid-template-columns: minmax(0, 1fr); gap: 1rem }
   .leaf { padding: min(13mm, 4vw); border-radius: 2px; box-shadow: 0 2px 14px rgb(0 0 0 / 0.4) }
 }
 

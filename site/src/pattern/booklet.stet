@@ -1,26 +1,69 @@
 // The sewing pattern, as it's previewed and printed.
 import ../rules/sheets { arrange }
 import ../studio
+import ../views/message_panel { describe_missing, describe_width }
 import ./chart { Chart }
 import ./cover { Cover }
 import ./layouts { Layouts }
 import ./lists { CuttingList, SeamLengths }
 import ./shopping_list { ShoppingList }
 import ./template_sheets { TemplateSheet }
+import ./tick_boxes { TickBoxes }
 
 pub view Booklet() {
+  live parts = tick_boxes.ticks.parts()
+
+  <div class="desk">
+    <TickBoxes/>
+    <div class="booklet light">
+      for part in @parts {
+        is_first = part == @parts[0]
+        match part {
+          :instructions => <Leaf is_first={is_first}><Cover/></Leaf>
+          :chart => <Leaf is_first={is_first}><Chart/></Leaf>
+          :cutting_list => <Leaf is_first={is_first}><CuttingList/><SeamLengths/></Leaf>
+          :shopping_list => <Leaf is_first={is_first}>
+            <h2>"Shopping list"</h2><ShoppingList/><Layouts/>
+          </Leaf>
+          :templates => <Templates is_first={is_first}/>
+        }
+      }
+    </div>
+  </div>
+}
+
+// A leaf begins a page, and may run on over more.
+view Leaf(is_first: Bool = false, children: view() = view() {}) {
+  <article class="leaf">
+    if is_first { <Warnings/> }
+    children()
+  </article>
+}
+
+view Templates(is_first: Bool) {
   live stencils = studio.plan.needed_stencils()
   live arranged = arrange(@stencils.map(it => it.box))
+  live has_warnings =
+    studio.balloon.lettering.is_too_wide() or not studio.balloon.missing.is_empty()
 
-  <div class="booklet light">
-    <article class="leaf"><Cover/></article>
-    <article class="leaf"><Chart/></article>
-    <article class="leaf"><CuttingList/><SeamLengths/></article>
-    <article class="leaf"><h2>"Shopping list"</h2><ShoppingList/><Layouts/></article>
-    for i, sheet in @arranged key i {
-      <article class="leaf">
-        <TemplateSheet sheet={sheet} stencils={@stencils} number={i + 1} count={@arranged.size}/>
-      </article>
-    }
-  </div>
+  // A sheet of templates fills its page, so warnings that would head it get a page of their own.
+  if is_first and @has_warnings { <Leaf is_first={true}/> }
+  for i, sheet in @arranged key i {
+    <Leaf>
+      <TemplateSheet sheet={sheet} stencils={@stencils} number={i + 1} count={@arranged.size}/>
+    </Leaf>
+  }
+}
+
+view Warnings() {
+  if studio.balloon.lettering.is_too_wide() {
+    <p id="too-wide">
+      <b>"The message is too wide to read. "</b>{describe_width(studio.balloon.lettering)}
+    </p>
+  }
+  if not studio.balloon.missing.is_empty() {
+    <p id="left-out">
+      <b>"The message can't be spelled in full. "</b>{describe_missing(studio.balloon.missing)}
+    </p>
+  }
 }

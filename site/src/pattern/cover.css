@@ -10,6 +10,3 @@
 #key b { margin-inline-start: auto }
 
 ol { display: grid; gap: 2mm; margin: 0; padding-inline-start: 6mm }
-
-#too-wide, #left-out { padding: 3mm; border: 2px solid #b22f39; border-radius: 2mm; color: #8e1f28 }
-#too-wide + #left-out { margin-top: 2mm }

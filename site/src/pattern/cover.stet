@@ -1,10 +1,9 @@
-// The pattern's first page, which shows the balloon and says how to make it.
+// The pattern's instructions, which show the balloon and say how to make it.
 import ../rules/cutting { cap_tissue, cutting_list }
 import ../rules/grid { row_letter }
 import ../rules/stencil { allowance_mm }
 import ../rules/tissue { Tissue }
 import ../studio
-import ../views/message_panel { describe_missing, describe_width }
 import ../views/portrait { Portrait }
 import ./chart { Symbol }
 
@@ -12,16 +11,6 @@ pub view Cover() {
   live design = studio.design
   live envelope = studio.balloon.envelope
 
-  if studio.balloon.lettering.is_too_wide() {
-    <p id="too-wide">
-      <b>"The message is too wide to read. "</b>{describe_width(studio.balloon.lettering)}
-    </p>
-  }
-  if not studio.balloon.missing.is_empty() {
-    <p id="left-out">
-      <b>"The message can't be spelled in full. "</b>{describe_missing(studio.balloon.missing)}
-    </p>
-  }
   <div class="front">
     <div class.smaller={studio.plan.has_strips()}>
       <Portrait balloon={studio.balloon} pixels={630}/>

@@ -1,4 +1,4 @@
-import test_tabs { BrowserTab, css }
+import test_tabs { BrowserTab, css, role }
 import ../helpers { example, open_room }
 import ../rules/balloon { Balloon }
 import ../rules/message { Message }
@@ -102,7 +102,7 @@ test "a layer's warning doesn't make Print ask, and isn't on the pattern" with t
   tab.type(control, "4")
   expect alerts(tab)[0] == warning
   tab.click("Print")
-  expect not tab.is_visible(css("dialog")) and tab.is_visible("Assembly chart")
+  expect not tab.is_visible(css("dialog")) and tab.is_visible(role(:heading, "Assembly chart"))
   expect not tab.has_text(css(".booklet"), warning)
 }
 
