@@ -128,4 +128,20 @@ class Tab {
       return button !== undefined;
     }, label);
   }
+
+  // Turns to the Pattern view, and leaves just these parts ticked.
+  async tickOnly(labels) {
+    await this.click("Pattern");
+    await this.until(() => document.querySelector("#ticks") !== null);
+    await this.run(async wanted => {
+      const boxes = [...document.querySelectorAll("#ticks input")];
+      const isWanted = box => wanted.includes(box.labels[0].textContent.trim());
+
+      // The ticking comes first, as the last box can't be unticked.
+      for (const box of [...boxes.filter(isWanted), ...boxes.filter(it => !isWanted(it))]) {
+        if (box.checked !== isWanted(box)) box.click();
+        await new Promise(requestAnimationFrame);
+      }
+    }, labels);
+  }
 }

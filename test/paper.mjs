@@ -2,12 +2,7 @@
 // Prints the pattern to a PDF, as the browser's own menu would, and checks where its parts land.
 import assert from "node:assert/strict";
 import { withTab } from "./chromium.mjs";
-
-const mmPerInch = 25.4;
-const papers = [
-  { name: "A4", width: 210, height: 297 },
-  { name: "US Letter", width: 215.9, height: 279.4 },
-];
+import { assertLength, papers, printMarked } from "./pdf.mjs";
 
 const spiral = { motif: "spiral", tissues: ["cherry", "lemon", "teal", "navy"] };
 const cases = [
@@ -34,67 +29,6 @@ const cases = [
     },
   },
 ];
-
-// A PDF says in plain text where each of its links is. So this puts links on the parts that matter,
-// in ways that don't move them, and returns how many there are of each kind.
-function addMarks() {
-  const address = name => `https://mark.invalid/${name}`;
-  const markText = (element, name) => {
-    const link = Object.assign(document.createElement("a"), { href: address(name) });
-    link.style.all = "unset";
-
-    // Only its first letter is linked, since a text that wraps gets a box for each line.
-    link.append(element.textContent[0]);
-    element.replaceChildren(link, element.textContent.slice(1));
-  };
-  const svgElement = (tag, attributes) => {
-    const element = document.createElementNS("http://www.w3.org/2000/svg", tag);
-    for (const [name, value] of Object.entries(attributes)) element.setAttribute(name, value);
-    return element;
-  };
-  const markDrawing = (svg, name) => {
-    const { x, y, width, height } = svg.viewBox.baseVal;
-    const link = svgElement("a", { href: address(name) });
-    link.append(svgElement("rect", { x, y, width, height, "fill-opacity": 0 }));
-    svg.append(link);
-  };
-  const kinds = [
-    ["warning", "#too-wide b, #left-out b", markText],
-    ["title", ".leaf h2", markText],
-    ["line", ".cutting tbody td:nth-child(2)", markText],
-    ["chart", ".leaf figure:not(.layout) svg", markDrawing],
-    ["layout", ".layout svg", markDrawing],
-    ["ruler", ".ruler svg", markDrawing],
-    ["sheet", "svg.sheet", markDrawing],
-  ];
-
-  return Object.fromEntries(kinds.map(([kind, selector, mark]) => {
-    const elements = document.querySelectorAll(selector);
-    elements.forEach(element => mark(element, kind));
-    return [kind, elements.length];
-  }));
-}
-
-// Returns each mark's kind, its page from 0, and its box in millimeters. A mark that's split over
-// two pages comes twice.
-function readMarks(pdf) {
-  const objects = new Map([...pdf.matchAll(/^(\d+) 0 obj(.*?)^endobj/gms)].map(it => [it[1], it[2]]));
-  const listed = (object, key) => {
-    const list = object.match(new RegExp(`/${key} \\[(.*?)\\]`, "s"))?.[1] ?? "";
-    return [...list.matchAll(/(\d+) 0 R/g)].map(it => objects.get(it[1]));
-  };
-  const pagesOf = node => (node.includes("/Kids") ? listed(node, "Kids").flatMap(pagesOf) : [node]);
-  const pages = pagesOf(objects.get(pdf.match(/\/Pages (\d+) 0 R/)[1]));
-  return pages.flatMap((object, page) => listed(object, "Annots").map(link => {
-    const corners = link.match(/\/Rect \[(.*?)\]/)[1].split(" ");
-    const [left, bottom, right, top] = corners.map(points => (points * mmPerInch) / 72);
-    return { kind: link.match(/mark\.invalid\/(\w+)/)?.[1], page, left, bottom, right, top };
-  }));
-}
-
-function assertLength(actual, expected) {
-  assert(Math.abs(actual - expected) < 0.2, `${expected} mm is printed as ${actual}`);
-}
 
 function checkPrintout(marks, counts, paper, warnings) {
   const marksOf = kind => marks.filter(mark => mark.kind === kind);
@@ -151,13 +85,8 @@ await withTab(async tab => {
     for (const paper of papers) {
       console.log(`${paper.name}: ${name}`);
       await tab.open(design);
-
-      // The page's own listener comes first, and has to have drawn the pattern by now.
-      await tab.run(`() => addEventListener("beforeprint", () => window.counts = (${addMarks})())`);
-      const size = { paperWidth: paper.width / mmPerInch, paperHeight: paper.height / mmPerInch };
-      const { data } = await tab.send("Page.printToPDF", size);
-      const marks = readMarks(Buffer.from(data, "base64").toString("latin1"));
-      checkPrintout(marks, await tab.run(() => counts), paper, warnings);
+      const { marks, counts } = await printMarked(tab, paper);
+      checkPrintout(marks, counts, paper, warnings);
     }
   }
 

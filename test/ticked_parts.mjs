@@ -1,0 +1,114 @@
+#!/usr/bin/env node
+// A printout has just the ticked parts, and each has the pages that it has in the whole pattern.
+import assert from "node:assert/strict";
+import { withTab } from "./chromium.mjs";
+import { assertLength, papers, printMarked, printPdf, readInk } from "./pdf.mjs";
+
+const parts = ["Instructions", "Assembly chart", "Cutting list", "Shopping list", "Templates"];
+const [a4] = papers;
+const spiral = { motif: "spiral", tissues: ["cherry", "orange", "lemon", "lime", "teal", "violet"] };
+
+// These two are the Gallery's, with strips on.
+const fiesta = {
+  segments: 48, rows: 20, base: "navy", cuts_strips: true, layers: [{ ...spiral, thickness: 2 }],
+  message: { words: "SOAR", ink: "ivory", banner: "navy", copies: 2 },
+};
+const lantern = {
+  segments: 16, rows: 12, height_cm: 40, cuts_strips: true,
+  shape: { width: 80, belly: 45, shoulders: 62, waist: 92, mouth: 35 },
+  layers: [
+    { motif: "bands", tissues: ["violet", "magenta", "coral", "orange", "lemon", "ivory"], thickness: 2 },
+  ],
+};
+
+async function printOnly(tab, labels, paper = a4) {
+  await tab.tickOnly(labels);
+  return readInk(await printPdf(tab, paper));
+}
+
+function assertSamePages(actual, expected, what) {
+  assert.equal(actual.length, expected.length, `${what}: the number of pages differs`);
+  actual.forEach((page, i) => assert(page === expected[i], `${what}: page ${i} differs`));
+}
+
+// Returns each part's pages when it's printed alone, which must add up to the whole pattern.
+async function printEachPart(tab, paper) {
+  const whole = await printOnly(tab, parts, paper);
+  const alone = [];
+  for (const part of parts) alone.push(await printOnly(tab, [part], paper));
+  assertSamePages(alone.flat(), whole, `the parts, one by one on ${paper.name}`);
+  return alone;
+}
+
+async function checkFiesta(tab) {
+  await tab.open(fiesta);
+  const whole = await printOnly(tab, parts);
+  assert.equal(whole.length, 18);
+  assertSamePages(await printOnly(tab, parts.slice(0, 4)), whole.slice(0, 10), "no templates");
+  assertSamePages(await printOnly(tab, parts), whole, "all five again");
+  assertSamePages(await printOnly(tab, ["Shopping list"]), whole.slice(7, 10), "the shopping list");
+
+  await tab.run(() => {
+    window.printouts = [];
+    window.print = () => printouts.push([...document.querySelectorAll(".leaf h2")].map(it => it.textContent));
+  });
+  await tab.click("Print");
+  await tab.until(() => printouts.length > 0);
+  assert.deepEqual(await tab.run(() => printouts), [["Shopping list"]]);
+}
+
+async function checkFiestaTemplates(tab, paper) {
+  await tab.open(fiesta);
+  const templates = (await printEachPart(tab, paper))[4];
+  const titles = await tab.run(() => [...document.querySelectorAll(".leaf h2")].map(it => it.textContent));
+  assert.deepEqual(titles, templates.map((_, i) => `Templates, ${i + 1} of 8`));
+
+  await tab.click("Aloft");
+  await tab.until(() => document.querySelector("#stage") !== null);
+  assertSamePages(readInk(await printPdf(tab, paper)), templates, "from Aloft");
+  const rulers = (await printMarked(tab, paper)).marks.filter(mark => mark.kind === "ruler");
+  assert.deepEqual(rulers.map(ruler => ruler.page), [0, 1, 2, 3, 4, 5, 6, 7]);
+  for (const ruler of rulers) assertLength(ruler.right - ruler.left, 50);
+}
+
+async function checkLantern(tab) {
+  await tab.open(lantern);
+  const alone = await printEachPart(tab, a4);
+  assert.deepEqual([alone[1].length, alone[2].length], [1, 1]);
+  for (let choice = 1; choice < 32; choice++) {
+    const isChosen = (_, i) => (choice >> i) & 1;
+    const labels = parts.filter(isChosen);
+    assertSamePages(await printOnly(tab, labels), alone.filter(isChosen).flat(), labels.join(", "));
+  }
+}
+
+// This has both warnings, the tallest chart, and templates that are larger than the paper.
+async function checkWarnings(tab, part, paper) {
+  const design = { segments: 8, rows: 24, height_cm: 100, layers: [spiral], message: { words: "HØI" } };
+  await tab.open(design);
+  await printOnly(tab, [part], paper);
+  const { marks, counts } = await printMarked(tab, paper);
+  const marksOf = kind => marks.filter(mark => mark.kind === kind);
+  const pagesOf = kind => marksOf(kind).map(mark => mark.page);
+  assert.deepEqual(pagesOf("warning"), [0, 0]);
+  assert.equal(pagesOf("title")[0], part === "Templates" ? 1 : 0);
+  for (const [kind, count] of Object.entries(counts)) {
+    assert.equal(marksOf(kind).length, count, `a ${kind} is lost, or split over two pages`);
+  }
+
+  if (part !== "Templates") return;
+  assert.deepEqual(pagesOf("sheet"), pagesOf("title"));
+  for (const sheet of marksOf("sheet")) assertLength(sheet.top - sheet.bottom, 222);
+}
+
+await withTab(async tab => {
+  await checkFiesta(tab);
+  await checkLantern(tab);
+  for (const paper of papers) {
+    await checkFiestaTemplates(tab, paper);
+    for (const part of parts) {
+      console.log(`${paper.name}: warnings, with only ${part}`);
+      await checkWarnings(tab, part, paper);
+    }
+  }
+});
