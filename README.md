@@ -33,9 +33,9 @@ Ctrl+Shift+Z redoes.
 ## The rules that it keeps
 
 A proof is about calls that return, and none says what's drawn. So page tests read back the chart,
-the lists, the canvas and the printed templates. Two scripts in test/ drive the built site in
+the lists, the canvas and the printed templates. Three scripts in test/ drive the built site in
 Chromium, for what a page test can't see: print_button.mjs watches the call that starts printing,
-and paper.mjs prints to PDFs. They run only with `--scripts`.
+and paper.mjs and ticked_parts.mjs print to PDFs. They run only with `--scripts`.
 
 **Edges that join have matching lengths** (rules/template.stet and rules/stencil.stet).
 - Proved: each panel's right edge is exactly as long as its neighbor's left, step by step, and its
@@ -128,7 +128,7 @@ warnings don't make Print ask, and aren't on the pattern.
 - Only tested: finding those characters, and turning text into those columns, with a picture of
   every character. So are the warnings' words, that one question tells of both faults, that it's
   asked again if another tab changes them meanwhile, and that Print does print, once and with the
-  whole pattern drawn.
+  ticked parts drawn.
 - The browser's own Print menu can't be stopped for a question, so the warnings also head the
   first page that's printed, whichever parts are ticked. That's tested in a PDF, and so is printing
   while a question is open.
@@ -145,10 +145,19 @@ rules/narrowing.stet).
   they keep their angle as nearly as whole panels can. Letters on narrow rows spread over two or
   three times the segments. That the chart and the canvas show each panel's color is only tested too.
 
-**Just the ticked parts are shown and printed** (rules/parts.stet and pattern/booklet.stet).
+**Just the ticked parts are shown and printed** (rules/parts.stet, pattern/tick_boxes.stet and
+pattern/booklet.stet).
 - They keep their usual order, and each begins a new page. Each is printed in full, with the same
   figures and at the same size as in the whole pattern. The last ticked box can't be unticked.
 - Ticking never changes the design. The ticks aren't saved, linked, undone or shared between tabs.
+- Proved: all five parts start ticked, and at least one always is. Ticking or unticking a part
+  changes no other, and is refused only for the last. The list of parts to draw has just the ticked
+  ones, once each and in order.
+- Proved by Stet's experimental model of pages: a box's handler never calls the function by which
+  edits change the design, and doesn't use the browser's storage.
+- Only tested: that each box ticks its own part, that the view and the printout have just those
+  parts, that each has the same figures and size as in the whole pattern, and that no page is blank.
+  So is how long the ticks last, and that Undo and links leave them out.
 
 **A person's design isn't replaced without a question** (opening.stet and rules/design.stet).
 - Only tested: that links and the Gallery ask first, and that no button on the drawer's tabs saves
@@ -175,6 +184,7 @@ Nobody has yet glued a model together from this pattern, or sent it to a real pr
   It keeps all its copies, and the warnings say that it's cut off.
 - Print asks about the message whichever parts are ticked. A sheet of templates has no room for the
   warnings, so with only Templates ticked, any warnings get a page of their own before the first.
+  Above any other part they push it down, which can take one more page.
 - A panel that was painted by hand keeps its row and segment when their numbers change. While it's
   off the balloon, it isn't counted or cleared.
 - The Make tab's settings are part of the design. Older designs and the Gallery's have strips off,

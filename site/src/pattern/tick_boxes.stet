@@ -6,6 +6,8 @@ import ../studio
 pub var ticks = Ticks()
 
 pub view TickBoxes() {
+  // No box changes the design, since every edit, Undo and Redo goes through `keep`. Nor is a tick
+  // saved, where a reload or another tab would find it.
   claim studio.keep never called
   claim never uses Storage
 
