@@ -32,22 +32,20 @@ Ctrl+Shift+Z redoes.
 
 ## The rules that it keeps
 
-A proof is about calls that return, and none says what's drawn. So page tests read back the chart,
-the lists, the canvas and the printed templates. Three scripts in test/ drive the built site in
-Chromium, for what a page test can't see: print_button.mjs watches the call that starts printing,
-and paper.mjs and ticked_parts.mjs print to PDFs. They run only with `--scripts`.
+The proofs are about the answers that the page works out, and don't promise that it always reaches
+one. For all the rules below, it's only tested that the page works from your present design, and
+shows and prints the answer correctly. Page tests read back the chart, the lists, the canvas and the
+templates. Three scripts in test/, which need `--scripts`, press Print and make PDFs in Chromium.
 
 **Edges that join have matching lengths** (rules/template.stet and rules/stencil.stet).
 - Proved: each panel's right edge is exactly as long as its neighbor's left, step by step, and its
   top is exactly as long as the bottom of the panel above. Its two notches are the same number of
   steps up. All of that holds whether either panel is in a strip or cut singly, so it doesn't
   matter how two neighboring segments are divided.
-- The proof stops before a template is turned into millimeters and put on paper.
-- Only tested: that edges and notches still match there, that those are the lengths that the round
-  balloon needs, that the cap at the crown fits, and that the allowance is 5 mm all round. So is
-  the printout: each template's lines, notches and place, and that every sheet comes out whole and
-  at true size on a page of its own, on A4 and US Letter. So is the whole segment's template, with
-  its notches and its marks for a strip's ends.
+- Only tested: that those lengths make the balloon that you shaped, that the cap fits the crown, and
+  that the allowance is 5 mm all round.
+- Only tested: that edges and notches still match on the templates, that each has the right lines
+  and marks, and that every sheet prints whole and at true size, on A4 and US Letter.
 
 **A piece is one panel, or a strip of several that's cut whole** (rules/plan.stet).
 - With Cut strips off, every panel is a piece. With it on, a piece goes up its segment from the
@@ -57,8 +55,8 @@ and paper.mjs and ticked_parts.mjs print to PDFs. They run only with `--scripts`
 - Proved: each segment is divided by just that rule, so a piece has one tissue and every strip's box
   fits. There's a template for each row that has a single panel, one of the whole segment if there's
   a strip, and one for the cap. No other row has one.
-- Only tested: measuring a box, the counts of pieces and of single panels, the chart's frames, the
-  instructions, and what Laid flat shows and names.
+- Only tested: that a box really holds its piece, the counts of pieces and of single panels, the
+  chart's frames, the instructions, and what Laid flat shows and names.
 
 **The cutting list has every panel in exactly one piece, and the cap exactly once**
 (rules/cutting.stet and pattern/lists.stet).
@@ -70,8 +68,8 @@ and paper.mjs and ticked_parts.mjs print to PDFs. They run only with `--scripts`
 - Only tested: writing the segments as "1–3, 7", the rows' letters, the totals, that the table shows
   every line, and that the cap's template and the instructions name its tissue.
 
-**The tissue on the shopping list is enough** (rules/layout.stet, rules/sketch.stet and
-pattern/shopping_list.stet).
+**The tissue on the shopping list is enough for all that fits a sheet** (rules/layout.stet,
+rules/sketch.stet and pattern/shopping_list.stet).
 - Each tissue's boxes are laid longest first, then widest, in lines across one sheet after another.
   That may not be the fewest sheets. Identical sheets are drawn once, with how many to stack.
 - A panel or cap that fits no sheet stays in the cutting list, with its template, but is in no
@@ -80,23 +78,22 @@ pattern/shopping_list.stet).
   exactly once, on its own tissue, wholly on a sheet, and no boxes overlap. Nothing else is laid
   out, no sheet is empty, and no two stacks have the same layout. All that doesn't fit is set aside
   for the warning. Each tissue's line on the shopping list has as many sheets as are laid out.
-- The proof starts from the boxes, and stops before the layouts are drawn.
-- Only tested: that no tissue takes more sheets than those lines do, the total, the warning's words,
-  and the drawings: their scale, and that each box is in its place and is legibly named.
+- Only tested: the boxes' sizes, which that proof takes on trust. So are the total, the warning's
+  words, the drawings, and that no more sheets are used than laying the boxes in lines needs.
 
 **A repeat snaps to the nearest count that divides the segments** (rules/repeat.stet and
 rules/layer.stet).
 - Proved: the count divides the segments, no count that does is nearer, and a tie goes to the
-  smaller. Every layer is drawn in repeats of just the width that this count gives, they all look
-  alike, and they meet at the closing seam. A spiral or stripe that's one panel thick crosses a row
-  at most once in each repeat.
-- Only tested: what each motif looks like within a repeat, and so that the eye counts exactly that
-  many. That's tried for each motif that repeats, with every number of segments and every count
-  that the page offers, but only in one color, one panel thick, with a lean of 3 and on even rows.
-  It doesn't hold for a cramped motif, which can come out plain, and then gets a warning.
+  smaller. A layer is drawn in that many repeats, which are all alike and meet at the closing seam.
+  A spiral or stripe of one tissue, one panel thick, crosses a row at most once in each repeat.
+- Only tested: what each motif looks like, and that you can count just that many repeats. That's
+  tried with every count and number of segments, but only in one tissue, one panel thick, with a
+  lean of 3 and no compensation.
+- With other settings you may not see that many. A motif that comes out plain gets a warning. Thin
+  chevrons of two tissues with no gap can come out as checks, and get none.
 
-**A layer's controls warn when its motif is lost** (rules/layer.stet and rules/flaw.stet). These
-warnings don't make Print ask, and aren't on the pattern.
+**A layer's controls have three warnings about its motif** (rules/layer.stet and rules/flaw.stet).
+These warnings don't make Print ask, and aren't on the pattern.
 - Its repeats can't be seen if each of its own rows is one color all the way round. The layer is
   judged alone, whatever covers it, and bare counts as a color. Bands never get this warning.
 - A spiral won't seem to wind the chosen way where it moves more than half a repeat sideways between
@@ -105,30 +102,26 @@ warnings don't make Print ask, and aren't on the pattern.
 - A tissue that gets no panel is named too, beside either warning.
 - A warning can advise less thickness, fewer repeats, less lean or more rows. It names each only if
   some setting of that one control ends the warning and brings no other, so it may give no advice.
-- Proved: a layer's repeats count as unseen in just those cases. Rows are named only for a spiral
-  whose repeats can be seen, and only rows of its own.
-- Only tested: which of its rows those are, the tissues with no room, the advice, and that the
-  controls show the warnings.
+- Proved: the rule for repeats that can't be seen. The warning about winding goes only to a spiral
+  whose repeats can be seen, and names only its own rows.
+- Only tested: that a spiral gets that warning when it should, and with the right rows. So are the
+  warning of a tissue with no panel, and the advice.
 
 **A message that's too wide to read, or has lost a character, is flagged before printing**
 (rules/message.stet, rules/balloon.stet, printing.stet and app.stet).
-- Proved: a balloon's lettering is the design's message, column for column. It counts as too wide
-  exactly when it reaches more than 150° round the balloon, or comes closer than three segments to
-  its next copy. No copy loses a column unless the message counts as cut off, and then it's too
-  wide as well. Each copy that fits its share of the balloon is centered there, and only the squares
-  of its letters are inked. Where more segments are offered, they're the fewest that fit all the
-  copies at the present width of stroke.
-- Proved by Stet's experimental model of pages: the page starts printing only after both checks of
-  the message have passed or the person has said yes to a question, and after it has turned to the
-  pattern. Each check is of the design as it is when the check is made.
-- That proof is about calls of `Window.print()`, and wouldn't see the browser module's
-  `window.print()`. Nothing calls that, and package.stet refuses it in all but two files.
-- The proof starts from the columns that rules/font.stet spells, and the characters that it says are
-  left out.
-- Only tested: finding those characters, and turning text into those columns, with a picture of
-  every character. So are the warnings' words, that one question tells of both faults, that it's
-  asked again if another tab changes them meanwhile, and that Print does print, once and with the
-  ticked parts drawn.
+- Proved: a message counts as too wide exactly when it reaches more than 150° round the balloon, or
+  comes closer than three segments to its next copy. A message that isn't too wide has every square
+  of its letters in every copy, unless you paint over them. Each of those copies is centered in its
+  share of the balloon, and nothing else is inked. Where more segments are offered, they're the
+  fewest that fit all the copies, with the letters as wide as they are now.
+- Proved by Stet's experimental model of pages: the page itself starts printing only if the message
+  was checked and had neither fault, or you've said yes to a question. That covers calls of
+  `Window.print()`. Nothing calls the browser module's `window.print()`, and package.stet refuses it
+  in all but two files.
+- Only tested: each letter's shape, turning your text into those letters, and finding the characters
+  that are left out (rules/font.stet). The proofs take these on trust.
+- Only tested: that the question tells of the message's faults, and is asked again if another tab
+  changes them meanwhile. So is that Print turns to the pattern, and prints it once.
 - The browser's own Print menu can't be stopped for a question, so the warnings also head the
   first page that's printed, whichever parts are ticked. That's tested in a PDF, and so is printing
   while a question is open.
@@ -138,12 +131,10 @@ rules/narrowing.stet).
 - Proved: there's one color for each row of each segment. It's the first of these that the panel
   has: painting by hand, a letter's ink, the banner, each layer from the top down, and the base. A
   layer gives only its own tissues, on its own rows. The banner has the letters' rows, and one more
-  above and below. The switch decides which row heights the layers are given, and with it off, no
-  letter is spread.
-- The proof stops at which panels a motif picks, and at working out those heights.
-- Only tested: the compensation. Slanting patterns are laid out on a Mercator map of the balloon, so
-  they keep their angle as nearly as whole panels can. Letters on narrow rows spread over two or
-  three times the segments. That the chart and the canvas show each panel's color is only tested too.
+  above and below. With compensation off, no letter is widened.
+- Only tested: which panels a motif colors, and the compensation. Slanting patterns are laid out on
+  a Mercator map of the balloon, so they keep their angle as nearly as whole panels can. Letters on
+  narrow rows spread over two or three times the segments.
 
 **Just the ticked parts are shown and printed** (rules/parts.stet, pattern/tick_boxes.stet and
 pattern/booklet.stet).
@@ -153,19 +144,21 @@ pattern/booklet.stet).
 - Proved: all five parts start ticked, and at least one always is. Ticking or unticking a part
   changes no other, and is refused only for the last. The list of parts to draw has just the ticked
   ones, once each and in order.
-- Proved by Stet's experimental model of pages: a box's handler never calls the function by which
-  edits change the design, and doesn't use the browser's storage.
+- Proved by Stet's experimental model of pages: no box makes an edit to the design, or uses the
+  browser's storage.
 - Only tested: that each box ticks its own part, that the view and the printout have just those
   parts, that each has the same figures and size as in the whole pattern, and that no page is blank.
   So is how long the ticks last, and that Undo and links leave them out.
+- A large template can have corner sheets with just a heading, a ruler and an empty frame.
 
 **A person's design isn't replaced without a question** (opening.stet and rules/design.stet).
-- Only tested: that links and the Gallery ask first, and that no button on the drawer's tabs saves
-  over more than one part of a design.
+- Only tested: that links and the Gallery ask first, and that no single press of a button on the
+  five tabs of controls changes more than one part of a design.
 - Proved: clearing the painting removes all that's on the balloon, and none that's off it.
 
-**Checked at run time:** a saved design or a link that breaks a limit is refused as it's read. A
-length or a slant that isn't a finite number panics as it's rounded, and no proof rules that out.
+**Checked at run time:** a link that's damaged or breaks a limit is refused, and the page says so.
+Such a saved design is refused too, and the page opens on Fiesta without a word. No proof rules out
+a length or a slant that isn't a finite number, which would stop the calculation with an error.
 Tests on generated designs haven't met one.
 
 Nobody has yet glued a model together from this pattern, or sent it to a real printer.
