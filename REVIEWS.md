@@ -46,3 +46,54 @@ could cost the most come first.
 6. **Should the page say when a saved design can't be read?** With the saved text cut short by hand,
    it opens on Fiesta and says nothing. After an edit the old text is still in the browser's storage,
    but the page offers no way to it. Nothing that the page does was seen to cause this.
+
+## 2027-01-08, a second review, of commit d9576af
+
+One small bug was found, and there are three more things for the owner to decide.
+
+### The bug
+
+**With a large font set in the browser, templates print too small on A4, and their size depends on
+the ticks.**
+- **Input.** Set Chromium's font size to Very large, which is 24 px (`default_font_size` under
+  `webkit.webprefs` in a profile's Preferences). Open Fiesta, turn strips on, and print it on A4 at
+  100%. Then print it again with only Templates ticked.
+- **The right answer.** The templates are the same size both times. README.md says that they print
+  at true size, and the ticket says that a ticked part must be printed "at the same size as in the
+  whole pattern".
+- **What it did.** The whole pattern came out 0.45% smaller, with no warning. Its ruler is 49.7 mm,
+  which would pass a check by eye, and its frames are 179.1 by 221.0 mm in place of 180 by 222. Over
+  the 1,063 mm of the whole segment's template, that's 4.7 mm. The templates are true to size
+  when they're printed alone, or with just Cutting list unticked.
+- **How much it matters.** One printout agrees with itself, so its balloon is only a little small.
+  But pieces traced from it don't quite match those from templates that are printed again alone.
+  Sweetheart and Montgolfier shrink alike, with or without strips. It's 0.1% at Large (20 px) and
+  1.1% at 32 px. It doesn't happen at the usual 16 px, or at 24 px on US Letter.
+
+### What else was tried
+
+This looked where the first review didn't. It too used only the released site, Chromium and PDFs.
+- 300 random designs, many at the limits, read back from the Pattern view. The chart, cutting list,
+  layouts, sheet counts and templates agreed on each. So did the seam lengths, the allowance, the
+  cap, the widest hoop and the size of each box, within rounding and 0.2 mm.
+- Every repeat from 1 to 36 on every number of segments, counted on the chart.
+- A tab brought back from the browser's cache or from being frozen, after another had changed the
+  design. Full storage, which the page reports, and Copy link on a site without HTTPS.
+- Undo in the middle of typing, painting or moving a layer, and with a tissue's menu open. Double
+  clicks, drags that end outside their control, an input method, and Ctrl+P on a Russian keyboard.
+- Painting and pulling pins by touch, two fingers at once, and 40 changes of view with motion on.
+- Printing a sorted cutting list, and printing in dark mode, in high contrast and with large fonts.
+
+### For the owner to decide
+
+1. **Should a template's heading stay with it when the browser enlarges small type?** Set Chromium's
+   minimum font size to 18, and print Fiesta with strips on and only Templates ticked, on US Letter.
+   It takes 13 pages, where the ticket's case 3 has eight. Five have only a heading and a ruler, and
+   the five frames that follow them have no number to tape them by. It's eight at 17, or on A4.
+2. **Should a message that's out of sight get a warning?** On Sweetheart, change the message to "I",
+   Copies to 1 and Position to "T to X". The page says "It fits", but the letter lies on top of the
+   balloon, and Aloft shows none of it. Nobody under a hanging model could read it.
+3. **Should tissues keep their colors in a high-contrast theme?** With forced colors emulated, the
+   swatches beside "Tissues" and "Base tissue" are empty squares, and the menu of tissues shows only
+   the chosen one's color. The chosen layer's name can't be seen either. The picture and the chart
+   keep their colors.
