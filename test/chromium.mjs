@@ -2,7 +2,7 @@
 // can't see, which is the call of window.print and how the pattern falls onto paper.
 import { spawn, spawnSync } from "node:child_process";
 import { once } from "node:events";
-import { mkdtempSync, readFile, rmSync, writeFileSync } from "node:fs";
+import { mkdirSync, mkdtempSync, readFile, rmSync, writeFileSync } from "node:fs";
 import { createServer } from "node:http";
 import { tmpdir } from "node:os";
 import { extname, join } from "node:path";
@@ -18,14 +18,16 @@ const contentTypes = {
   ".wasm": "application/wasm",
 };
 
-// Calls `steps` with a Tab, and then stops the browser and the server.
-export async function withTab(steps) {
+// Calls `steps` with a Tab, and then stops the browser and the server. `fonts` are the two sizes in
+// Chromium's settings, in pixels.
+export async function withTab(steps, fonts = { size: 16, minimum: 0 }) {
   const program = findChromium();
   if (!program) return writeFileSync(process.env.SKIP_FILE, "Chromium wasn't found");
 
   const server = createServer(serveSite).listen(0, "127.0.0.1");
   await once(server, "listening");
   const profile = mkdtempSync(join(tmpdir(), "balloon-"));
+  setFonts(profile, fonts);
   const flags = ["--headless", "--remote-debugging-pipe", `--user-data-dir=${profile}`];
   flags.push("--disable-background-networking", "--force-prefers-reduced-motion");
 
@@ -54,6 +56,13 @@ export async function withTab(steps) {
 function findChromium() {
   const names = [process.env.CHROME, process.env.CHROME_PATH, "chromium", "chromium-browser"];
   return names.find(name => name && spawnSync(name, ["--version"]).status === 0);
+}
+
+// The settings page keeps fixed-width type 3 pixels smaller than the rest.
+function setFonts(profile, { size, minimum }) {
+  const webprefs = { default_font_size: size, default_fixed_font_size: size - 3, minimum_font_size: minimum };
+  mkdirSync(join(profile, "Default"));
+  writeFileSync(join(profile, "Default", "Preferences"), JSON.stringify({ webkit: { webprefs } }));
 }
 
 function serveSite({ url }, response) {

@@ -2,7 +2,7 @@
 // Prints the pattern to a PDF, as the browser's own menu would, and checks where its parts land.
 import assert from "node:assert/strict";
 import { withTab } from "./chromium.mjs";
-import { assertLength, papers, printMarked } from "./pdf.mjs";
+import { assertTrueSize, papers, printMarked } from "./pdf.mjs";
 
 const spiral = { motif: "spiral", tissues: ["cherry", "lemon", "teal", "navy"] };
 const cases = [
@@ -49,13 +49,7 @@ function checkPrintout(marks, counts, paper, warnings) {
   assert.deepEqual(sheetPages, sheetPages.map((_, i) => sheetPages[0] + i));
   assert.deepEqual(pagesOf("title").slice(-counts.sheet), sheetPages);
   assert.deepEqual(pagesOf("ruler"), sheetPages);
-
-  // A browser shrinks the whole printout if any part of it is too wide.
-  for (const ruler of marksOf("ruler")) assertLength(ruler.right - ruler.left, 50);
-  for (const sheet of marksOf("sheet")) {
-    assertLength(sheet.right - sheet.left, 180);
-    assertLength(sheet.top - sheet.bottom, 222);
-  }
+  assertTrueSize(marks);
 
   // A printer can't reach the paper's very edge.
   for (const { kind, page, left, bottom, right, top } of marks) {

@@ -100,3 +100,14 @@ export function readInk(pdf) {
 export function assertLength(actual, expected) {
   assert(Math.abs(actual - expected) < 0.2, `${expected} mm is printed as ${actual}`);
 }
+
+// A browser shrinks the whole printout if any part of it is too wide.
+export function assertTrueSize(marks) {
+  for (const { kind, left, bottom, right, top } of marks) {
+    if (kind === "ruler") assertLength(right - left, 50);
+    if (kind === "sheet") {
+      assertLength(right - left, 180);
+      assertLength(top - bottom, 222);
+    }
+  }
+}

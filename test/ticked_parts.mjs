@@ -2,24 +2,10 @@
 // A printout has just the ticked parts, and each has the pages that it has in the whole pattern.
 import assert from "node:assert/strict";
 import { withTab } from "./chromium.mjs";
+import { fiesta, lantern, parts, spiral } from "./examples.mjs";
 import { assertLength, papers, printMarked, printPdf, readInk } from "./pdf.mjs";
 
-const parts = ["Instructions", "Assembly chart", "Cutting list", "Shopping list", "Templates"];
 const [a4] = papers;
-const spiral = { motif: "spiral", tissues: ["cherry", "orange", "lemon", "lime", "teal", "violet"] };
-
-// These two are the Gallery's, with strips on.
-const fiesta = {
-  segments: 48, rows: 20, base: "navy", cuts_strips: true, layers: [{ ...spiral, thickness: 2 }],
-  message: { words: "SOAR", ink: "ivory", banner: "navy", copies: 2 },
-};
-const lantern = {
-  segments: 16, rows: 12, height_cm: 40, cuts_strips: true,
-  shape: { width: 80, belly: 45, shoulders: 62, waist: 92, mouth: 35 },
-  layers: [
-    { motif: "bands", tissues: ["violet", "magenta", "coral", "orange", "lemon", "ivory"], thickness: 2 },
-  ],
-};
 
 async function printOnly(tab, labels, paper = a4) {
   await tab.tickOnly(labels);
