@@ -1,5 +1,10 @@
-// The parts and the designs that several of the scripts beside this one use.
+// The parts, tissues and designs that several of the scripts beside this one use.
 export const parts = ["Instructions", "Assembly chart", "Cutting list", "Shopping list", "Templates"];
+export const tissues = [
+  "cherry", "coral", "orange", "lemon", "lime", "forest", "teal", "sky",
+  "cobalt", "navy", "violet", "magenta", "rose", "ivory", "silver", "black",
+];
+
 export const spiral = { motif: "spiral", tissues: ["cherry", "orange", "lemon", "lime", "teal", "violet"] };
 
 // These two are the Gallery's, with strips on.
