@@ -53,6 +53,9 @@
 @page { size: portrait; margin: 12mm }
 
 @media print {
+  /* The pattern's type is in points, so the look's spacing mustn't grow with the browser's font. */
+  :root { font-size: 16px }
+
   .room, .workbench { display: block; height: auto; background: none }
   .masthead, .drawer, .toasts, .floating-panel { display: none }
 

@@ -84,6 +84,14 @@ await withTab(async tab => {
     }
   }
 
+  console.log("a part that's too wide for the page doesn't shrink the templates");
+  await tab.open(cases[0].design);
+  await tab.click("Pattern");
+  await tab.until(() => document.querySelector("#steps") !== null);
+  await tab.run(() => { document.querySelector("#steps").style.width = "250mm"; });
+  const widened = await printMarked(tab, papers[0]);
+  checkPrintout(widened.marks, widened.counts, papers[0], 0);
+
   // A second Ctrl+P goes to the browser, since the page hears no keys while its question is open.
   await tab.open({ segments: 12, rows: 6, height_cm: 50, message: { words: "HI" } });
   await tab.click("Pattern");

@@ -15,6 +15,8 @@
 }
 
 @media print {
+  /* If anything stuck out past the page's side, the browser would shrink every page to fit it. */
+  .booklet { min-width: 180mm; overflow-x: clip }
   .leaf { width: 180mm; margin: 0 auto }
   .leaf + .leaf { break-before: page }
 }

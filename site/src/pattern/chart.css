@@ -9,10 +9,11 @@ circle, .gap, .piece { fill: none }
 text { font-size: 12px; text-anchor: middle }
 .edge { font-size: 9px; font-weight: 700 }
 
+/* A minimum font size enlarges a line, but not an em. */
 .symbol {
   display: inline-block;
   flex: none;
-  width: 1.4em;
+  width: 1lh;
   box-shadow: inset 0 0 0 0.5px #4a4440;
   line-height: 1.4;
   text-align: center;

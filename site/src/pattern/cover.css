@@ -5,7 +5,8 @@
 
 .maker { margin-bottom: 2mm; color: #b22f39; font-size: 8.5pt; font-weight: 700; letter-spacing: 0.14em; text-transform: uppercase }
 
-#key { display: grid; grid-template-columns: 1fr 1fr; gap: 1.5mm 8mm; margin: 0; padding: 0 }
+/* It has two columns, or one if the type is too large for that. */
+#key { display: grid; grid-template-columns: repeat(auto-fill, minmax(max(40%, 16ch), 1fr)); gap: 1.5mm 8mm; margin: 0; padding: 0 }
 #key li { display: flex; align-items: center; gap: 2mm; margin: 0 }
 #key b { margin-inline-start: auto }
 
