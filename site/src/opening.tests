@@ -1,4 +1,5 @@
-import test_tabs { BrowserTab, css, open_tab }
+import random
+import test_tabs { BrowserTab, css, open_blank_tab, open_tab }
 import ./helpers { example, open_room }
 
 with test_tabs
@@ -32,4 +33,100 @@ test "a link and the Gallery say that they replace the design in every tab, and 
   second.click("Gallery")
   second.click("Lantern")
   expect question(second) == warning
+}
+
+// What a person may do between "Open it" and trying Undo. "Here" is the tab that asked.
+type Step =
+  | change_here
+  | change_there
+  | look_there
+  | open_another
+  | reload_here
+  | reload_there
+  | close_here
+  | close_there
+
+// The words by which the question says that Undo is no use after this step, if it isn't.
+table warning_of(step: Step) -> Str? {
+  :change_there               => "or make a change in another"
+  :reload_here or :close_here => "not after you close or reload it"
+  else                        => none
+}
+
+const mine = Design { segments: 9, rows: 7 }
+
+// It gets few frames, since each paints the whole balloon.
+fn open_still(address: Str = "/") -> BrowserTab {
+  tab = open_blank_tab()
+  tab.set_reduced_motion(true)
+  tab.visit(address)
+  tab.set_frame_rate(4)
+  tab
+}
+
+fn undo_brings_mine_back(tab: BrowserTab) -> Bool {
+  while tab.is_enabled("Undo") { tab.click("Undo") }
+
+  panels(tab) == "63"
+}
+
+fn expect_honest_question(is_by_link: Bool, steps: [Step]) {
+  var there = open_still(address: link_to(mine))
+  there.click("Copy link")
+  kept = there.copied() else panic("no link was copied")
+  var here = open_still(address: if is_by_link { link_to(example("First flight")) } else { "/" })
+  if not is_by_link {
+    here.click("Gallery")
+    here.click("First flight")
+  }
+
+  asked = question(here)
+  here.click("Open it")
+  here.click("Shape")
+  expect panels(there) == "48" and asked.contains("in every tab")
+  for i, step in steps {
+    match step {
+      :change_here => here.type("Segments", "{10 + i}")
+      :change_there => there.type("Segments", "{10 + i}")
+      :look_there => there.click("Laid flat")
+      :open_another => open_still().close()
+      :reload_here => here.reload()
+      :reload_there => there.reload()
+      :close_here => {
+        here.close()
+        here = open_still()
+      }
+      :close_there => {
+        there.close()
+        there = open_still()
+      }
+    }
+  }
+
+  warnings = steps.filter_map(step => warning_of(step))
+  expect warnings.all(words => asked.contains(words))
+  expect undo_brings_mine_back(here) == warnings.is_empty()
+  if not warnings.is_empty() {
+    expect not undo_brings_mine_back(there) and asked.contains("only in this tab")
+    there.visit("/#{kept.cut('#').1 else ""}")
+    if there.is_visible("Open it") { there.click("Open it") }
+  }
+
+  expect panels(here) == "63" and panels(there) == "63"
+}
+
+test "Undo brings a design back unless the question warned, and a copied link always does" {
+  set_time_limit(3m)
+  step = each(Step.all)
+  expect_honest_question(true, [step])
+}
+
+// Generated parameters would bring hundreds of runs, and each of these takes seconds in Chromium.
+test "that holds for the Gallery too, and after several steps" {
+  set_time_limit(3m)
+  seed = each(1, 2, 3, 4, 5, 6)
+  var rng = random.new(seed)
+  var steps = List<Step>()
+  for _ in 0..3 { steps.push(Step.all[rng.below(Step.all.size)]) }
+  expect_honest_question(false, steps)
 }
