@@ -154,6 +154,9 @@ pattern/booklet.stet).
 **A person's design isn't replaced without a question** (opening.stet and rules/design.stet).
 - Only tested: that links and the Gallery ask first, and that no single press of a button on the
   five tabs of controls changes more than one part of a design.
+- The question says that the design is replaced in every tab, and to copy its link to keep it. Undo
+  brings it back only in the tab that asked, and not after that's closed or reloaded, or after a
+  change in another. It's tested in two tabs that those words are true.
 - Proved: clearing the painting removes all that's on the balloon, and none that's off it.
 
 **Checked at run time:** a link that's damaged or breaks a limit is refused, and the page says so.

@@ -10,7 +10,7 @@ pub fn open_balloon(other: Design, name: Str) {
   if would_lose_work(other) {
     is_wanted = await dialog.confirm(
       "Open {name}?",
-      detail: "It replaces the one that you've been designing. Undo can bring yours back for now, but to keep it, copy its link first.",
+      detail: "It replaces the one that you've been designing, in every tab. To keep yours, copy its link first. Undo can bring it back only in this tab, and not after you close or reload it, or make a change in another.",
       accept: "Open it",
       decline: "Keep mine",
     )
