@@ -1,4 +1,4 @@
-import test_tabs { BrowserTab, css }
+import test_tabs { BrowserTab, css, role }
 import ../helpers { example, in_strips, open_room }
 import ../rules/design { Design }
 import ../rules/grid { Panel }
@@ -52,14 +52,60 @@ test "panels that fit no sheet are warned of, and can still be cut" {
   expect listed(tab, ".misfits") == []
 }
 
+// What the cutting list says between its total and its table, when nothing else is printed.
+fn under_cutting_total(tab: BrowserTab) -> List<Text> {
+  for part in ["Instructions", "Assembly chart", "Shopping list", "Templates"] {
+    if tab.is_checked(role(:checkbox, part)) { tab.click(role(:checkbox, part)) }
+  }
+
+  tab.texts(css("#cutting-total + p"))
+}
+
+test "a total that leaves out panels says so, and so does the cutting list by itself" {
+  set_time_limit(3m)
+  tab = open_both_lists(tall)
+  expect listed(tab, ".total")
+    == ["Buy 12 sheets, 50 cm wide by 75 cm long. That isn't enough, since 16 panels fit no sheet."]
+
+  expect under_cutting_total(tab) == ["16 panels fit no sheet of 50 by 75 cm."]
+  counts = tab.texts(css(".cutting tbody td:nth-child(3)")).filter_map(count => count.to_int())
+  expect counts.sum() == 48 + 1
+  tab.click("Print")
+  expect tab.count(css("dialog[open]")) == 0
+
+  tab.type("Sheet width", "53")
+  expect tab.texts(css(".total")) == ["Buy 28 sheets in all, 53 cm wide by 75 cm long."]
+  expect under_cutting_total(tab) == [] and not tab.has_text(css(".booklet"), "no sheet")
+}
+
+test "so do both lists when only the cap is too large" {
+  set_time_limit(3m)
+  sheet = SheetSize { width_cm: 20 }
+  tab = open_both_lists(Design {
+    ..example("Lantern"),
+    segments: 72,
+    rows: 24,
+    height_cm: 150,
+    sheet,
+  })
+
+  expect listed(tab, ".total")
+    == ["Buy 105 sheets, 20 cm wide by 75 cm long. That isn't enough, since the cap fits no sheet."]
+
+  expect under_cutting_total(tab) == ["The cap fits no sheet of 20 by 75 cm."]
+}
+
 test "when even the cap fits no sheet, there's nothing to buy" {
   set_time_limit(3m)
   sheet = SheetSize { width_cm: 20, length_cm: 20 }
   tab = open_both_lists(Design { ..tall, shape: Shape { width: 100 }, layers: [], sheet })
-  expect listed(tab, ".total") == ["Buy 0 sheets in all, 20 cm wide by 20 cm long."]
+  expect listed(tab, ".total") == [
+    "Buy 0 sheets, 20 cm wide by 20 cm long. That isn't enough, since 48 panels and the cap fit no sheet.",
+  ]
   expect listed(tab, "tbody tr") == []
   misfits = listed(tab, ".misfits li")
 
   // An octagon is 1.848 times its radius across, and the crown's radius is 134.4 mm.
   expect misfits.size == 7 and misfits[6] == "Ivory: 1 cap, 259 by 259 mm"
+  expect under_cutting_total(tab) == ["48 panels and the cap fit no sheet of 20 by 20 cm."]
 }
