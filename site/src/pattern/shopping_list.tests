@@ -1,7 +1,9 @@
+import random
 import test_tabs { BrowserTab, css, role }
 import ../helpers { example, in_strips, open_room }
 import ../rules/design { Design }
 import ../rules/grid { Panel }
+import ../rules/layer { Layer }
 import ../rules/shape { Shape }
 import ../rules/tissue { SheetSize }
 
@@ -108,4 +110,55 @@ test "when even the cap fits no sheet, there's nothing to buy" {
   // An octagon is 1.848 times its radius across, and the crown's radius is 134.4 mm.
   expect misfits.size == 7 and misfits[6] == "Ivory: 1 cap, 259 by 259 mm"
   expect under_cutting_total(tab) == ["48 panels and the cap fit no sheet of 20 by 20 cm."]
+}
+
+// How many panels and caps someone would have, after cutting every box in the printed layouts.
+fn cut_by_layouts(tab: BrowserTab) -> (Int, Int) {
+  var panels = 0, caps = 0
+  for i, caption in tab.texts(css(".layout figcaption")) {
+    stacked = caption.cut_text("Stack ").1 else "1."
+    sheets = stacked.cut('.').0.to_int() else panic("{caption} has no count")
+    for name in tab.texts(css(".layout:nth-of-type({i + 1}) text")) {
+      if name == "Cap" { caps += sheets } else { panels += sheets * rows_in(name) }
+    }
+  }
+
+  (panels, caps)
+}
+
+// A name is one row's letter, or two with a dash. These balloons have too few rows to skip I.
+fn rows_in(name: Str) -> Int { Int(name[name.size - 1]) - Int(name[0]) + 1 }
+
+// Small sheets and large balloons make it likely that something is too large.
+fn drawn_design(seed: Int) -> Design {
+  var rng = random.new(seed)
+  Design {
+    shape: Shape { width: rng.below(101) },
+    height_cm: 150 - rng.below(100),
+    segments: 8 + rng.below(9),
+    rows: 6 + rng.below(3),
+    layers: [Layer { motif: :spiral, tissues: [:cherry, :teal] }],
+    cuts_strips: rng.below(2) == 0,
+    sheet: SheetSize { width_cm: 20 + rng.below(25), length_cm: 20 + rng.below(40) },
+  }
+}
+
+test "both lists tell of just what the layouts would leave someone without" {
+  set_time_limit(3m)
+  design = drawn_design(each(0..8))
+  tab = open_both_lists(design)
+  (panels, caps) = cut_by_layouts(tab)
+  lacking = design.rows * design.segments - panels
+  total = listed(tab, ".total").join("")
+  notes = tab.texts(css("#cutting-total + p"))
+  if lacking == 0 and caps == 1 {
+    expect total.contains(" in all, ") and not total.contains("enough") and notes == []
+    return
+  }
+
+  expect not total.contains("in all") and total.contains("That isn't enough") and notes.size == 1
+  for said in [total.cut_text("since ").1 else "", notes[0]] {
+    expect (said.cut_text(" panels").0.to_int() else 0) == lacking
+    expect said.contains("he cap") == (caps == 0) and said.contains(" no sheet")
+  }
 }
