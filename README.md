@@ -74,12 +74,16 @@ rules/sketch.stet and pattern/shopping_list.stet).
   That may not be the fewest sheets. Identical sheets are drawn once, with how many to stack.
 - A panel or cap that fits no sheet stays in the cutting list, with its template, but is in no
   drawing or count of sheets. The Make tab and the shopping list warn of it, and Print doesn't ask.
+  Their total then drops "in all" and says that it isn't enough, naming the panels, the cap or both.
+  The cutting list names them too, under its own total.
 - Proved: every piece in the cutting list whose box fits, and the cap if its box does, is laid out
   exactly once, on its own tissue, wholly on a sheet, and no boxes overlap. Nothing else is laid
   out, no sheet is empty, and no two stacks have the same layout. All that doesn't fit is set aside
   for the warning. Each tissue's line on the shopping list has as many sheets as are laid out.
-- Only tested: the boxes' sizes, which that proof takes on trust. So are the total, the warning's
-  words, the drawings, and that no more sheets are used than laying the boxes in lines needs.
+- Proved: the tissue counts as enough only if all that's in the cutting list is laid out, and as too
+  little only if something fits no sheet. The panels and cap that count as left out are just those.
+- Only tested: the boxes' sizes, which those proofs take on trust. So are the total, the words of
+  both lists, the drawings, and that no more sheets are used than laying the boxes in lines needs.
 
 **A repeat snaps to the nearest count that divides the segments** (rules/repeat.stet and
 rules/layer.stet).

@@ -8,6 +8,7 @@ import ../rules/template { Template, edge_length, templates }
 import ../rules/tissue { Tissue }
 import ../studio
 import ./chart { Symbol }
+import ./shopping_list { describe_shortfall }
 
 // The cap has no row, so it sorts after them all.
 pub data CuttingLine { tissue: Tissue, row: Text?, count: Int, segments: Text }
@@ -71,6 +72,12 @@ pub view CuttingList() {
       "Each panel has the template for its row."
     }
   </p>
+  if not studio.shopping.is_enough() {
+    <p class="shortfall">
+      {describe_shortfall(studio.shopping, cap: "The cap")}
+      " of {studio.design.sheet.width_cm} by {studio.design.sheet.length_cm} cm."
+    </p>
+  }
   <data_table.Table class="cutting" table={@table} label="Cutting list" cards={false}>
     view cell(line, field) {
       if field == "tissue" {

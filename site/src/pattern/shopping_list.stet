@@ -23,10 +23,21 @@ fn shopping_lines(shopping: Shopping) -> List<ShoppingLine> {
   lines.filter(line => line.sheets > 0)
 }
 
+// As in "16 panels fit no sheet". `cap` is what to call the cap if it comes first.
+pub fn describe_shortfall(shopping: Shopping, cap: Str = "the cap") -> Text {
+  require not shopping.is_enough()
+
+  count = shopping.panels_left_out()
+  if count == 0 { return "{cap} fits no sheet" }
+  if shopping.leaves_out_cap() { return "{count.with_noun("panel")} and the cap fit no sheet" }
+  "{count.with_noun("panel fits", "panels fit")} no sheet"
+}
+
 pub view ShoppingList() {
   live sheet = studio.design.sheet
   live lines = shopping_lines(studio.shopping)
   live total = @lines.sum(line => line.sheets)
+  live is_enough = studio.shopping.is_enough()
   live columns = [
     data_table.column("tissue", "Tissue", sortable: false),
     data_table.column("sheets", "Sheets", sortable: false, numeric: true),
@@ -36,9 +47,13 @@ pub view ShoppingList() {
   <div class="shopping">
     <p class="total">
       "Buy "<b>{@total.with_noun("sheet", "sheets")}</b>
-      " in all, {@sheet.width_cm} cm wide by {@sheet.length_cm} cm long."
+      if @is_enough { " in all" }
+      ", {@sheet.width_cm} cm wide by {@sheet.length_cm} cm long."
+      if not @is_enough {
+        " That isn't enough, since {describe_shortfall(studio.shopping)}."
+      }
     </p>
-    if not studio.shopping.misfits.is_empty() { <Misfits batches={studio.shopping.misfits}/> }
+    if not @is_enough { <Misfits batches={studio.shopping.misfits}/> }
     if not @lines.is_empty() {
       <data_table.Table table={@table} label="Shopping list" cards={false}>
         view cell(line, field) {

@@ -15,6 +15,11 @@ pub fn Cutout.label(self) -> Text {
 
 pub data Batch { cutout: Cutout, count: Size }
 
+// The cap is in no count of panels.
+fn Batch.panel_count(self) -> Int {
+  if @cutout.rows is some(run) { @count * run.row_count() } else { 0 }
+}
+
 // The corner of the cutout's box is this many millimeters across and down its sheet.
 pub data Place { cutout: Cutout, x: Int, y: Int }
 
@@ -33,9 +38,11 @@ fn batches(plan: Plan) -> List<Batch> {
       and cutout.rows == lot.rows
       and cutout.box == box_of(plan.flat, lot.rows)
       and result[i].count == lot.segments.size
+      and result[i].panel_count() == lot.panel_count()
   }
 
   claim result[lots.size].count == 1 and result[lots.size].cutout.rows is none
+  claim result[lots.size].panel_count() == 0
   claim result[lots.size].cutout.tissue == cap_tissue(plan.balloon)
   claim result[lots.size].cutout.box == cutting_box(cap_outline(plan.balloon.envelope))
 
@@ -103,6 +110,20 @@ pub fn Shopping.new(plan: Plan) -> Shopping {
 
   claim result.misfits == listed.filter(batch => not fits(batch.cutout.box, plan.sheet))
   claim every stack in result.stacks { stack.sheets > 0 and can_be_cut(stack.layout, plan.sheet) }
+
+  // The tissue is never called enough while anything in the cutting list is left without.
+  claim if result.is_enough() {
+    every cutout: Cutout {
+      times_cut(result.stacks, cutout) == times_wanted(listed, cutout)
+    }
+  }
+
+  // It's called too little only if something fits no sheet, and just that is said to be left out.
+  claim result.is_enough() == (listed.count(batch => not fits(batch.cutout.box, plan.sheet)) == 0)
+  claim result.panels_left_out()
+    == listed.sum(batch => if fits(batch.cutout.box, plan.sheet) { 0 } else { batch.panel_count() })
+  claim result.leaves_out_cap()
+    == not fits(cutting_box(cap_outline(plan.balloon.envelope)), plan.sheet)
 
   // No layout is drawn twice.
   claim are_distinct(result.stacks)
@@ -204,3 +225,8 @@ pub fn Shopping.sheets_of(self, tissue: Tissue) -> Int {
 
   @stacks.sum(stack => if stack.layout.tissue == tissue { stack.sheets } else { 0 })
 }
+
+pub fn Shopping.is_enough(self) -> Bool { @misfits.is_empty() }
+pub fn Shopping.leaves_out_cap(self) -> Bool { @misfits.any(batch => batch.cutout.rows is none) }
+
+pub fn Shopping.panels_left_out(self) -> Int { @misfits.sum(batch => batch.panel_count()) }
