@@ -48,6 +48,7 @@ function addMarks() {
   const kinds = [
     ["warning", "#too-wide b, #left-out b", markText],
     ["title", ".leaf h2", markText],
+    ["tiling", ".tiling", markText],
     ["line", ".cutting tbody td:nth-child(2)", markText],
     ["chart", ".leaf figure:not(.layout) svg", markDrawing],
     ["layout", ".layout svg", markDrawing],
