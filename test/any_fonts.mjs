@@ -1,10 +1,11 @@
 #!/usr/bin/env node
-// Whatever fonts the browser has within README.md's limits, the templates print at true size, and
-// no words are lost. The fonts, designs and ticks are drawn from a seed, which is the argument.
+// Whatever fonts the browser has within README.md's limits, the templates print at true size, no
+// words are lost, and each drawing is on one page with its heading. The fonts, designs and ticks are
+// drawn from a seed, which is the argument.
 import assert from "node:assert/strict";
 import { withTab } from "./chromium.mjs";
 import { parts, tissues } from "./examples.mjs";
-import { assertTrueSize, papers, printMarked } from "./pdf.mjs";
+import { assertTrueSize, assertWhole, papers, printMarked } from "./pdf.mjs";
 import { spoiledWords } from "./words.mjs";
 
 let seed = Number(process.argv[2] ?? 1);
@@ -29,6 +30,12 @@ const oversized = {
   segments: 8, rows: 6, height_cm: 150, shape: { width: 100 }, sheet: { width_cm: 20, length_cm: 20 },
 };
 
+// Its layouts are narrow and nearly as tall as a page.
+const slender = {
+  segments: 72, rows: 24, height_cm: 40, shape: { width: 0 }, base: "magenta", cuts_strips: true,
+  message: { words: "HI" }, sheet: { width_cm: 20, length_cm: 129 },
+};
+
 function drawDesign() {
   const colors = Array.from({ length: between(1, 6) }, () => tissues[between(0, 15)]);
   return {
@@ -47,7 +54,8 @@ async function checkPrintout(tab, design, ticked, paper) {
   assert.deepEqual(await spoiledWords(tab, paper), []);
 
   const { marks, counts } = await printMarked(tab, paper);
-  assert(counts.sheet > 0 && marks.filter(mark => mark.kind === "sheet").length === counts.sheet);
+  assert(counts.sheet > 0);
+  assertWhole(marks, counts, paper);
   assertTrueSize(marks);
 }
 
@@ -58,6 +66,7 @@ for (const fonts of extremes) {
   await withTab(async tab => {
     await checkPrintout(tab, crowded, parts, a4);
     await checkPrintout(tab, oversized, parts, letter);
+    await checkPrintout(tab, slender, ["Shopping list", "Templates"], letter);
   }, fonts);
 }
 

@@ -2,7 +2,7 @@
 // Prints the pattern to a PDF, as the browser's own menu would, and checks where its parts land.
 import assert from "node:assert/strict";
 import { withTab } from "./chromium.mjs";
-import { assertTrueSize, papers, printMarked } from "./pdf.mjs";
+import { assertTrueSize, assertWhole, papers, printMarked } from "./pdf.mjs";
 
 const spiral = { motif: "spiral", tissues: ["cherry", "lemon", "teal", "navy"] };
 const cases = [
@@ -36,26 +36,16 @@ function checkPrintout(marks, counts, paper, warnings) {
   assert.deepEqual(pagesOf("warning"), Array(warnings).fill(0));
   for (const kind of ["title", "line", "chart", "layout", "ruler", "sheet"]) {
     assert(counts[kind] > 0, `the pattern has no ${kind}`);
-    assert.equal(marksOf(kind).length, counts[kind], `a ${kind} is lost, or split over two pages`);
   }
 
-  // Each leaf begins a page. The templates come last, each sheet with its title and ruler.
+  // Each leaf begins a page.
   assert.equal(new Set(pagesOf("title")).size, counts.title, "two leaves share a page");
   for (const title of marksOf("title").slice(1)) {
     assert(paper.height - title.top < 20, `a leaf begins partway down page ${title.page}`);
   }
 
-  const sheetPages = pagesOf("sheet");
-  assert.deepEqual(sheetPages, sheetPages.map((_, i) => sheetPages[0] + i));
-  assert.deepEqual(pagesOf("title").slice(-counts.sheet), sheetPages);
-  assert.deepEqual(pagesOf("ruler"), sheetPages);
+  assertWhole(marks, counts, paper);
   assertTrueSize(marks);
-
-  // A printer can't reach the paper's very edge.
-  for (const { kind, page, left, bottom, right, top } of marks) {
-    const margin = Math.min(left, bottom, paper.width - right, paper.height - top);
-    assert(margin > 10, `a ${kind} is ${margin} mm from the edge of page ${page}`);
-  }
 }
 
 // How each kind of line is drawn, which the instructions go by.

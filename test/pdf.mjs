@@ -51,6 +51,8 @@ function addMarks() {
     ["tiling", ".tiling", markText],
     ["line", ".cutting tbody td:nth-child(2)", markText],
     ["chart", ".leaf figure:not(.layout) svg", markDrawing],
+    ["chartCaption", ".leaf figure:not(.layout) figcaption", markText],
+    ["layoutCaption", ".layout figcaption .symbol", markText],
     ["layout", ".layout svg", markDrawing],
     ["ruler", ".ruler svg", markDrawing],
     ["sheet", "svg.sheet", markDrawing],
@@ -110,5 +112,29 @@ export function assertTrueSize(marks) {
       assertLength(right - left, 180);
       assertLength(top - bottom, 222);
     }
+  }
+}
+
+// Nothing is lost, split over two pages or parted from the words that say what it is.
+export function assertWhole(marks, counts, paper) {
+  const pagesOf = kind => marks.filter(mark => mark.kind === kind).map(mark => mark.page);
+  for (const [kind, count] of Object.entries(counts)) {
+    assert.equal(pagesOf(kind).length, count, `a ${kind} is lost, or split over two pages`);
+  }
+
+  assert.deepEqual(pagesOf("chartCaption"), pagesOf("chart"));
+  assert.deepEqual(pagesOf("layoutCaption"), pagesOf("layout"));
+
+  // The templates come last, each sheet with its title and ruler.
+  const sheetPages = pagesOf("sheet");
+  assert.deepEqual(sheetPages, sheetPages.map((_, i) => sheetPages[0] + i), "a sheet takes two pages");
+  assert.deepEqual(pagesOf("title").slice(-counts.sheet), sheetPages);
+  assert.deepEqual(pagesOf("ruler"), sheetPages);
+  assert(pagesOf("tiling").every(page => sheetPages.includes(page)));
+
+  // A printer can't reach the paper's very edge.
+  for (const { kind, page, left, bottom, right, top } of marks) {
+    const margin = Math.min(left, bottom, paper.width - right, paper.height - top);
+    assert(margin > 10, `a ${kind} is ${margin} mm from the edge of page ${page}`);
   }
 }
