@@ -35,7 +35,7 @@ Ctrl+Shift+Z redoes.
 The proofs are about the answers that the page works out, and don't promise that it always reaches
 one. For all the rules below, it's only tested that the page works from your present design, and
 shows and prints the answer correctly. Page tests read back the chart, the lists, the canvas and the
-templates. Three scripts in test/, which need `--scripts`, press Print and make PDFs in Chromium.
+templates. The scripts in test/, which need `--scripts`, press Print and make PDFs in Chromium.
 
 **Edges that join have matching lengths** (rules/template.stet and rules/stencil.stet).
 - Proved: each panel's right edge is exactly as long as its neighbor's left, step by step, and its
@@ -45,7 +45,15 @@ templates. Three scripts in test/, which need `--scripts`, press Print and make 
 - Only tested: that those lengths make the balloon that you shaped, that the cap fits the crown, and
   that the allowance is 5 mm all round.
 - Only tested: that edges and notches still match on the templates, that each has the right lines
-  and marks, and that every sheet prints whole and at true size, on A4 and US Letter.
+  and marks.
+
+**Each sheet of templates prints at true size on one page, with its heading and ruler**
+(pattern/template_sheets.css and pattern/booklet.css).
+- That holds on A4 and US Letter, whatever is ticked, with the browser's font size at 9 to 32 px and
+  any minimum font size up to 24 px.
+- On paper, a sheet's own words keep their size whatever those settings are. The other parts follow
+  the minimum size, so they may take more pages, but they lose nothing.
+- All of this is only tested, in PDFs, at the extremes of those sizes and at some between.
 
 **A piece is one panel, or a strip of several that's cut whole** (rules/plan.stet).
 - With Cut strips off, every panel is a piece. With it on, a piece goes up its segment from the

@@ -3,7 +3,7 @@
 import assert from "node:assert/strict";
 import { withTab } from "./chromium.mjs";
 import { fiesta, parts } from "./examples.mjs";
-import { assertTrueSize, papers, printMarked, printPdf, readInk } from "./pdf.mjs";
+import { assertTrueSize, papers, printMarked } from "./pdf.mjs";
 import { spoiledWords } from "./words.mjs";
 
 // Returns a function that gives the pages of each kind of mark.
@@ -12,8 +12,7 @@ async function checkSheets(tab, design, ticked, paper, count) {
   await tab.open(design);
   await tab.tickOnly(ticked);
   assert.deepEqual(await spoiledWords(tab, paper), []);
-  const pages = readInk(await printPdf(tab, paper)).length;
-  const { marks, counts } = await printMarked(tab, paper);
+  const { marks, counts, pages } = await printMarked(tab, paper);
   const pagesOf = kind => marks.filter(mark => mark.kind === kind).map(mark => mark.page);
   const lastPages = Array.from({ length: count }, (_, i) => pages - count + i);
   assert.deepEqual(pagesOf("sheet"), lastPages);

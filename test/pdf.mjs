@@ -18,8 +18,8 @@ export async function printPdf(tab, paper) {
 export async function printMarked(tab, paper) {
   // The page's own listener comes first, and has to have drawn the pattern by now.
   await tab.run(`() => addEventListener("beforeprint", () => window.counts = (${addMarks})())`);
-  const marks = readMarks(await printPdf(tab, paper));
-  return { marks, counts: await tab.run(() => counts) };
+  const pdf = await printPdf(tab, paper);
+  return { marks: readMarks(pdf), counts: await tab.run(() => counts), pages: readPages(pdf).length };
 }
 
 // A PDF says in plain text where each of its links is. So this puts links on the parts that matter,

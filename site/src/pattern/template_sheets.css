@@ -1,7 +1,18 @@
-header { display: flex; align-items: center; justify-content: space-between; gap: 4mm }
-.ruler { flex: none; font-size: 8pt; text-align: center }
+/* The header's lengths are all in ems, so that they can be enlarged together. */
+header { display: flex; flex-wrap: wrap; align-items: center; column-gap: 1.1em }
+header > :first-child { flex: 1 }
+.headroom header h2 { margin-bottom: 0.33em; font-size: 1.7em }
+.headroom header h2 + p { margin-bottom: 0.85em }
+.ruler { flex: none; font-size: 0.8em; text-align: center }
 .ruler svg { overflow: visible }
-.tiling { margin-bottom: 2mm; font-size: 9pt; font-weight: 700 }
+.tiling { width: 100%; margin-bottom: 0.63em; font-size: 0.9em; font-weight: 700 }
+
+/* US Letter has 33 mm above a sheet, which is too little for enlarged type. So the header is set at
+   four times its size, which is above any minimum that the browser has, and then scaled down. */
+@media print {
+  .headroom { height: 30mm; contain: size layout }
+  header { width: 400%; font-size: 400%; scale: 0.25; transform-origin: 0 0 }
+}
 
 svg { display: block; width: 100% }
 text { text-anchor: middle }

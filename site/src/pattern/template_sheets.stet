@@ -12,16 +12,18 @@ const ruler_mm = 50
 const least_room_for_words = 10.5
 
 pub view TemplateSheet(sheet: Sheet, stencils: [Stencil], number: Int, count: Int) {
-  <header>
-    <div>
-      <h2>"Templates, {number} of {count}"</h2>
-      <p>"Cut on the solid line, and join on the dashed one."</p>
-    </div>
-    <Ruler/>
-  </header>
-  if sheet.tile is some(tile) {
-    <p class="tiling">{describe(tile, stencils[sheet.placements[0].stencil])}</p>
-  }
+  <div class="headroom">
+    <header>
+      <div>
+        <h2>"Templates, {number} of {count}"</h2>
+        <p>"Cut on the solid line, and join on the dashed one."</p>
+      </div>
+      <Ruler/>
+      if sheet.tile is some(tile) {
+        <p class="tiling">{describe(tile, stencils[sheet.placements[0].stencil])}</p>
+      }
+    </header>
+  </div>
   <svg
     class="sheet"
     viewBox="0 0 {sheet_width} {sheet_height}"

@@ -143,7 +143,7 @@ test "each panel's arrow is on the crown's side of its letter" {
 test "sheets that are trimmed to their frames lose none of their template" {
   tab = open_printout(large)
   frames = tab.bounding_boxes(css(".frame"))
-  for i, sheet in tab.bounding_boxes(css(".tiling + svg.sheet")) {
+  for i, sheet in tab.bounding_boxes(css(".headroom:has(.tiling) + svg.sheet")) {
     expect margins(frames[i], sheet).all(margin => margin.abs() < 0.3)
   }
 }
