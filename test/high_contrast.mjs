@@ -21,37 +21,44 @@ async function readPixels({ picture, selector }) {
   const bitmap = await createImageBitmap(new Blob([bytes]));
   const pen = new OffscreenCanvas(bitmap.width, bitmap.height).getContext("2d", { willReadFrequently: true });
   pen.drawImage(bitmap, 0, 0);
-  const pixelsIn = ({ x, y, width, height }) => {
+
+  // The red, green and blue of each color in the box, with the commonest first.
+  const colorsIn = ({ x, y, width, height }) => {
     const { data } = pen.getImageData(...[x, y, width, height].map(it => it * devicePixelRatio));
-    return Array.from({ length: data.length / 4 }, (_, i) => [...data.slice(4 * i, 4 * i + 3)]);
+    const counts = new Map();
+    for (const pixel of new Uint32Array(data.buffer)) counts.set(pixel, (counts.get(pixel) ?? 0) + 1);
+    return [...counts].sort((a, b) => b[1] - a[1]).map(([pixel]) => [0, 8, 16].map(at => (pixel >> at) & 255));
   };
-  const commonest = pixels => {
-    const groups = Map.groupBy(pixels, it => `#${it.map(part => part.toString(16).padStart(2, "0")).join("")}`);
-    return [...groups].reduce((best, it) => (it[1].length > best[1].length ? it : best))[0];
-  };
+  const hex = parts => `#${parts.map(part => Number(part).toString(16).padStart(2, "0")).join("")}`;
   const linear = part => (part < 11 ? part / 3294.6 : ((part / 255 + 0.055) / 1.055) ** 2.4);
   const contrastOf = node => {
     const range = new Range();
     range.selectNode(node);
-    const lights = pixelsIn(range.getClientRects()[0])
+    const lights = colorsIn(range.getClientRects()[0])
       .map(([red, green, blue]) => 0.2126 * linear(red) + 0.7152 * linear(green) + 0.0722 * linear(blue) + 0.05);
-    return lights.reduce((a, b) => Math.max(a, b)) / lights.reduce((a, b) => Math.min(a, b));
+    return Math.max(...lights) / Math.min(...lights);
   };
 
-  return [...document.querySelectorAll(selector)].filter(it => it.checkVisibility()).map(element => {
+  const hasRoom = element => element.offsetWidth > 0 && element.offsetHeight > 0;
+  return [...document.querySelectorAll(selector)].filter(it => it.checkVisibility() && hasRoom(it)).map(element => {
     const words = [...element.childNodes].filter(it => it instanceof Text && it.data.trim() !== "");
     return {
       text: element.textContent.trim(),
-      color: commonest(pixelsIn(element.getBoundingClientRect())),
+      color: hex(colorsIn(element.getBoundingClientRect())[0]),
+      givenColor: hex(element.style.backgroundColor.match(/\d+/g) ?? []),
+      isChosen: element.ariaPressed === "true",
       contrast: Math.min(21, ...words.map(contrastOf)),
     };
   });
 }
 
+// Runs in the page.
+const anyShows = selector => [...document.querySelectorAll(selector)].some(it => it.checkVisibility());
+
 async function look(tab, selector) {
-  await tab.until(it => [...document.querySelectorAll(it)].some(found => found.checkVisibility()), selector);
+  await tab.until(anyShows, selector);
   await tab.until(() => document.getAnimations().length === 0);
-  const { data: picture } = await tab.send("Page.captureScreenshot");
+  const { data: picture } = await tab.send("Page.captureScreenshot", { optimizeForSpeed: true });
   return tab.run(readPixels, { picture, selector });
 }
 
@@ -89,13 +96,61 @@ async function checkFiesta(tab) {
   await assertSwatches(tab, "[aria-label^='Banner:'] .swatch", ["navy"]);
 }
 
+// This looks at all that's in `area`, so it covers controls that are added later.
+async function checkArea(tab, area) {
+  await assertReadable(tab, `${area} :not(.symbol, .sr-only)`);
+  const painted = `${area} [style*=background-color]`;
+  if (await tab.run(anyShows, painted)) {
+    for (const { color, givenColor } of await look(tab, painted)) assert.equal(color, givenColor, `a swatch in ${area}`);
+  }
+
+  const chosen = `${area} [aria-pressed=true]`;
+  if (!(await tab.run(anyShows, chosen))) return;
+
+  // The pointer can change a button's colors, so each is looked at with and without it.
+  const middle = await tab.run(it => {
+    const { x, y, width, height } = document.querySelector(it).getBoundingClientRect();
+    return { x: x + width / 2, y: y + height / 2 };
+  }, chosen);
+  for (const place of [middle, { x: 0, y: 0 }]) {
+    await tab.send("Input.dispatchMouseEvent", { type: "mouseMoved", ...place });
+    await assertReadable(tab, `${chosen}, ${chosen} *`);
+    const buttons = await look(tab, `${area} [aria-pressed]`);
+    const mark = buttons.find(it => it.isChosen).color;
+    assert(buttons.every(it => it.isChosen === (it.color === mark)), `the choice in ${area} isn't marked`);
+  }
+}
+
+async function checkEveryControl(tab) {
+  const layers = [0, 1, 2].map(id => ({
+    id, motif: "stripes", tissues: tissues.slice(6 * id, 6 * id + 6), span: { low: 300 * id, high: 300 * id + 200 },
+  }));
+  await tab.open({ segments: 24, rows: 12, layers, message: { banner: "navy" } });
+  for (const part of ["Shape", "Colors", "Message", "Make"]) {
+    await tab.click(part);
+    await checkArea(tab, ".drawer");
+  }
+
+  await press(tab, "[aria-label='Paint panels']");
+  await checkArea(tab, ".tools");
+  await press(tab, "[aria-label^='Brush:']");
+  await checkArea(tab, ".tissue-box");
+
+  await tab.click("Gallery");
+  await press(tab, "[aria-label=Lantern]");
+  await tab.click("Open it");
+  await tab.until(() => document.querySelector("[aria-label=Lantern]").ariaPressed === "true");
+  await checkArea(tab, ".drawer");
+}
+
 await withTab(async tab => {
   // The window is tall enough for every control, and fine enough for thin strokes.
-  await tab.send("Emulation.setDeviceMetricsOverride", { width: 900, height: 1300, deviceScaleFactor: 2, mobile: false });
+  await tab.send("Emulation.setDeviceMetricsOverride", { width: 860, height: 1100, deviceScaleFactor: 2, mobile: false });
   for (const scheme of ["light", "dark"]) {
     console.log(scheme);
     const features = [{ name: "forced-colors", value: "active" }, { name: "prefers-color-scheme", value: scheme }];
     await tab.send("Emulation.setEmulatedMedia", { features });
+    await checkEveryControl(tab);
     await checkFiesta(tab);
   }
 });
