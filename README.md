@@ -171,6 +171,12 @@ pattern/booklet.stet).
   change in another. It's tested in two tabs that those words are true.
 - Proved: clearing the painting removes all that's on the balloon, and none that's off it.
 
+**In a high-contrast theme, the controls still show your tissues** (style.css and
+views/controls.css).
+- Every swatch has its tissue's color, in light and dark themes. The chosen layer, tissue, tool and
+  Gallery balloon have the theme's highlight, and their names can be read.
+- That's only tested, from the screen's pixels, with Chromium's own two sets of forced colors.
+
 **Checked at run time:** a link that's damaged or breaks a limit is refused, and the page says so.
 Such a saved design is refused too, and the page opens on Fiesta without a word. No proof rules out
 a length or a slant that isn't a finite number, which would stop the calculation with an error.

@@ -50,6 +50,13 @@
 
 .hint { color: var(--muted-foreground); font-size: 0.82rem }
 
+/* The look gives a chosen button's words the theme's color for a highlight. They can't be read on
+   any other background, so none of ours may replace that one. */
+@media (forced-colors: active) {
+  button[aria-pressed=true] { background: Highlight !important; color: HighlightText !important }
+  button[aria-pressed=true] .hint { color: inherit }
+}
+
 @page { size: portrait; margin: 12mm }
 
 @media print {

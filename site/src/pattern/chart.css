@@ -17,4 +17,5 @@ text { font-size: 12px; text-anchor: middle }
   box-shadow: inset 0 0 0 0.5px #4a4440;
   line-height: 1.4;
   text-align: center;
+  forced-color-adjust: none;
 }

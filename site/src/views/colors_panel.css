@@ -7,3 +7,8 @@ h2 { flex: 1 }
 .layers { gap: 0.3rem }
 .layers :global(li) { padding-block: 0.15rem }
 .layers :global(li:has([aria-pressed=true])) { border-color: var(--primary) }
+
+/* Here the button has a frame or a highlight, which its name would touch. */
+@media (forced-colors: active) {
+  .layer { padding-inline: 0.3rem }
+}

@@ -6,6 +6,12 @@
   border-radius: 20%;
   box-shadow: inset 0 0 0 1px light-dark(rgb(0 0 0 / 0.2), rgb(255 255 255 / 0.25));
   vertical-align: -0.15em;
+  forced-color-adjust: none;
+}
+
+/* A tissue can be as light or as dark as the theme's background. */
+@media (forced-colors: active) {
+  .swatch { box-shadow: inset 0 0 0 1px currentColor }
 }
 
 .tissue-button { --swatch-size: 1.9rem; display: inline-flex; width: auto }
