@@ -161,7 +161,8 @@ pattern/booklet.stet).
 - Only tested: that each box ticks its own part, that the view and the printout have just those
   parts, that each has the same figures and size as in the whole pattern, and that no page is blank.
   So is how long the ticks last, and that Undo and links leave them out.
-- A large template can have corner sheets with just a heading, a ruler and an empty frame.
+- A large template can have corner sheets with just a heading, a ruler and an empty frame. They
+  complete the grid that's taped together.
 
 **A person's design isn't replaced without a question** (opening.stet and rules/design.stet).
 - Only tested: that links and the Gallery ask first, and that no single press of a button on the
@@ -194,6 +195,7 @@ Nobody has yet glued a model together from this pattern, or sent it to a real pr
   and zero, no two characters of the alphabet look alike.
 - Zero is drawn as an O, so that no saved chart changes.
 - Print doesn't ask about faint or painted-over letters, since the picture shows them.
+- A message on the top rows may be out of sight, on top of the balloon, and gets no warning.
 - A message that's too wide can still be printed, and loses its end if there's no room for that.
   It keeps all its copies, and the warnings say that it's cut off.
 - Print asks about the message whichever parts are ticked. A sheet of templates has no room for the
