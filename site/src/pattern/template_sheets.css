@@ -10,7 +10,7 @@ header > :first-child { flex: 1 }
 /* US Letter has 33 mm above a sheet, which is too little for enlarged type. So the header is set at
    four times its size, which is above any minimum that the browser has, and then scaled down. */
 @media print {
-  .headroom { height: 30mm; contain: size layout }
+  .headroom { height: 30mm; contain: size layout; overflow-y: clip }
   header { width: 400%; font-size: 400%; scale: 0.25; transform-origin: 0 0 }
 }
 
