@@ -152,6 +152,20 @@ test "Print asks about a character that's left out, and the first page names it 
   expect first_page(from_menu) == first_page(tab)
 }
 
+test "the question's title names each fault, but only a message that's too wide gets a badge" {
+  set_time_limit(2m)
+  (words, title, has_badge) = each(
+    ("Maria", "Your message is too wide to read", true),
+    ("Søren", "Your message can't be spelled in full", false),
+    ("Sørensen", "Your message is too wide to read, and can't be spelled in full", true),
+  )
+
+  tab = write_on_fiesta(words)
+  expect tab.is_visible(css("[role=tab] .badge", text: "Too wide")) == has_badge
+  tab.click("Print")
+  expect tab.texts(css("dialog h2")) == [title]
+}
+
 test "a message that's also too wide gets one question, which tells all that the first page does" {
   set_time_limit(2m)
   tab = write_on_fiesta("Sørensen")

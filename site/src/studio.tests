@@ -1,6 +1,6 @@
 import json
 import test_tabs { BrowserTab, css, open_blank_tab, open_tab }
-import ./helpers { open_room }
+import ./helpers { example, open_room }
 import ./rules/grid { Panel }
 import ./rules/layer { Layer }
 import ./rules/message { Message }
@@ -35,6 +35,21 @@ test "a whole drag is one step" {
   expect tab.value("Width") == "100"
   tab.click("Undo")
   expect tab.value("Width") == "50" and tab.is_disabled("Undo")
+}
+
+test "Undo goes back 200 steps, and no farther" {
+  set_time_limit(5m)
+  tab = open_room(design: example("First flight"))
+  tab.click("Hold still")
+  tab.type("Model height", "100")
+  for change in 0..200 {
+    tab.type("Model height", if change % 2 == 0 { "50" } else { "60" })
+  }
+
+  for _ in 0..199 { tab.click("Undo") }
+  expect tab.is_enabled("Undo") and tab.value("Model height") == "50"
+  tab.click("Undo")
+  expect tab.is_disabled("Undo") and tab.value("Model height") == "100"
 }
 
 test "the design outlasts a reload, and so does an undo" {

@@ -241,6 +241,21 @@ test "the longest cutting list shows every line, however it's sorted" {
   expect tab.texts(css(".cutting tbody td:nth-child(2)"))[383..] == ["Z", "Cap"]
 }
 
+test "the cap's line is sorted by its count as any other is, but by row it's always last" {
+  tab = open_pattern(example("First flight"))
+  for (column, order, position) in [
+    ("Cut", "ascending", 0),
+    ("Cut", "descending", 24),
+    ("Row", "ascending", 24),
+    ("Row", "descending", 24),
+  ] {
+    tab.click(css(".cutting th button", text: column))
+    expect tab.texts(css(".cutting th[aria-sort={order}]")) == [column]
+    lines = tab.texts(css(".cutting tbody tr"))
+    expect lines.size == 25 and lines[position] == "○ Lemon Cap 1"
+  }
+}
+
 test "with strips, the cutting list has a line for each tissue and run of rows" {
   tab = open_pattern(in_strips("Lantern"))
   expect tab.texts(css(".cutting tbody tr")) == [

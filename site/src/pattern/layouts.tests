@@ -23,6 +23,16 @@ test "identical sheets are drawn once, with how many to stack" {
   expect tab.texts(css(".layout text")) == ["A–F", "A–F", "A–F", "A–F", "A–F", "Cap"]
 }
 
+test "a layout is drawn larger than 1:10 if the cap's name needs that" {
+  set_time_limit(2m)
+  sheet = SheetSize { width_cm: 100 }
+  tab = open_printout(Design { ..in_strips("First flight"), height_cm: 30, layers: [], sheet })
+  expect tab.texts(css(".total")) == ["Buy 1 sheet in all, 100 cm wide by 75 cm long."]
+  expect tab.texts(css(".layout figcaption")) == ["· Ivory, sheet 1 One sheet. Scale 1:8."]
+  expect tab.count(css(".boxes rect")) == 9
+  expect tab.texts(css(".layout text")) == List<Text>.filled(8, "A–F") + ["Cap"]
+}
+
 test "each box is printed to scale, at its place on its own tissue's sheet" {
   set_time_limit(2m)
   design = in_strips("Lantern")

@@ -54,6 +54,20 @@ test "panels that fit no sheet are warned of, and can still be cut" {
   expect listed(tab, ".misfits") == []
 }
 
+test "the warning goes up the rows, and round each from segment 1" {
+  set_time_limit(2m)
+  expect listed(open_both_lists(tall), ".misfits li").map(line => "{line.cut(':').0}") == [
+    "Lemon, row C",
+    "Cobalt, row C",
+    "Ivory, row C",
+    "Cherry, row C",
+    "Cherry, row D",
+    "Lemon, row D",
+    "Cobalt, row D",
+    "Ivory, row D",
+  ]
+}
+
 // What the cutting list says between its total and its table, when nothing else is printed.
 fn under_cutting_total(tab: BrowserTab) -> List<Text> {
   for part in ["Instructions", "Assembly chart", "Shopping list", "Templates"] {

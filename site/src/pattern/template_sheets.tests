@@ -214,3 +214,17 @@ test "the whole segment has each row's letter and notches, and marks 5 mm beyond
     }
   }
 }
+
+test "a mark that lies across a row of under 10.5 mm keeps its arrowheads, but has no words" {
+  set_time_limit(2m)
+  tab = open_printout(Design { ..in_strips("Lantern"), rows: 24, height_cm: 30 })
+  joins = levels_of(tab, ".join")
+  (row_y, row_z) = (joins[21] - joins[22], joins[22])
+  expect row_y.is_near(10.8, 0.1) and row_z.is_near(9.2, 0.1)
+
+  marks = "{drawing(0, 0)} .end-mark"
+  expect tab.count(css(marks)) == 46 and tab.count(css("{marks} path")) == 2 * 46
+  expect tab.count(css("{marks} path:nth-of-type(2)")) == 46
+  words = tab.texts(css("{marks} text"))
+  expect words.size == 45 and words.has("from Z") and not words.has("to Y")
+}

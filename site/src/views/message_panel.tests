@@ -39,6 +39,20 @@ test "copies that crowd each other are flagged" {
     == ["Too wide to read. It takes 15 segments, and each of 3 copies has room for 13."]
 }
 
+test "copies snap to a count that divides the segments, and are judged by that count" {
+  tab = open_room()
+  tab.type("Segments", "46")
+  tab.click("Message")
+  tab.type("Copies", "3")
+  expect tab.texts(css(".reading")).last() == "3 → 2"
+  expect verdict(tab) == ["It fits. It takes 15 segments, and 19 can be read from one side."]
+  tab.click("Shape")
+  tab.type("Segments", "48")
+  tab.click(css("[role=tab]", showing: "Message"))
+  expect tab.texts(css(".reading")).last() == "3"
+  expect verdict(tab)[0].starts_with("Too wide to read.") and tab.is_visible("Use 54 segments")
+}
+
 test "letters near the mouth are widened" {
   tab = write("HI")
   tab.type("Position", "2")
