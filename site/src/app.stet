@@ -10,14 +10,10 @@ import ./views/drawer { Drawer }
 import ./views/showroom { Showroom }
 import ./views/stage
 
-// The page prints a message that's too wide only if the person has been asked, and has agreed.
+// The page prints a message that's too wide, or that has lost a character, only if the person has
+// been asked, and has agreed.
 claim before Window.print() {
-  printing.is_message_too_wide returned false or dialog.confirm returned true
-}
-
-// The same goes for a message that has lost a character.
-claim before Window.print() {
-  printing.has_lost_characters returned false or dialog.confirm returned true
+  printing.has_faulty_message returned false or dialog.confirm returned true
 }
 
 // It turns to the pattern first.

@@ -3,15 +3,15 @@ import browser
 import widgets/dialog
 import ./rules/balloon { Balloon }
 import ./rules/font
+import ./rules/message_fault { message_faults, question_about }
 import ./studio
 import ./views/drawer
-import ./views/message_panel { describe_missing, describe_width }
 import ./views/stage
 
 pub action print_pattern() {
   skip if running
 
-  while is_message_too_wide() or has_lost_characters() {
+  while has_faulty_message() {
     (title, detail) = question_about(studio.balloon)
     is_wanted = await dialog.confirm(
       title,
@@ -31,26 +31,14 @@ pub action print_pattern() {
   Window.print()
 }
 
-// The title and the detail of one question, which tells of all that's wrong with the message.
-fn question_about(made: Balloon) -> (Text, Text) {
-  (width, missing) = (describe_width(made.lettering), describe_missing(made.missing))
-  if made.missing.is_empty() { return ("Your message is too wide to read", width) }
-  if not made.lettering.is_too_wide() { return ("Your message can't be spelled in full", missing) }
-  ("Your message is too wide to read, and can't be spelled in full", "{width} {missing}")
-}
-
-pub fn is_message_too_wide() -> Bool {
+pub fn has_faulty_message() -> Bool {
   // This judges the design as it is now, even in the middle of typing. Balloon.new's claims say
-  // what that comes to for the words that were typed.
-  claim result == Balloon(studio.design).lettering.is_too_wide()
+  // what too wide comes to for the words that were typed.
+  spec is_too_wide = Balloon(studio.design).lettering.is_too_wide()
+  spec has_lost_characters = font.spell(studio.design.message.words).missing.size > 0
+  claim result == (is_too_wide or has_lost_characters)
 
-  studio.balloon.lettering.is_too_wide()
-}
-
-pub fn has_lost_characters() -> Bool {
-  claim result == (font.spell(studio.design.message.words).missing.size > 0)
-
-  not studio.balloon.missing.is_empty()
+  not message_faults(studio.balloon).is_empty()
 }
 
 // The browser's menu can't be stopped for a question, so the first page has the warnings too.

@@ -1,7 +1,7 @@
 // The sewing pattern, as it's previewed and printed.
+import ../rules/message_fault { message_faults }
 import ../rules/sheets { arrange }
 import ../studio
-import ../views/message_panel { describe_missing, describe_width }
 import ./chart { Chart }
 import ./cover { Cover }
 import ./layouts { Layouts }
@@ -9,6 +9,8 @@ import ./lists { CuttingList, SeamLengths }
 import ./shopping_list { ShoppingList }
 import ./template_sheets { TemplateSheet }
 import ./tick_boxes { TickBoxes }
+
+live faults = message_faults(studio.balloon)
 
 pub view Booklet() {
   live parts = tick_boxes.ticks.parts()
@@ -43,11 +45,9 @@ view Leaf(is_first: Bool = false, children: view() = view() {}) {
 view Templates(is_first: Bool) {
   live stencils = studio.plan.needed_stencils()
   live arranged = arrange(@stencils.map(it => it.box))
-  live has_warnings =
-    studio.balloon.lettering.is_too_wide() or not studio.balloon.missing.is_empty()
 
   // A sheet of templates fills its page, so warnings that would head it get a page of their own.
-  if is_first and @has_warnings { <Leaf is_first={true}/> }
+  if is_first and not @faults.is_empty() { <Leaf is_first={true}/> }
   for i, sheet in @arranged key i {
     <Leaf>
       <TemplateSheet sheet={sheet} stencils={@stencils} number={i + 1} count={@arranged.size}/>
@@ -56,14 +56,7 @@ view Templates(is_first: Bool) {
 }
 
 view Warnings() {
-  if studio.balloon.lettering.is_too_wide() {
-    <p id="too-wide">
-      <b>"The message is too wide to read. "</b>{describe_width(studio.balloon.lettering)}
-    </p>
-  }
-  if not studio.balloon.missing.is_empty() {
-    <p id="left-out">
-      <b>"The message can't be spelled in full. "</b>{describe_missing(studio.balloon.missing)}
-    </p>
+  for fault in @faults {
+    <p id={fault.id}><b>"The message {fault.complaint}. "</b>{fault.detail(studio.balloon)}</p>
   }
 }

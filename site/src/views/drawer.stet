@@ -1,5 +1,6 @@
 // The drawer beside the stage, which has a tab for each part of the design.
 import widgets/tabs
+import ../rules/message_fault { MessageFault }
 import ../studio
 import ./colors_panel { ColorsPanel }
 import ./gallery_panel { GalleryPanel }
@@ -34,7 +35,7 @@ pub view Drawer() {
     >
       view label(part) {
         {part.label}
-        if part == :message and studio.balloon.lettering.is_too_wide() {
+        if part == :message and MessageFault.too_wide.is_in(studio.balloon) {
           <span class="badge danger">"Too wide"</span>
         }
       }

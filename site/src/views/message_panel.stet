@@ -5,6 +5,7 @@ import ../rules/font { letter_rows }
 import ../rules/grid { row_letter }
 import ../rules/level { level_of }
 import ../rules/message { Lettering, Message, max_bytes, max_copies }
+import ../rules/message_fault { MessageFault, describe_width }
 import ../rules/tissue { Tissue }
 import ../studio
 import ./controls { Slider, Switch, TissuePicker }
@@ -12,22 +13,6 @@ import ./stage
 
 live current: Message = studio.design.message
 live lettering: Lettering = studio.balloon.lettering
-
-pub fn describe_width(placed: Lettering) -> Text {
-  taken = "It takes {placed.width().with_noun("segment", "segments")}"
-  room = if placed.is_limited_by_copies() {
-    "{taken}, and each of {placed.copies()} copies has room for {placed.room()}."
-  } else {
-    "{taken}, and {placed.room()} can be read from one side."
-  }
-
-  if not placed.is_cut_off() { return room }
-  "{room} Its end is cut off after {placed.period} segments, where it begins again."
-}
-
-pub fn describe_missing(missing: [Text]) -> Text {
-  "Left out: {missing.join(" ")}. The alphabet has A to Z, digits and ♥ ! ? & + - ' : , ."
-}
 
 pub view MessagePanel() {
   task face_the_writer {
@@ -57,7 +42,7 @@ pub view MessagePanel() {
 view Verdict() {
   if @lettering.width() == 0 {
     <p class="hint">"Each square of a letter is one panel, so short words work best."</p>
-  } else if @lettering.is_too_wide() {
+  } else if MessageFault.too_wide.is_in(studio.balloon) {
     <TooWide/>
   } else {
     <meter aria-label="Room used" max={@lettering.room()} value={@lettering.width()}></meter>
@@ -68,8 +53,8 @@ view Verdict() {
       "These rows are narrow, so each stroke is {studio.balloon.stroke} segments wide."
     </p>
   }
-  if not studio.balloon.missing.is_empty() {
-    <p class="alert warning">{describe_missing(studio.balloon.missing)}</p>
+  if MessageFault.left_out.is_in(studio.balloon) {
+    <p class="alert warning">{MessageFault.left_out.detail(studio.balloon)}</p>
   }
   if studio.balloon.has_faint_letters() {
     <p class="alert warning">
@@ -80,7 +65,7 @@ view Verdict() {
 
 view TooWide() {
   <p class="alert danger">
-    <span><strong>"Too wide to read. "</strong>{describe_width(@lettering)}</span>
+    <span><strong>"Too wide to read. "</strong>{MessageFault.too_wide.detail(studio.balloon)}</span>
   </p>
   if segments_needed(studio.design, studio.balloon.stroke) is some(segments) {
     <div class="row">
