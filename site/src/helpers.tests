@@ -2,8 +2,10 @@
 import json
 import test_tabs { BrowserTab, open_blank_tab }
 import ./rules/balloon { Balloon }
+import ./rules/cutting { cutting_list }
 import ./rules/design { Design }
 import ./rules/gallery
+import ./rules/layout { Shopping }
 import ./rules/plan { Plan }
 import ./rules/tissue { SheetSize }
 
@@ -27,3 +29,7 @@ pub fn in_strips(name: Str, length_cm: Int = 75) -> Design {
 }
 
 pub fn plan_of(design: Design) -> Plan { Plan(Balloon(design), design.cuts_strips, design.sheet) }
+
+pub fn shopping_for(design: Design) -> Shopping {
+  Shopping(cutting_list(plan_of(design)), design.sheet)
+}

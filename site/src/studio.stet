@@ -2,6 +2,7 @@
 import storage
 import extra/undo
 import ./rules/balloon { Balloon }
+import ./rules/cutting { cutting_list }
 import ./rules/design { Design }
 import ./rules/gallery
 import ./rules/layout { Shopping }
@@ -12,7 +13,8 @@ live saved = storage.slot("design", gallery.fiesta, on.outside_change: follow_ot
 pub var design: Design = @saved.value
 pub live balloon = Balloon(@design)
 pub live plan = Plan(@balloon, @design.cuts_strips, @design.sheet)
-pub live shopping = Shopping(@plan)
+pub live lots = cutting_list(@plan)
+pub live shopping = Shopping(@lots, @plan.sheet)
 
 // The design as it was before the drag or the typing that's under way, if any is.
 var settled: Design = @saved.value

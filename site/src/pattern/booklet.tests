@@ -294,8 +294,8 @@ test "strips can make more lines than there are rows and tissues, and they all s
   }
 
   lots = cutting_list(plan_of(design))
-  expect lots.size > 24 * 16 + 1
-  expect open_pattern(design).count(css(".cutting tbody tr")) == lots.size + 1
+  expect lots.size > 24 * 16 + 2
+  expect open_pattern(design).count(css(".cutting tbody tr")) == lots.size
 }
 
 test "the seam lengths that are shown match from row to row" {

@@ -1,5 +1,5 @@
 // The pattern's instructions, which show the balloon and say how to make it.
-import ../rules/cutting { cap_tissue, cutting_list }
+import ../rules/cutting { cap_tissue }
 import ../rules/grid { row_letter }
 import ../rules/stencil { allowance_mm }
 import ../rules/tissue { Tissue }
@@ -34,11 +34,9 @@ pub view Cover() {
 }
 
 view Key() {
-  live lots = cutting_list(studio.plan)
-
   <ul id="key">
     for tissue in Tissue.all {
-      count = @lots.filter(lot => lot.tissue == tissue).sum(lot => lot.panel_count())
+      count = studio.balloon.tissues.sum(row => row.count(it => it == tissue))
       if count > 0 {
         <li><Symbol tissue={tissue}/>"{tissue.label} "<b>"{count.with_commas()}"</b></li>
       }

@@ -1,7 +1,6 @@
 import test_tabs { BoundingBox, BrowserTab, css }
-import ../helpers { example, in_strips, open_room, plan_of }
+import ../helpers { example, in_strips, open_room, shopping_for }
 import ../rules/design { Design }
-import ../rules/layout { Shopping }
 import ../rules/shape { Shape }
 import ../rules/tissue { SheetSize }
 
@@ -37,14 +36,15 @@ test "each box is printed to scale, at its place on its own tissue's sheet" {
   set_time_limit(2m)
   design = in_strips("Lantern")
   tab = open_printout(design)
-  stacks = Shopping(plan_of(design)).stacks
+  stacks = shopping_for(design).stacks
   expect tab.count(css(".layout")) == 6
   for stack in stacks {
     drawn = "[aria-label='Layout on {stack.layout.tissue.label} tissue']"
     sheet = tab.bounding_box(css("{drawn} .tissue"))
     expect millimeters(sheet.width).is_near(50.0, 0.3)
       and millimeters(sheet.height).is_near(75.0, 0.3)
-    expect tab.texts(css("{drawn} text")) == stack.layout.places.map(place => place.cutout.label())
+    expect tab.texts(css("{drawn} text"))
+      == stack.layout.places.map(place => place.cutout.form.label())
 
     boxes = tab.bounding_boxes(css("{drawn} .boxes rect"))
     expect boxes.size == stack.layout.places.size

@@ -1,52 +1,45 @@
 // The pattern's two tables. They can be sorted but not filtered, so a printout has every line.
 import fields
 import extra/data_table
-import ../rules/cutting { Lot, cap_tissue, cutting_list }
+import ../rules/cutting { Cutout, Lot }
 import ../rules/grid { Row, row_letter }
-import ../rules/plan { Plan }
 import ../rules/template { Template, edge_length, templates }
 import ../rules/tissue { Tissue }
 import ../studio
 import ./chart { Symbol }
 import ./shopping_list { describe_shortfall }
 
-// The cap has no row, so it sorts after them all.
-pub data CuttingLine { tissue: Tissue, row: Text?, count: Int, segments: Text }
+// A lot as the table takes it. `row` is only sorted by, and a blank goes last in either direction.
+pub data CuttingLine { tissue: Tissue, label: Text, row: Text?, count: Int, segments: Text }
 pub CuttingLine is fields.Fields
 
-fn CuttingLine.new(lot: Lot) -> CuttingLine {
-  CuttingLine {
-    tissue: lot.tissue,
-    row: lot.rows.label(),
-    count: lot.segments.size,
-    segments: lot.segment_list(),
-  }
-}
-
-fn CuttingLine.row_name(self) -> Text { @row else "Cap" }
-
-fn cutting_lines(plan: Plan) -> List<CuttingLine> {
-  // All that has a template is cut. There's a line for each lot of pieces, and one for the cap.
-  spec lots = cutting_list(plan)
-  claim result.size == lots.size + 1
+fn cutting_lines(lots: [Lot]) -> List<CuttingLine> {
+  // There's a line for each lot, with its own tissue, name and count, and no other line.
+  claim result.size == lots.size
   claim every i, lot in lots {
     line = result[i]
-    line.tissue == lot.tissue and line.row == lot.rows.label() and line.count == lot.segments.size
+    line.tissue == lot.cutout.tissue
+      and line.label == lot.cutout.form.label()
+      and line.count == lot.count()
+      and line.row == if lot.cutout.form is :piece(rows) { some(rows.label()) } else { none }
   }
 
-  claim result.count(line => line.row is none) == 1
-  claim every line in result {
-    if line.row is none { line.tissue == cap_tissue(plan.balloon) and line.count == 1 }
-  }
-
-  cap = CuttingLine { tissue: cap_tissue(plan.balloon), row: none, count: 1, segments: "" }
-  cutting_list(plan).map(lot => CuttingLine(lot)) + [cap]
+  lots.map(lot => {
+    Cutout { tissue, form, .. } = lot.cutout
+    CuttingLine {
+      tissue,
+      label: form.label(),
+      row: if form is :piece(rows) { some(rows.label()) } else { none },
+      count: lot.count(),
+      segments: lot.segment_list(),
+    }
+  })
 }
 
 pub view CuttingList() {
-  live lines = cutting_lines(studio.plan)
-  live pieces = @lines.filter(line => line.row is not none).sum(line => line.count)
-  live panels = cutting_list(studio.plan).sum(lot => lot.panel_count())
+  live lines = cutting_lines(studio.lots)
+  live pieces = studio.plan.piece_count()
+  live panels = studio.lots.sum(lot => lot.panel_count())
   live columns = [
     data_table.column("tissue", "Tissue"),
     data_table.column("row", "Row"),
@@ -56,7 +49,7 @@ pub view CuttingList() {
   var query = one_page
   live table = data_table.table(
     @lines,
-    line => "{line.row_name()} {line.tissue.name}",
+    line => "{line.label} {line.tissue.name}",
     @columns,
     @query,
     default_sort: "tissue",
@@ -74,7 +67,7 @@ pub view CuttingList() {
   </p>
   if not studio.shopping.is_enough() {
     <p class="shortfall">
-      {describe_shortfall(studio.shopping, cap: "The cap")}
+      {capitalized(describe_shortfall(studio.shopping))}
       " of {studio.design.sheet.width_cm} by {studio.design.sheet.length_cm} cm."
     </p>
   }
@@ -83,13 +76,15 @@ pub view CuttingList() {
       if field == "tissue" {
         <Symbol tissue={line.tissue}/>" {line.tissue.label}"
       } else if field == "row" {
-        {line.row_name()}
+        {line.label}
       } else {
         {@table.cell_text(line, field)}
       }
     }
   </data_table.Table>
 }
+
+fn capitalized(words: Str) -> Text { words[..1].upper_ascii() + words[1..] }
 
 // No balloon has more lines than this, of which one is the cap's.
 const one_page = data_table.Query { page_size: grid.max_rows * grid.max_segments + 1 }

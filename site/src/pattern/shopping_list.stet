@@ -1,7 +1,8 @@
 // The tissue to buy, as both the pattern and the Make tab show it.
 import fields
 import extra/data_table
-import ../rules/layout { Batch, Shopping }
+import ../rules/cutting { Cutout, Lot }
+import ../rules/layout { Shopping }
 import ../rules/tissue { Tissue }
 import ../studio
 import ./chart { Symbol }
@@ -23,12 +24,12 @@ fn shopping_lines(shopping: Shopping) -> List<ShoppingLine> {
   lines.filter(line => line.sheets > 0)
 }
 
-// As in "16 panels fit no sheet". `cap` is what to call the cap if it comes first.
-pub fn describe_shortfall(shopping: Shopping, cap: Str = "the cap") -> Text {
+// As in "16 panels fit no sheet".
+pub fn describe_shortfall(shopping: Shopping) -> Text {
   require not shopping.is_enough()
 
   count = shopping.panels_left_out()
-  if count == 0 { return "{cap} fits no sheet" }
+  if count == 0 { return "the cap fits no sheet" }
   if shopping.leaves_out_cap() { return "{count.with_noun("panel")} and the cap fit no sheet" }
   "{count.with_noun("panel fits", "panels fit")} no sheet"
 }
@@ -53,7 +54,7 @@ pub view ShoppingList() {
         " That isn't enough, since {describe_shortfall(studio.shopping)}."
       }
     </p>
-    if not @is_enough { <Misfits batches={studio.shopping.misfits}/> }
+    if not @is_enough { <Misfits lots={studio.shopping.misfits}/> }
     if not @lines.is_empty() {
       <data_table.Table table={@table} label="Shopping list" cards={false}>
         view cell(line, field) {
@@ -68,21 +69,23 @@ pub view ShoppingList() {
   </div>
 }
 
-view Misfits(batches: [Batch]) {
+view Misfits(lots: [Lot]) {
   <div class="misfits alert warning">
     <p>
       <strong>"Too large for a sheet. "</strong>
       "These are in the cutting list, but no tissue is counted for them, and they aren't laid out. Each size is a width by a length."
     </p>
     <ul>
-      for i, batch in batches key i { <li>{describe(batch)}</li> }
+      for i, lot in lots key i { <li>{describe(lot)}</li> }
     </ul>
   </div>
 }
 
-fn describe(batch: Batch) -> Text {
-  (tissue, box) = (batch.cutout.tissue.label, batch.cutout.box)
+fn describe(lot: Lot) -> Text {
+  Cutout { tissue, form, box } = lot.cutout
   size = "{box.width} by {box.height} mm"
-  if batch.cutout.rows is none { return "{tissue}: 1 cap, {size}" }
-  "{tissue}, row {batch.cutout.label()}: {batch.count.with_noun("panel", "panels")}, {size}"
+  match form {
+    :piece(rows) => "{tissue.label}, row {rows.label()}: {lot.count().with_noun("panel")}, {size}"
+    :cap => "{tissue.label}: 1 cap, {size}"
+  }
 }

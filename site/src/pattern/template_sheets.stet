@@ -42,10 +42,10 @@ pub view TemplateSheet(sheet: Sheet, stencils: [Stencil], number: Int, count: In
 }
 
 fn name_of(stencil: Stencil) -> Text {
-  match stencil.subject {
-    :row(row) => "Row {row_letter(row)}"
-    :whole_segment => "Whole segment"
-    :cap => "Cap"
+  match stencil.form {
+    :piece(rows) if rows.is_strip() => "Whole segment"
+    :piece(rows) => "Row {rows.label()}"
+    :cap => stencil.form.label()
   }
 }
 
@@ -56,9 +56,9 @@ fn describe(tile: Tile, stencil: Stencil) -> Text {
 
 view Drawing(stencil: Stencil) {
   live center = stencil.center()
-  live to_cut = match stencil.subject {
-    :row(row) => ", cut {studio.plan.singles_in(row)}"
-    :whole_segment => ""
+  live to_cut = match stencil.form {
+    :piece(rows) if rows.is_strip() => ""
+    :piece(rows) => ", cut {studio.plan.singles_in(rows.first)}"
     :cap => ", cut 1 in {cap_tissue(studio.balloon).label}"
   }
 
@@ -69,12 +69,12 @@ view Drawing(stencil: Stencil) {
     reach = (notch.x - @center.x).sign() * 4.5
     <path d="M {notch.x} {notch.y} l {reach} -1 v 2 z"/>
   }
-  match stencil.subject {
-    :row(row) => <g transform="translate({@center.x} {@center.y})">
-      <text class="letter" y="1.5">{row_letter(row)}</text>
+  match stencil.form {
+    :piece(rows) if rows.is_strip() => <Rows stretches={stencil.stretches()} middle={@center.x}/>
+    :piece(rows) => <g transform="translate({@center.x} {@center.y})">
+      <text class="letter" y="1.5">{rows.label()}</text>
       <path class="arrow" d="M 0 -2.5 v -4 m -1.2 1.6 l 1.2 -1.6 l 1.2 1.6"/>
     </g>
-    :whole_segment => <Rows stretches={stencil.stretches()} middle={@center.x}/>
     :cap => <circle cx={@center.x} cy={@center.y} r="0.8"/>
   }
 }

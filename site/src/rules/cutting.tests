@@ -10,7 +10,7 @@ fn written_lots(cuts_strips: Bool) -> List<Text> {
   design = Design { segments: 8, rows: 6, layers: [spiral], compensates: false }
   lots =
     cutting_list(plan_of(Design { ..design, cuts_strips, sheet: SheetSize { length_cm: 150 } }))
-  lots.map(lot => "{lot.rows.label()} {lot.tissue.label} {lot.segment_list()}")
+  lots.map(lot => "{lot.cutout.form.label()} {lot.cutout.tissue.label} {lot.segment_list()}")
 }
 
 test "each row has a lot for each of its tissues" {
@@ -23,6 +23,7 @@ test "each row has a lot for each of its tissues" {
     "D Ivory 1–8",
     "E Ivory 1–8",
     "F Ivory 1–8",
+    "Cap Ivory ",
   ]
 }
 
@@ -34,11 +35,13 @@ test "with strips, each run of rows has one" {
     "B–F Ivory 1, 5",
     "B Teal 2, 6",
     "C–F Ivory 2, 6",
+    "Cap Ivory ",
   ]
 }
 
 test "a lot's written segments read back as its panels" (design: Design) {
   for lot in cutting_list(plan_of(design)) {
+    if lot.cutout.form == :cap { continue }
     var numbers = List<Int>()
     for run in lot.segment_list().split_text(", ") {
       ends = run.split_text("–").list().filter_map(end => end.to_int())

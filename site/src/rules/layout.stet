@@ -1,24 +1,9 @@
 // Lays the pieces and the cap out on sheets of tissue, which says how many sheets to buy.
-import ./cutting { Lot, cap_tissue, cutting_list }
-import ./grid { Run }
-import ./plan { Plan, box_of, fits }
-import ./stencil { Extent, cutting_box }
+import ./cutting { Cutout, Lot, cutting_list }
+import ./plan { Plan, fits }
+import ./stencil { cutting_box }
 import ./template { cap_outline }
 import ./tissue { SheetSize, Tissue }
-
-// A piece, or the cap, which has no rows.
-pub data Cutout { tissue: Tissue, rows: Run?, box: Extent }
-
-pub fn Cutout.label(self) -> Text {
-  if @rows is some(run) { run.label() } else { "Cap" }
-}
-
-pub data Batch { cutout: Cutout, count: Size }
-
-// The cap is in no count of panels.
-fn Batch.panel_count(self) -> Int {
-  if @cutout.rows is some(run) { @count * run.row_count() } else { 0 }
-}
 
 // The corner of the cutout's box is this many millimeters across and down its sheet.
 pub data Place { cutout: Cutout, x: Int, y: Int }
@@ -28,36 +13,8 @@ pub data Layout { tissue: Tissue, places: List<Place> }
 // Sheets that have the same layout are stacked, and cut together.
 pub data Stack { layout: Layout, sheets: Size }
 
-// There's a batch for each line of the cutting list.
-fn batches(plan: Plan) -> List<Batch> {
-  spec lots = cutting_list(plan)
-  claim result.size == lots.size + 1
-  claim every i, lot in lots {
-    cutout = result[i].cutout
-    cutout.tissue == lot.tissue
-      and cutout.rows == lot.rows
-      and cutout.box == box_of(plan.flat, lot.rows)
-      and result[i].count == lot.segments.size
-      and result[i].panel_count() == lot.panel_count()
-  }
-
-  claim result[lots.size].count == 1 and result[lots.size].cutout.rows is none
-  claim result[lots.size].panel_count() == 0
-  claim result[lots.size].cutout.tissue == cap_tissue(plan.balloon)
-  claim result[lots.size].cutout.box == cutting_box(cap_outline(plan.balloon.envelope))
-
-  box = cutting_box(cap_outline(plan.balloon.envelope))
-  cap = Batch { cutout: Cutout { tissue: cap_tissue(plan.balloon), rows: none, box }, count: 1 }
-  cutting_list(plan).map(lot => batch_of(lot, plan)) + [cap]
-}
-
-fn batch_of(lot: Lot, plan: Plan) -> Batch {
-  cutout = Cutout { tissue: lot.tissue, rows: lot.rows, box: box_of(plan.flat, lot.rows) }
-  Batch { cutout, count: lot.segments.size }
-}
-
-spec fn times_wanted(wanted: [Batch], cutout: Cutout) -> Int {
-  wanted.sum(batch => if batch.cutout == cutout { batch.count } else { 0 })
+spec fn times_wanted(wanted: [Lot], cutout: Cutout) -> Int {
+  wanted.sum(lot => if lot.cutout == cutout { lot.count() } else { 0 })
 }
 
 spec fn times_on(layout: Layout, cutout: Cutout) -> Int {
@@ -97,19 +54,18 @@ spec fn can_be_cut(layout: Layout, sheet: SheetSize) -> Bool {
 }
 
 // `misfits` are too large for any sheet, and so are in no stack.
-pub data Shopping { stacks: List<Stack>, misfits: List<Batch> }
+pub data Shopping { stacks: List<Stack>, misfits: List<Lot> }
 
-pub fn Shopping.new(plan: Plan) -> Shopping {
+pub fn Shopping.new(listed: [Lot], sheet: SheetSize) -> Shopping {
   // All that's in the cutting list is laid out exactly once if it fits, and warned of if it
   // doesn't.
-  spec listed = batches(plan)
   claim every cutout: Cutout {
     wanted = times_wanted(listed, cutout)
-    times_cut(result.stacks, cutout) == if fits(cutout.box, plan.sheet) { wanted } else { 0 }
+    times_cut(result.stacks, cutout) == if fits(cutout.box, sheet) { wanted } else { 0 }
   }
 
-  claim result.misfits == listed.filter(batch => not fits(batch.cutout.box, plan.sheet))
-  claim every stack in result.stacks { stack.sheets > 0 and can_be_cut(stack.layout, plan.sheet) }
+  claim result.misfits == listed.filter(lot => not fits(lot.cutout.box, sheet))
+  claim every stack in result.stacks { stack.sheets > 0 and can_be_cut(stack.layout, sheet) }
 
   // The tissue is never called enough while anything in the cutting list is left without.
   claim if result.is_enough() {
@@ -119,28 +75,38 @@ pub fn Shopping.new(plan: Plan) -> Shopping {
   }
 
   // It's called too little only if something fits no sheet, and just that is said to be left out.
-  claim result.is_enough() == (listed.count(batch => not fits(batch.cutout.box, plan.sheet)) == 0)
+  claim result.is_enough() == (listed.count(lot => not fits(lot.cutout.box, sheet)) == 0)
   claim result.panels_left_out()
-    == listed.sum(batch => if fits(batch.cutout.box, plan.sheet) { 0 } else { batch.panel_count() })
+    == listed.sum(lot => if fits(lot.cutout.box, sheet) { 0 } else { lot.panel_count() })
   claim result.leaves_out_cap()
-    == not fits(cutting_box(cap_outline(plan.balloon.envelope)), plan.sheet)
+    == listed.any(lot => lot.cutout.form == :cap and not fits(lot.cutout.box, sheet))
 
   // No layout is drawn twice.
   claim are_distinct(result.stacks)
 
-  all = batches(plan)
   Shopping {
-    stacks: stacked(lay_out(longest_first(all), plan.sheet)),
-    misfits: all.filter(batch => not fits(batch.cutout.box, plan.sheet)),
+    stacks: stacked(lay_out(longest_first(listed), sheet)),
+    misfits: listed.filter(lot => not fits(lot.cutout.box, sheet)),
   }
 }
 
-fn longest_first(all: [Batch]) -> List<Batch> {
-  all.sorted_by(it => (Int(it.cutout.tissue), -it.cutout.box.height, -it.cutout.box.width))
+// So with a balloon's own cutting list, that goes by the size of its cap.
+pub proof fn leaves_out_only_a_cap_too_large(plan: Plan) {
+  claim if cutting_list(plan) returns lots {
+    if Shopping(lots, plan.sheet) returns shopping {
+      if cutting_box(cap_outline(plan.balloon.envelope)) returns box {
+        shopping.leaves_out_cap() == not fits(box, plan.sheet)
+      }
+    }
+  }
+}
+
+fn longest_first(lots: [Lot]) -> List<Lot> {
+  lots.sorted_by(it => (Int(it.cutout.tissue), -it.cutout.box.height, -it.cutout.box.width))
 }
 
 // Returns a layout for each sheet.
-fn lay_out(wanted: [Batch], sheet: SheetSize) -> List<Layout> {
+fn lay_out(wanted: [Lot], sheet: SheetSize) -> List<Layout> {
   claim every layout in result { can_be_cut(layout, sheet) }
   claim every cutout: Cutout {
     times_laid(result, cutout)
@@ -148,16 +114,16 @@ fn lay_out(wanted: [Batch], sheet: SheetSize) -> List<Layout> {
   }
 
   var packer = Packer { sheet }
-  for batch in wanted {
-    if not fits(batch.cutout.box, sheet) { continue }
+  for lot in wanted {
+    if not fits(lot.cutout.box, sheet) { continue }
     spec before = packer.layouts
-    for added in 0..batch.count {
+    for added in 0..lot.count() {
       invariant every cutout: Cutout {
         times_laid(packer.layouts, cutout)
-          == times_laid(before, cutout) + if cutout == batch.cutout { added } else { 0 }
+          == times_laid(before, cutout) + if cutout == lot.cutout { added } else { 0 }
       }
 
-      packer.add(batch.cutout)
+      packer.add(lot.cutout)
     }
   }
 
@@ -227,6 +193,6 @@ pub fn Shopping.sheets_of(self, tissue: Tissue) -> Int {
 }
 
 pub fn Shopping.is_enough(self) -> Bool { @misfits.is_empty() }
-pub fn Shopping.leaves_out_cap(self) -> Bool { @misfits.any(batch => batch.cutout.rows is none) }
+pub fn Shopping.leaves_out_cap(self) -> Bool { @misfits.any(lot => lot.cutout.form == :cap) }
 
-pub fn Shopping.panels_left_out(self) -> Int { @misfits.sum(batch => batch.panel_count()) }
+pub fn Shopping.panels_left_out(self) -> Int { @misfits.sum(lot => lot.panel_count()) }

@@ -1,8 +1,10 @@
-import ../helpers { example, in_strips, plan_of }
+import ../helpers { example, in_strips, plan_of, shopping_for }
+import ./cutting { cap_tissue }
 import ./design { Design }
+import ./form { Form }
 import ./grid { Panel }
-
-fn shopping_for(design: Design) -> Shopping { Shopping(plan_of(design)) }
+import ./plan { box_of }
+import ./stencil { Extent }
 
 // The tissues other than `except`, with their sheets.
 fn bought(design: Design, except: List<Tissue> = []) -> Text {
@@ -21,7 +23,7 @@ fn cut_from(stacks: [Stack]) -> List<Cutout> {
 fn tissues_with_cap(design: Design) -> List<Tissue> {
   stacks = shopping_for(design).stacks
   stacks.flat_map(stack => {
-    cut_from([stack]).filter(cutout => cutout.rows is none).map(_ => stack.layout.tissue)
+    cut_from([stack]).filter(cutout => cutout.form == :cap).map(_ => stack.layout.tissue)
   })
 }
 
@@ -29,7 +31,7 @@ test "Lantern's strips take a sheet of each tissue, and the cap is on the Ivory 
   design = in_strips("Lantern")
   expect bought(design) == "Coral 1, Orange 1, Lemon 1, Violet 1, Magenta 1, Ivory 1"
   ivory = cut_from(shopping_for(design).stacks.filter(stack => stack.layout.tissue == :ivory))
-  expect ivory.size == 17 and ivory.count(cutout => cutout.label() == "L–M") == 16
+  expect ivory.size == 17 and ivory.count(cutout => cutout.form.label() == "L–M") == 16
   expect tissues_with_cap(design) == [:ivory]
 }
 
@@ -63,9 +65,9 @@ test "eight whole segments take three sheets, of which two are stacked" {
 
 fn misfits_of(design: Design) -> List<Text> {
   shopping_for(design).misfits
-    .map(batch => {
-      Cutout { tissue, box, .. } = batch.cutout
-      "{batch.count} {tissue.label} {batch.cutout.label()} {box.width}x{box.height}"
+    .map(lot => {
+      Cutout { tissue, box, .. } = lot.cutout
+      "{lot.count()} {tissue.label} {lot.cutout.form.label()} {box.width}x{box.height}"
     })
     .sorted()
 }
@@ -111,19 +113,19 @@ test "any design's tissue is enough, and no more than lines of its boxes take" (
 
   // These are gathered from the segments, without the cutting list.
   cap_box = cutting_box(cap_outline(plan.balloon.envelope))
-  var all: List<Cutout> = [Cutout { tissue: cap_tissue(plan.balloon), rows: none, box: cap_box }]
+  var all: List<Cutout> = [Cutout { tissue: cap_tissue(plan.balloon), form: :cap, box: cap_box }]
   for segment in 0..design.segments {
     for run in plan.pieces_of(segment) {
       tissue = plan.balloon.tissues[run.last][segment]
-      all.push(Cutout { tissue, rows: run, box: box_of(plan.flat, run) })
+      all.push(Cutout { tissue, form: :piece(run), box: box_of(plan.flat, run) })
     }
   }
 
-  shopping = Shopping(plan)
+  shopping = Shopping(cutting_list(plan), design.sheet)
   fitting = all.filter(it => it.box.width <= width and it.box.height <= length)
   expect names_of(cut_from(shopping.stacks)) == names_of(fitting)
-  expect shopping.misfits.sum(batch => batch.count) == all.size - fitting.size
-  expect not shopping.misfits.any(batch => batch.cutout.rows is some(run) and run.is_strip())
+  expect shopping.misfits.sum(lot => lot.count()) == all.size - fitting.size
+  expect not shopping.misfits.any(lot => lot.cutout.form.is_strip())
   for tissue in Tissue.all {
     boxes = fitting.filter(it => it.tissue == tissue).map(it => it.box)
     expect shopping.sheets_of(tissue) <= sheets_in_lines(boxes, design.sheet)
@@ -132,12 +134,13 @@ test "any design's tissue is enough, and no more than lines of its boxes take" (
 }
 
 fn names_of(cutouts: [Cutout]) -> List<Text> {
-  cutouts.map(it => "{it.tissue.label} {it.label()} {it.box.width} {it.box.height}").sorted()
+  cutouts.map(it => "{it.tissue.label} {it.form.label()} {it.box.width} {it.box.height}").sorted()
 }
 
 test "boxes may touch each other, and the sheet's edges" {
-  cutout = Cutout { tissue: :teal, rows: none, box: Extent { width: 100, height: 150 } }
-  layouts = lay_out([Batch { cutout, count: 5 }], SheetSize { width_cm: 20, length_cm: 30 })
+  cutout = Cutout { tissue: :teal, form: Form.single(0), box: Extent { width: 100, height: 150 } }
+  layouts =
+    lay_out([Lot { cutout, segments: [0, 1, 2, 3, 4] }], SheetSize { width_cm: 20, length_cm: 30 })
   expect layouts.map(layout => layout.places.map(place => "{place.x},{place.y}").join(" "))
     == ["0,0 100,0 0,150 100,150", "0,0"]
 }

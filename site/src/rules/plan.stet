@@ -1,6 +1,7 @@
 // A plan divides a balloon into pieces. A piece is one panel, or a strip of several up a segment,
 // and is cut whole. The cap isn't one of them.
 import ./balloon { Balloon }
+import ./form { Form }
 import ./grid { Panel, Row, Run }
 import ./stencil { Extent, Stencil, cutting_box, segment_stencil, stencils }
 import ./template { Template, outline_of, whole_segment }
@@ -163,16 +164,17 @@ pub fn Plan.needed_stencils(self) -> List<Stencil> {
   // Every piece has a template to be cut with, and so has the cap. No other is printed.
   claim every row: Row {
     has_singles = row < @flat.size and any column in @runs { column[row].first == column[row].last }
-    result.any(it => it.subject == :row(row)) == has_singles
+    result.any(it => it.form == Form.single(row)) == has_singles
   }
 
-  claim result.any(it => it.subject == :whole_segment) == any column in @runs {
+  claim result.any(it => it.form.is_strip()) == any column in @runs {
     any run in column { run.first < run.last }
   }
 
-  claim result.any(it => it.subject == :cap)
+  claim result.any(it => it.form == :cap)
 
   envelope = @balloon.envelope
-  singles = stencils(envelope).filter(it => not (it.subject is :row(row) and @singles_in(row) == 0))
+  singles =
+    stencils(envelope).filter(it => not (it.form is :piece(rows) and @singles_in(rows.first) == 0))
   if @has_strips() { [segment_stencil(envelope)] + singles } else { singles }
 }

@@ -1,5 +1,6 @@
 // Plans the scale drawings of a sheet's layout, so that every box has a name that can be read.
-import ./layout { Cutout, Layout, Place }
+import ./cutting { Cutout }
+import ./layout { Layout, Place }
 import ./sheets { Tile, sheet_height, sheet_width }
 import ./tissue { SheetSize }
 
@@ -68,13 +69,13 @@ fn largest_shrink(layout: Layout) -> Int {
 fn has_room(cutout: Cutout, shrink: Int, is_turned: Bool) -> Bool {
   (width, height) = (F64(cutout.box.width), F64(cutout.box.height))
   (along, across) = if is_turned { (height, width) } else { (width, height) }
-  along >= (F64(cutout.label().char_count()) * character_width + 0.5) * F64(shrink)
+  along >= (F64(cutout.form.label().char_count()) * character_width + 0.5) * F64(shrink)
     and across >= character_height * F64(shrink)
 }
 
 fn name_of(place: Place, shrink: Int) -> Name {
   Name {
-    text: place.cutout.label(),
+    text: place.cutout.form.label(),
     x: F64(place.x) + F64(place.cutout.box.width) / 2.0,
     y: F64(place.y) + F64(place.cutout.box.height) / 2.0,
     is_turned: not has_room(place.cutout, shrink, false),

@@ -1,10 +1,9 @@
-import ../helpers { plan_of }
+import ../helpers { shopping_for }
 import ./design { Design }
-import ./layout { Shopping }
 import ./shape { Shape }
 
 fn check_sketches(design: Design) {
-  for stack in Shopping(plan_of(design)).stacks {
+  for stack in shopping_for(design).stacks {
     drawn = sketches(stack.layout, design.sheet)
     for sketch in drawn {
       expect sketch.area.width <= 180 * sketch.shrink and sketch.area.height <= 222 * sketch.shrink
@@ -18,7 +17,7 @@ fn check_sketches(design: Design) {
       sketch =
         drawn.first_where(it => it.names.any(name => own.has(name))) else panic("a box has no name")
       name = sketch.names.first_where(it => own.has(it)) else panic("a box has no name")
-      expect name.text == place.cutout.label() and sketch.places.has(place)
+      expect name.text == place.cutout.form.label() and sketch.places.has(place)
       expect is_within(name, sketch.shrink, own) and is_within(name, sketch.shrink, sketch.area)
     }
   }

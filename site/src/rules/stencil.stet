@@ -1,7 +1,8 @@
 // A stencil is a template as it's printed, with a line to cut on outside the line to join on.
 import vectors { vec2 }
 import ./envelope { Envelope, steps_per_row }
-import ./grid { Row }
+import ./form { Form }
+import ./grid { Row, Run }
 import ./shape { Point }
 import ./template { cap_outline, outline_of, templates, whole_segment }
 
@@ -16,16 +17,8 @@ const float_error = 0.000000001
 pub type Outline = List<Point>
 pub data Extent { width: Size, height: Size } where width > 0 and height > 0
 
-pub type Subject = row(Row) | whole_segment | cap
-
 // Points are in millimeters, right and down from the corner of the stencil's box.
-pub data Stencil {
-  subject: Subject,
-  seam: Outline,
-  cut: Outline,
-  notches: List<Point>,
-  box: Extent,
-}
+pub data Stencil { form: Form, seam: Outline, cut: Outline, notches: List<Point>, box: Extent }
 
 pub data Line { left: Point, right: Point }
 
@@ -35,31 +28,31 @@ pub data Stretch { bottom: Line, top: Line, start: Line, end: Line }
 
 // Returns a stencil for each row from the mouth up, and then the cap.
 pub fn stencils(envelope: Envelope) -> List<Stencil> {
-  claim result.size == envelope.rows + 1 and result[envelope.rows].subject == :cap
+  claim result.size == envelope.rows + 1 and result[envelope.rows].form == :cap
   claim every row: Row {
-    if row < envelope.rows { result[row].subject == :row(row) }
+    if row < envelope.rows { result[row].form == Form.single(row) }
   }
 
   var all = List<Stencil>()
   for row, template in templates(envelope) {
     notches = template.notches().map(spot => spot.point())
-    all.push(on_paper(:row(row), outline_of([template]), notches))
+    all.push(on_paper(Form.single(row), outline_of([template]), notches))
   }
 
   all.push(on_paper(:cap, cap_outline(envelope), []))
   all
 }
 
-// Every strip is traced from this one.
+// Every strip is traced from this one, which is the longest that there could be.
 pub fn segment_stencil(envelope: Envelope) -> Stencil {
   panels = whole_segment(envelope)
   notches = panels.flat_map(panel => panel.notches().map(spot => spot.point()))
-  on_paper(:whole_segment, outline_of(panels), notches)
+  on_paper(:piece(Run { first: 0, last: envelope.rows - 1 }), outline_of(panels), notches)
 }
 
 // The rows from the mouth up. A strip's ends are just those that its end panels would have alone.
 pub fn Stencil.stretches(self) -> List<Stretch> {
-  require @subject == :whole_segment
+  require @form.is_strip()
 
   half = @seam.size / 2
   (right, left) = (@seam[..half], @seam[half..].reversed())
@@ -90,13 +83,13 @@ pub fn cutting_box(seam: [Point]) -> Extent {
   Extent { width: rounded_up(size.x - float_error), height: rounded_up(size.y - float_error) }
 }
 
-fn on_paper(subject: Subject, seam: [Point], notches: [Point]) -> Stencil {
+fn on_paper(form: Form, seam: [Point], notches: [Point]) -> Stencil {
   cut = with_allowance(seam)
   (low, high) = bounds(cut)
   size = vec2(max(high.x - low.x, caption_size.x), high.y - low.y + caption_size.y)
   origin = vec2((size.x - low.x - high.x) / 2.0, caption_size.y + high.y)
   Stencil {
-    subject,
+    form,
     seam: flipped_onto(origin, seam),
     cut: flipped_onto(origin, cut),
     notches: flipped_onto(origin, notches),
