@@ -48,7 +48,7 @@ templates. The scripts in test/, which need `--scripts`, press Print and make PD
   and marks.
 
 **Each sheet of templates prints at true size on one page, with its heading and ruler**
-(pattern/template_sheets.css and pattern/booklet.css).
+(pattern/template_pages.css and pattern/booklet.css).
 - That holds on A4 and US Letter, whatever is ticked, with the browser's font size at 9 to 32 px and
   any minimum font size up to 24 px.
 - On paper, a sheet's own words keep their size whatever those settings are. The other parts follow

@@ -1,13 +1,13 @@
 // The sewing pattern, as it's previewed and printed.
 import ../rules/message_fault { message_faults }
-import ../rules/sheets { arrange }
+import ../rules/paper { arrange }
 import ../studio
 import ./chart { Chart }
 import ./cover { Cover }
 import ./layouts { Layouts }
 import ./lists { CuttingList, SeamLengths }
 import ./shopping_list { ShoppingList }
-import ./template_sheets { TemplateSheet }
+import ./template_pages { TemplatePage }
 import ./tick_boxes { TickBoxes }
 
 live faults = message_faults(studio.balloon)
@@ -46,11 +46,11 @@ view Templates(is_first: Bool) {
   live stencils = studio.plan.needed_stencils()
   live arranged = arrange(@stencils.map(it => it.box))
 
-  // A sheet of templates fills its page, so warnings that would head it get a page of their own.
+  // Templates fill their pages, so warnings that would head them get a page of their own.
   if is_first and not @faults.is_empty() { <Leaf is_first={true}/> }
-  for i, sheet in @arranged key i {
+  for i, page in @arranged key i {
     <Leaf>
-      <TemplateSheet sheet={sheet} stencils={@stencils} number={i + 1} count={@arranged.size}/>
+      <TemplatePage page={page} stencils={@stencils} number={i + 1} count={@arranged.size}/>
     </Leaf>
   }
 }

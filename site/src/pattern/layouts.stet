@@ -1,6 +1,6 @@
 // The scale drawings of where each piece goes on the tissue.
 import ../rules/layout { Stack }
-import ../rules/sheets { Tile }
+import ../rules/paper { Tile }
 import ../rules/sketch { Sketch, sketches, type_size }
 import ../studio
 import ./chart { Symbol }

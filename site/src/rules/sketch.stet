@@ -1,7 +1,7 @@
 // Plans the scale drawings of a sheet's layout, so that every box has a name that can be read.
 import ./cutting { Cutout }
 import ./layout { Layout, Place }
-import ./sheets { Tile, sheet_height, sheet_width }
+import ./paper { Tile, printable_height, printable_width }
 import ./tissue { SheetSize }
 
 // In millimeters of paper, a name's type is this large, and each of its characters takes this much.
@@ -27,8 +27,8 @@ pub data Sketch { shrink: Int, tile: Tile, area: Area, places: List<Place>, name
 pub fn sketches(layout: Layout, sheet: SheetSize) -> List<Sketch> {
   shrink = largest_shrink(layout)
   (width, length) = (10 * sheet.width_cm, 10 * sheet.length_cm)
-  columns = width.ceil_div((sheet_width - 2 * overlap) * shrink)
-  lines = length.ceil_div((sheet_height - 2 * overlap) * shrink)
+  columns = width.ceil_div((printable_width - 2 * overlap) * shrink)
+  lines = length.ceil_div((printable_height - 2 * overlap) * shrink)
 
   var found = List<Sketch>()
   for line in 0..lines {

@@ -34,7 +34,7 @@ test "so do the stencils of the smallest and most sharply curved balloons" {
   check_stencils(Envelope(shape, 30, 8, 24))
 }
 
-test "a stencil is printed with its top toward the top of the sheet" {
+test "a stencil is printed with its top toward the top of the page" {
   lowest = stencils(Envelope(Shape {}, 40, 8, 6))[0]
   (bottom_right, top_right) = (lowest.seam[0], lowest.seam[steps_per_row])
   expect top_right.y < bottom_right.y and top_right.x > bottom_right.x

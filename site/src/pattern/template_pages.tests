@@ -5,11 +5,11 @@ import ../rules/balloon { Balloon }
 import ../rules/design { Design }
 import ../rules/stencil { segment_stencil, stencils }
 import ../rules/shape { Point, Shape }
-import ../rules/sheets { arrange }
+import ../rules/paper { arrange }
 
 with test_tabs
 
-// The first has several templates on a sheet, and the second has several sheets to a template.
+// The first has several templates on a page, and the second has several pages to a template.
 const small = Design { shape: Shape { width: 0, mouth: 100 }, height_cm: 40, segments: 12, rows: 6 }
 const large = Design { shape: Shape { width: 100 }, height_cm: 80, segments: 8, rows: 6 }
 
@@ -19,9 +19,9 @@ fn open_printout(design: Design) -> BrowserTab {
   tab
 }
 
-// The selector for one template of one sheet. Both are counted from 0.
-fn drawing(sheet: Int, position: Int) -> Text {
-  "[aria-label='Template sheet {sheet + 1}'] > g:nth-child({position + 1})"
+// The selector for one template of one page. Both are counted from 0.
+fn drawing(page: Int, position: Int) -> Text {
+  "[aria-label='Template sheet {page + 1}'] > g:nth-child({position + 1})"
 }
 
 fn middle_of(box: BoundingBox) -> Point { vec2(box.x + box.width / 2.0, box.y + box.height / 2.0) }
@@ -40,10 +40,10 @@ test "each template has its own caption, cutting line and seam line" {
   design = each(small, large)
   tab = open_printout(design)
   all = stencils(Balloon(design).envelope)
-  for number, sheet in arrange(all.map(it => it.box)) {
-    for position, placement in sheet.placements {
+  for number, page in arrange(all.map(it => it.box)) {
+    for position, placed in page.stencils {
       drawn = drawing(number, position)
-      at = placement.stencil
+      at = placed.stencil
       caption = if at == 6 {
         "Cap, cut 1 in Ivory"
       } else {
@@ -57,16 +57,16 @@ test "each template has its own caption, cutting line and seam line" {
   }
 }
 
-test "each template is printed at its place on its sheet" {
+test "each template is printed at its place on its page" {
   design = each(small, large)
   tab = open_printout(design)
   all = stencils(Balloon(design).envelope)
   frames = tab.bounding_boxes(css("svg.sheet"))
-  for number, sheet in arrange(all.map(it => it.box)) {
+  for number, page in arrange(all.map(it => it.box)) {
     corner = vec2(frames[number].x, frames[number].y)
-    for position, placement in sheet.placements {
+    for position, placed in page.stencils {
       seam = tab.bounding_box(css("{drawing(number, position)} .seam-line"))
-      planned = vec2(F64(placement.x), F64(placement.y)) + all[placement.stencil].center()
+      planned = vec2(F64(placed.x), F64(placed.y)) + all[placed.stencil].center()
       expect (millimeters(middle_of(seam) - corner) - planned).length() < 0.2
     }
   }
@@ -79,7 +79,7 @@ fn margins(inner: BoundingBox, outer: BoundingBox) -> [F64; 4] {
   [near.x, far.x, near.y, far.y]
 }
 
-test "no template runs off its sheet or into another, and each keeps its letter when it's cut out" {
+test "no template runs off its page or into another, and each keeps its letter when it's cut out" {
   tab = open_printout(small)
   frames = tab.bounding_boxes(css("svg.sheet"))
   cuts = tab.bounding_boxes(css(".cut"))
@@ -140,15 +140,15 @@ test "each panel's arrow is on the crown's side of its letter" {
   }
 }
 
-test "sheets that are trimmed to their frames lose none of their template" {
+test "pages that are trimmed to their frames lose none of their template" {
   tab = open_printout(large)
   frames = tab.bounding_boxes(css(".frame"))
-  for i, sheet in tab.bounding_boxes(css(".headroom:has(.tiling) + svg.sheet")) {
-    expect margins(frames[i], sheet).all(margin => margin.abs() < 0.3)
+  for i, page in tab.bounding_boxes(css(".headroom:has(.tiling) + svg.sheet")) {
+    expect margins(frames[i], page).all(margin => margin.abs() < 0.3)
   }
 }
 
-// A template that's spread over several sheets has its caption on each.
+// A template that's spread over several pages has its caption on each.
 fn captions(design: Design) -> List<Text> {
   tab = open_room(design: design)
   tab.click("Pattern")

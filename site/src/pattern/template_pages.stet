@@ -1,8 +1,8 @@
-// The sheets of templates. Their unit is the millimeter, and they print at true size.
+// The pages of templates. Their unit is the millimeter, and they print at true size.
 import ../rules/cutting { cap_tissue }
 import ../rules/grid { row_letter }
 import ../rules/stencil { Line, Stencil, Stretch }
-import ../rules/sheets { Sheet, Tile, sheet_height, sheet_width }
+import ../rules/paper { StencilPage, Tile, printable_height, printable_width }
 import ../studio
 import ../views/outline { svg_points }
 
@@ -11,7 +11,7 @@ const ruler_mm = 50
 // In a row that has fewer millimeters than this, a mark's words would run into the row's letter.
 const least_room_for_words = 10.5
 
-pub view TemplateSheet(sheet: Sheet, stencils: [Stencil], number: Int, count: Int) {
+pub view TemplatePage(page: StencilPage, stencils: [Stencil], number: Int, count: Int) {
   <div class="headroom">
     <header>
       <div>
@@ -19,24 +19,24 @@ pub view TemplateSheet(sheet: Sheet, stencils: [Stencil], number: Int, count: In
         <p>"Cut on the solid line, and join on the dashed one."</p>
       </div>
       <Ruler/>
-      if sheet.tile is some(tile) {
-        <p class="tiling">{describe(tile, stencils[sheet.placements[0].stencil])}</p>
+      if page.tile is some(tile) {
+        <p class="tiling">{describe(tile, stencils[page.stencils[0].stencil])}</p>
       }
     </header>
   </div>
   <svg
     class="sheet"
-    viewBox="0 0 {sheet_width} {sheet_height}"
+    viewBox="0 0 {printable_width} {printable_height}"
     role="img"
     aria-label="Template sheet {number}"
   >
-    for placement in sheet.placements key placement.stencil {
-      <g transform="translate({placement.x} {placement.y})">
-        <Drawing stencil={stencils[placement.stencil]}/>
+    for placed in page.stencils key placed.stencil {
+      <g transform="translate({placed.x} {placed.y})">
+        <Drawing stencil={stencils[placed.stencil]}/>
       </g>
     }
-    if sheet.tile is not none {
-      <rect class="frame" width={sheet_width} height={sheet_height}/>
+    if page.tile is not none {
+      <rect class="frame" width={printable_width} height={printable_height}/>
     }
   </svg>
 }
@@ -116,7 +116,7 @@ view Mark(line: Line, inward: F64, words: Str, across: Stretch) {
 }
 
 view Ruler() {
-  <div class="ruler" style.width="{100.0 * F64(ruler_mm) / F64(sheet_width)}%">
+  <div class="ruler" style.width="{100.0 * F64(ruler_mm) / F64(printable_width)}%">
     <svg viewBox="0 0 {ruler_mm} 3" aria-hidden="true">
       <path class="arrow" d="M 0 3 H {ruler_mm}"/>
       for mark in 0..=ruler_mm by 10 { <path class="arrow" d="M {mark} 0 V 3"/> }

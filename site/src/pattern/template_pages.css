@@ -7,7 +7,7 @@ header > :first-child { flex: 1 }
 .ruler svg { overflow: visible }
 .tiling { width: 100%; margin-bottom: 0.63em; font-size: 0.9em; font-weight: 700 }
 
-/* US Letter has 33 mm above a sheet, which is too little for enlarged type. So the header is set at
+/* US Letter has 33 mm above the templates, which is too little for enlarged type. So the header is set at
    four times its size, which is above any minimum that the browser has, and then scaled down. */
 @media print {
   .headroom { height: 30mm; contain: size layout; overflow-y: clip }

@@ -1,0 +1,53 @@
+// Arranges the stencils on pages, at their true size. In the code, a page is always the printer's
+// paper, and a sheet is always tissue.
+import ./stencil { Extent }
+
+// In millimeters, this is the area that both A4 and US Letter can print under a heading.
+pub const printable_width = 180
+pub const printable_height = 222
+
+const gap = 4
+
+// `stencil` is an index into the stencils, and `x` and `y` are where the corner of its box goes.
+pub data PlacedStencil { stencil: Size, x: Int, y: Int }
+
+// A stencil that's too large for a page is spread over a grid of them, to be taped together.
+pub data Tile { column: Int, line: Int, columns: Int, lines: Int }
+
+pub data StencilPage { stencils: List<PlacedStencil> = [], tile: Tile? = none }
+
+// Stencils go in order, in lines, as words do on a page.
+pub fn arrange(boxes: [Extent]) -> List<StencilPage> {
+  var pages = List<StencilPage>(), x = 0, y = printable_height, line_height = 0
+  for stencil, box in boxes {
+    if box.width > printable_width or box.height > printable_height {
+      pages.append(tiles(stencil, box))
+      y = printable_height
+      continue
+    }
+
+    if x + box.width > printable_width { (x, y, line_height) = (0, y + line_height + gap, 0) }
+    if y + box.height > printable_height {
+      pages.push(StencilPage {})
+      (x, y, line_height) = (0, 0, 0)
+    }
+
+    pages[pages.size - 1].stencils.push(PlacedStencil { stencil, x, y })
+    x += box.width + gap
+    line_height = max(line_height, box.height)
+  }
+
+  pages
+}
+
+// The stencil is centered on the grid, so that no page has only a sliver of it.
+fn tiles(stencil: Size, box: Extent) -> List<StencilPage> {
+  (columns, lines) = (box.width.ceil_div(printable_width), box.height.ceil_div(printable_height))
+  left = (columns * printable_width - box.width) / 2
+  top = (lines * printable_height - box.height) / 2
+  List.filled_by(columns * lines, i => {
+    tile = Tile { column: i % columns, line: i / columns, columns, lines }
+    (x, y) = (left - tile.column * printable_width, top - tile.line * printable_height)
+    StencilPage { stencils: [PlacedStencil { stencil, x, y }], tile }
+  })
+}
