@@ -189,7 +189,7 @@ test "spaces and dropped accents aren't asked about" {
 
 test "Print asks again just when another tab has since given the message other faults" {
   set_time_limit(5m)
-  (part, control, value, new_fault) = each(
+  (drawer_tab, control, value, new_fault) = each(
     ("Message", "Your message", "HØÞ", some("Left out: Ø Þ.")),
     ("Message", "Your message", "HI", some("too wide")),
     ("Message", "Copies", "4", some("too wide")),
@@ -200,7 +200,7 @@ test "Print asks again just when another tab has since given the message other f
   tab = open_room(design: Design { ..plain, message: Message { words: "HØ" } })
   tab.click("Print")
   other = open_tab("/")
-  other.click(part)
+  other.click(drawer_tab)
   other.type(control, value)
   tab.click("Print anyway")
   if new_fault is some(fault) {

@@ -115,11 +115,11 @@ fn buttons(tab: BrowserTab) -> List<Text> {
 
 test "no press of any button saves over more than one part of a person's design" {
   set_time_limit(5m)
-  part = each("Shape", "Colors", "Message", "Make", "Gallery")
+  drawer_tab = each("Shape", "Colors", "Message", "Make", "Gallery")
   tab = open_room(design: own_work)
   tab.set_reduced_motion(true)
   tab.reload()
-  tab.click(css("[role=tab]", showing: part))
+  tab.click(css("[role=tab]", showing: drawer_tab))
   labels = buttons(tab)
   expect labels.size > 10
   for label in labels {
@@ -128,6 +128,6 @@ test "no press of any button saves over more than one part of a person's design"
     tab.press("escape")
     if tab.is_enabled("Undo") { tab.click("Undo") }
     tab.click("Aloft")
-    tab.click(css("[role=tab]", showing: part))
+    tab.click(css("[role=tab]", showing: drawer_tab))
   }
 }

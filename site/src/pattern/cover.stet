@@ -47,7 +47,7 @@ view Key() {
 view Steps() {
   live envelope = studio.balloon.envelope
   live has_strips = studio.plan.has_strips()
-  live part = if @has_strips { "piece" } else { "panel" }
+  live noun = if @has_strips { "piece" } else { "panel" }
   live mouth_cm = @envelope.girth(@envelope.mouth().x) / 10.0
   live belly_cm = @envelope.girth(@envelope.radius()) / 10.0
 
@@ -63,12 +63,12 @@ view Steps() {
       </li>
     }
     <li>
-      <b>"Cut the {@part}s. "</b>
-      "Follow the cutting list and the layouts, stacking the tissue to cut several at once. Pencil each {@part}'s notches, and its row and segment, such as A1, at its top edge."
+      <b>"Cut the {@noun}s. "</b>
+      "Follow the cutting list and the layouts, stacking the tissue to cut several at once. Pencil each {@noun}'s notches, and its row and segment, such as A1, at its top edge."
     </li>
     <li>
       <b>"Join each segment. "</b>
-      "Read a column of the assembly chart upward, from row A to row {row_letter(@envelope.rows - 1)}. Overlap the {@part}s by {2 * allowance_mm} mm, so that one seam line lies on the other, and glue."
+      "Read a column of the assembly chart upward, from row A to row {row_letter(@envelope.rows - 1)}. Overlap the {@noun}s by {2 * allowance_mm} mm, so that one seam line lies on the other, and glue."
       if @has_strips {
         " A strip is joined at its ends, just as a panel is, and has a notch for each row to match in the next step."
       }

@@ -13,17 +13,17 @@ pub view Layouts() {
     <h3>"Layouts"</h3>
     <p>
       "Each box holds one piece, with its allowance, and is named by its rows. Lay its template upright in it, with the sheet's length running up and down, since tissue has a grain."
-      if @drawings.any(parts => parts.any(sketch => is_part(sketch.tile))) {
+      if @drawings.any(tiles => tiles.any(sketch => is_tiled(sketch.tile))) {
         " Where a sheet is drawn in parts, the bare ones are left out, and a box that shows in two is named in just one."
       }
     </p>
   }
   for i, stack in @stacks key i {
-    for part, sketch in @drawings[i] key part {
+    for j, sketch in @drawings[i] key j {
       <figure class="layout">
         <figcaption>
           <b><Symbol tissue={stack.layout.tissue}/>" {title(stack, @stacks[..i])}"</b>
-          "{how_many(stack)} Scale 1:{sketch.shrink}.{which_part(sketch.tile)}"
+          "{how_many(stack)} Scale 1:{sketch.shrink}.{which_tile(sketch.tile)}"
         </figcaption>
         <Drawing sketch={sketch} stack={stack}/>
       </figure>
@@ -43,10 +43,10 @@ fn how_many(stack: Stack) -> Text {
   if stack.sheets == 1 { "One sheet." } else { "Stack {stack.sheets}." }
 }
 
-fn is_part(tile: Tile) -> Bool { tile.columns * tile.lines > 1 }
+fn is_tiled(tile: Tile) -> Bool { tile.columns * tile.lines > 1 }
 
-fn which_part(tile: Tile) -> Text {
-  if not is_part(tile) { return "" }
+fn which_tile(tile: Tile) -> Text {
+  if not is_tiled(tile) { return "" }
   " Part {tile.column + 1} of {tile.columns} across, and {tile.line + 1} of {tile.lines} down."
 }
 
@@ -70,12 +70,12 @@ view Drawing(sketch: Sketch, stack: Stack) {
       stroke-width={0.6 * F64(sketch.shrink)}
     />
     <g class="boxes" fill={stack.layout.tissue.hex}>
-      for i, place in sketch.places key i {
+      for i, placed in sketch.cutouts key i {
         <rect
-          x={place.x}
-          y={place.y}
-          width={place.cutout.box.width}
-          height={place.cutout.box.height}
+          x={placed.x}
+          y={placed.y}
+          width={placed.cutout.box.width}
+          height={placed.cutout.box.height}
         />
       }
     </g>

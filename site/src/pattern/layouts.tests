@@ -44,16 +44,16 @@ test "each box is printed to scale, at its place on its own tissue's sheet" {
     expect millimeters(sheet.width).is_near(50.0, 0.3)
       and millimeters(sheet.height).is_near(75.0, 0.3)
     expect tab.texts(css("{drawn} text"))
-      == stack.layout.places.map(place => place.cutout.form.label())
+      == stack.layout.cutouts.map(placed => placed.cutout.form.label())
 
     boxes = tab.bounding_boxes(css("{drawn} .boxes rect"))
-    expect boxes.size == stack.layout.places.size
-    for i, place in stack.layout.places {
+    expect boxes.size == stack.layout.cutouts.size
+    for i, placed in stack.layout.cutouts {
       for (pixels, planned) in [
-        (boxes[i].x - sheet.x, place.x),
-        (boxes[i].y - sheet.y, place.y),
-        (boxes[i].width, place.cutout.box.width),
-        (boxes[i].height, place.cutout.box.height),
+        (boxes[i].x - sheet.x, placed.x),
+        (boxes[i].y - sheet.y, placed.y),
+        (boxes[i].width, placed.cutout.box.width),
+        (boxes[i].height, placed.cutout.box.height),
       ] {
         expect millimeters(pixels).is_near(F64(planned) / 10.0, 0.3)
       }

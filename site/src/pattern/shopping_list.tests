@@ -17,9 +17,9 @@ fn open_both_lists(design: Design) -> BrowserTab {
 }
 
 // The Make tab and the pattern have to say the same.
-fn listed(tab: BrowserTab, part: Str) -> List<Text> {
-  printed = tab.texts(css(".booklet .shopping {part}"))
-  expect tab.texts(css(".drawer .shopping {part}")) == printed
+fn listed(tab: BrowserTab, selector: Str) -> List<Text> {
+  printed = tab.texts(css(".booklet .shopping {selector}"))
+  expect tab.texts(css(".drawer .shopping {selector}")) == printed
   printed
 }
 

@@ -4,7 +4,7 @@ import ../rules/grid { row_letter }
 import ../rules/stencil { Line, Stencil, Stretch }
 import ../rules/paper { StencilPage, Tile, printable_height, printable_width }
 import ../studio
-import ../views/outline { svg_points }
+import ../svg { svg_points }
 
 const ruler_mm = 50
 

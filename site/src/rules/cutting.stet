@@ -142,8 +142,10 @@ pub fn cap_tissue(balloon: Balloon) -> Tissue {
 
 spec fn panels_of(tissue: Tissue, row: [Tissue]) -> Int { row.count(other => other == tissue) }
 
-// The lot's segments as a person counts them, with runs shortened, as in "1–3, 7".
+// The lot's segments as a person counts them, with streaks shortened, as in "1–3, 7".
 pub fn Lot.segment_list(self) -> Text {
-  runs = grid.runs(@segments.map(segment => segment + 1))
-  runs.map(((first, last)) => if first == last { "{first}" } else { "{first}–{last}" }).join(", ")
+  streaks = grid.streaks(@segments.map(segment => segment + 1))
+  streaks
+    .map(((first, last)) => if first == last { "{first}" } else { "{first}–{last}" })
+    .join(", ")
 }

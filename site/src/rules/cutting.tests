@@ -43,8 +43,8 @@ test "a lot's written segments read back as its panels" (design: Design) {
   for lot in cutting_list(plan_of(design)) {
     if lot.cutout.form == :cap { continue }
     var numbers = List<Int>()
-    for run in lot.segment_list().split_text(", ") {
-      ends = run.split_text("–").list().filter_map(end => end.to_int())
+    for streak in lot.segment_list().split_text(", ") {
+      ends = streak.split_text("–").list().filter_map(end => end.to_int())
       for number in ends[0]..=ends[ends.size - 1] { numbers.push(number) }
     }
 

@@ -33,8 +33,8 @@ pub fn Run.label(self) -> Text {
   if @is_strip() { "{row_letter(@first)}–{row_letter(@last)}" } else { row_letter(@first) }
 }
 
-// The first and last of each stretch of numbers that follow one another.
-pub fn runs(numbers: [Int]) -> List<(Int, Int)> {
+// The first and last of each streak of numbers that follow one another.
+pub fn streaks(numbers: [Int]) -> List<(Int, Int)> {
   var found = List<(Int, Int)>()
   for number in numbers {
     if found.last() is some((first, last)) and last + 1 == number {
@@ -47,7 +47,7 @@ pub fn runs(numbers: [Int]) -> List<(Int, Int)> {
   found
 }
 
-expect runs([0, 1, 2, 4, 6, 7]) == [(0, 2), (4, 4), (6, 7)]
+expect streaks([0, 1, 2, 4, 6, 7]) == [(0, 2), (4, 4), (6, 7)]
 expect Run { first: 7, last: 13 }.label() == "H–P" and Run { first: 8, last: 8 }.label() == "J"
 expect Panel { row: 0, segment: 0 }.label() == "A1"
 expect Panel { row: 8, segment: 9 }.label() == "J10"

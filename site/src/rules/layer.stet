@@ -73,7 +73,7 @@ pub fn Layer.tissue_at(self, cloth: Cloth, row: Row, segment: Size) -> Tissue? {
   if row < first_row or row > row_at(@span.high, cloth.rows) { return none }
 
   period = repeat.period(@repeats, cloth.segments)
-  place = Place {
+  cell = RepeatCell {
     period,
     across: segment % period,
     up: row - first_row,
@@ -81,7 +81,7 @@ pub fn Layer.tissue_at(self, cloth: Cloth, row: Row, segment: Size) -> Tissue? {
     stride: cloth.row_height(row) * @slant(),
   }
 
-  @tissues.get(@color_number(place))
+  @tissues.get(@color_number(cell))
 }
 
 fn Layer.slant(self) -> F64 { F64(@lean) / 2.0 }
@@ -182,13 +182,13 @@ pub proof fn crosses_once_in_a_repeat(
   claim layer.tissue_at(cloth, row, one) is none or layer.tissue_at(cloth, row, other) is none
 }
 
-// A panel's place in one repeat. A slanting line has moved `shift` segments sideways since the
+// Where a panel is in one repeat. A slanting line has moved `shift` segments sideways since the
 // layer's first row, and moves `stride` segments in crossing this one.
-data Place { period: Int, across: Int, up: Int, shift: Int, stride: F64 }
+data RepeatCell { period: Int, across: Int, up: Int, shift: Int, stride: F64 }
 
 // How many rows a zigzag has climbed from its lowest point. Zigzags are flattened on narrow rows
 // and not hurried along as a spiral is, which would skip whole bands of color.
-fn Place.climb(self) -> Int { whole(F64(zigzag(@across, @period)) / @stride) }
+fn RepeatCell.climb(self) -> Int { whole(F64(zigzag(@across, @period)) / @stride) }
 
 // This rounds a little off center. Half steps would otherwise fall on the very point of rounding,
 // and make uneven stairs.
@@ -197,16 +197,16 @@ fn whole(steps: F64) -> Int {
 }
 
 // Which of the layer's tissues goes here. A number past the last leaves the panel bare.
-fn Layer.color_number(self, place: Place) -> Int {
-  Place { period, across, up, shift, .. } = place
+fn Layer.color_number(self, cell: RepeatCell) -> Int {
+  RepeatCell { period, across, up, shift, .. } = cell
   direction = if @is_flipped { -1 } else { 1 }
   cycle = @tissues.size * @thickness + @gap
   match @motif {
     :spiral => (across - direction * shift).floor_mod(period) / @thickness
-    :chevrons => (up - place.climb()).floor_mod(cycle) / @thickness
+    :chevrons => (up - cell.climb()).floor_mod(cycle) / @thickness
     :diamonds => {
       rows_apart = max(1, period * 2 / @lean)
-      (place.climb() + zigzag(up - @diamond_reach(), rows_apart)) / @thickness
+      (cell.climb() + zigzag(up - @diamond_reach(), rows_apart)) / @thickness
     }
     :stripes => across / @thickness
     :bands => up % cycle / @thickness

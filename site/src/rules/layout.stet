@@ -6,9 +6,9 @@ import ./template { cap_outline }
 import ./tissue { SheetSize, Tissue }
 
 // The corner of the cutout's box is this many millimeters across and down its sheet.
-pub data Place { cutout: Cutout, x: Int, y: Int }
+pub data PlacedCutout { cutout: Cutout, x: Int, y: Int }
 
-pub data Layout { tissue: Tissue, places: List<Place> }
+pub data Layout { tissue: Tissue, cutouts: List<PlacedCutout> }
 
 // Sheets that have the same layout are stacked, and cut together.
 pub data Stack { layout: Layout, sheets: Size }
@@ -18,7 +18,7 @@ spec fn times_wanted(wanted: [Lot], cutout: Cutout) -> Int {
 }
 
 spec fn times_on(layout: Layout, cutout: Cutout) -> Int {
-  layout.places.count(place => place.cutout == cutout)
+  layout.cutouts.count(placed => placed.cutout == cutout)
 }
 
 spec fn times_laid(layouts: [Layout], cutout: Cutout) -> Int {
@@ -35,7 +35,7 @@ spec fn times_cut(stacks: [Stack], cutout: Cutout) -> Int {
   stacks.sum(stack => stack.sheets * times_on(stack.layout, cutout))
 }
 
-spec fn are_apart(one: Place, other: Place) -> Bool {
+spec fn are_apart(one: PlacedCutout, other: PlacedCutout) -> Bool {
   one.x + one.cutout.box.width <= other.x
     or other.x + other.cutout.box.width <= one.x
     or one.y + one.cutout.box.height <= other.y
@@ -45,11 +45,11 @@ spec fn are_apart(one: Place, other: Place) -> Bool {
 // The sheet isn't wasted, and each box is on its own tissue, wholly on the sheet and clear of the
 // rest.
 spec fn can_be_cut(layout: Layout, sheet: SheetSize) -> Bool {
-  layout.places.size > 0 and every later, place in layout.places {
-    place.cutout.tissue == layout.tissue
-      and 0 <= place.x <= 10 * sheet.width_cm - place.cutout.box.width
-      and 0 <= place.y <= 10 * sheet.length_cm - place.cutout.box.height
-      and every earlier in 0..later { are_apart(layout.places[earlier], place) }
+  layout.cutouts.size > 0 and every later, placed in layout.cutouts {
+    placed.cutout.tissue == layout.tissue
+      and 0 <= placed.x <= 10 * sheet.width_cm - placed.cutout.box.width
+      and 0 <= placed.y <= 10 * sheet.length_cm - placed.cutout.box.height
+      and every earlier in 0..later { are_apart(layout.cutouts[earlier], placed) }
   }
 }
 
@@ -144,8 +144,8 @@ type Packer {
 
   // Each box on the last sheet is above that line, or in the part of it that's filled.
   claim if @layouts.last() is some(layout) {
-    every place in layout.places {
-      (right, low) = (place.x + place.cutout.box.width, place.y + place.cutout.box.height)
+    every placed in layout.cutouts {
+      (right, low) = (placed.x + placed.cutout.box.width, placed.y + placed.cutout.box.height)
       low <= @top or (low <= @bottom and right <= @x)
     }
   }
@@ -160,11 +160,11 @@ fn Packer.add(edit self, cutout: Cutout) {
 
   if @x + cutout.box.width > 10 * @sheet.width_cm { (@x, @top) = (0, @bottom) }
   if @layouts.last()?.tissue != cutout.tissue or @top + cutout.box.height > 10 * @sheet.length_cm {
-    @layouts.push(Layout { tissue: cutout.tissue, places: [] })
+    @layouts.push(Layout { tissue: cutout.tissue, cutouts: [] })
     (@x, @top, @bottom) = (0, 0, 0)
   }
 
-  @layouts[@layouts.size - 1].places.push(Place { cutout, x: @x, y: @top })
+  @layouts[@layouts.size - 1].cutouts.push(PlacedCutout { cutout, x: @x, y: @top })
   @x += cutout.box.width
   @bottom = max(@bottom, @top + cutout.box.height)
 }

@@ -16,7 +16,7 @@ fn bought(design: Design, except: List<Tissue> = []) -> Text {
 // Each cutout comes as often as it's cut.
 fn cut_from(stacks: [Stack]) -> List<Cutout> {
   stacks.flat_map(stack => {
-    stack.layout.places.flat_map(place => List.filled(stack.sheets, place.cutout))
+    stack.layout.cutouts.flat_map(placed => List.filled(stack.sheets, placed.cutout))
   })
 }
 
@@ -141,6 +141,6 @@ test "boxes may touch each other, and the sheet's edges" {
   cutout = Cutout { tissue: :teal, form: Form.single(0), box: Extent { width: 100, height: 150 } }
   layouts =
     lay_out([Lot { cutout, segments: [0, 1, 2, 3, 4] }], SheetSize { width_cm: 20, length_cm: 30 })
-  expect layouts.map(layout => layout.places.map(place => "{place.x},{place.y}").join(" "))
+  expect layouts.map(layout => layout.cutouts.map(placed => "{placed.x},{placed.y}").join(" "))
     == ["0,0 100,0 0,150 100,150", "0,0"]
 }

@@ -1,6 +1,6 @@
 // Plans the scale drawings of a sheet's layout, so that every box has a name that can be read.
 import ./cutting { Cutout }
-import ./layout { Layout, Place }
+import ./layout { Layout, PlacedCutout }
 import ./paper { Tile, printable_height, printable_width }
 import ./tissue { SheetSize }
 
@@ -9,7 +9,7 @@ pub const type_size = 2.5
 const character_width = 1.7
 const character_height = 2.75
 
-// A drawing shows this much beyond its part of the sheet, so that no name is cut off.
+// A drawing shows this much beyond its share of the sheet, so that no name is cut off.
 const overlap = 3
 
 const most_shrink = 10
@@ -19,11 +19,17 @@ pub data Name { text: Text, x: F64, y: F64, is_turned: Bool }
 
 pub data Area { left: Int, top: Int, width: Int, height: Int }
 
-// Lengths are in millimeters of tissue, of which `shrink` make one on paper. `places` has every box
-// that shows, but one that's in several parts of a sheet is named in just one.
-pub data Sketch { shrink: Int, tile: Tile, area: Area, places: List<Place>, names: List<Name> }
+// Lengths are in millimeters of tissue, of which `shrink` make one on paper. `cutouts` has every
+// box that shows, but one that's in several tiles of a sheet is named in just one.
+pub data Sketch {
+  shrink: Int,
+  tile: Tile,
+  area: Area,
+  cutouts: List<PlacedCutout>,
+  names: List<Name>,
+}
 
-// A large sheet of small pieces doesn't fit a page, so it's drawn in parts. Bare ones are left out.
+// A large sheet of small pieces doesn't fit a page, so it's drawn in tiles. Bare ones are left out.
 pub fn sketches(layout: Layout, sheet: SheetSize) -> List<Sketch> {
   shrink = largest_shrink(layout)
   (width, length) = (10 * sheet.width_cm, 10 * sheet.length_cm)
@@ -33,21 +39,23 @@ pub fn sketches(layout: Layout, sheet: SheetSize) -> List<Sketch> {
   var found = List<Sketch>()
   for line in 0..lines {
     for column in 0..columns {
-      part = Area {
+      share = Area {
         left: column * width.ceil_div(columns),
         top: line * length.ceil_div(lines),
         width: width.ceil_div(columns),
         height: length.ceil_div(lines),
       }
 
-      if not layout.places.any(place => part.touches(place)) { continue }
-      area = part.grown_by(overlap * shrink, width, length)
+      if not layout.cutouts.any(placed => share.touches(placed)) { continue }
+      area = share.grown_by(overlap * shrink, width, length)
       found.push(Sketch {
         shrink,
         tile: Tile { column, line, columns, lines },
         area,
-        places: layout.places.filter(place => area.touches(place)),
-        names: layout.places.map(place => name_of(place, shrink)).filter(name => part.has(name)),
+        cutouts: layout.cutouts.filter(placed => area.touches(placed)),
+        names: layout.cutouts
+          .map(placed => name_of(placed, shrink))
+          .filter(name => share.has(name)),
       })
     }
   }
@@ -57,8 +65,8 @@ pub fn sketches(layout: Layout, sheet: SheetSize) -> List<Sketch> {
 
 fn largest_shrink(layout: Layout) -> Int {
   var shrink = most_shrink
-  for place in layout.places {
-    while not has_room(place.cutout, shrink, false) and not has_room(place.cutout, shrink, true) {
+  for placed in layout.cutouts {
+    while not has_room(placed.cutout, shrink, false) and not has_room(placed.cutout, shrink, true) {
       shrink -= 1
     }
   }
@@ -73,12 +81,12 @@ fn has_room(cutout: Cutout, shrink: Int, is_turned: Bool) -> Bool {
     and across >= character_height * F64(shrink)
 }
 
-fn name_of(place: Place, shrink: Int) -> Name {
+fn name_of(placed: PlacedCutout, shrink: Int) -> Name {
   Name {
-    text: place.cutout.form.label(),
-    x: F64(place.x) + F64(place.cutout.box.width) / 2.0,
-    y: F64(place.y) + F64(place.cutout.box.height) / 2.0,
-    is_turned: not has_room(place.cutout, shrink, false),
+    text: placed.cutout.form.label(),
+    x: F64(placed.x) + F64(placed.cutout.box.width) / 2.0,
+    y: F64(placed.y) + F64(placed.cutout.box.height) / 2.0,
+    is_turned: not has_room(placed.cutout, shrink, false),
   }
 }
 
@@ -86,9 +94,9 @@ fn Area.has(self, name: Name) -> Bool {
   F64(@left) <= name.x < F64(@left + @width) and F64(@top) <= name.y < F64(@top + @height)
 }
 
-fn Area.touches(self, place: Place) -> Bool {
-  @left - place.cutout.box.width < place.x < @left + @width
-    and @top - place.cutout.box.height < place.y < @top + @height
+fn Area.touches(self, placed: PlacedCutout) -> Bool {
+  @left - placed.cutout.box.width < placed.x < @left + @width
+    and @top - placed.cutout.box.height < placed.y < @top + @height
 }
 
 // It stops at the edges of a sheet of this width and length.

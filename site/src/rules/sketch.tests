@@ -10,14 +10,14 @@ fn check_sketches(design: Design) {
     }
 
     // Each box has one name in it, which is whole, and is its own.
-    expect drawn.sum(sketch => sketch.names.size) == stack.layout.places.size
-    for place in stack.layout.places {
-      box = place.cutout.box
-      own = Area { left: place.x, top: place.y, width: box.width, height: box.height }
+    expect drawn.sum(sketch => sketch.names.size) == stack.layout.cutouts.size
+    for placed in stack.layout.cutouts {
+      box = placed.cutout.box
+      own = Area { left: placed.x, top: placed.y, width: box.width, height: box.height }
       sketch =
         drawn.first_where(it => it.names.any(name => own.has(name))) else panic("a box has no name")
       name = sketch.names.first_where(it => own.has(it)) else panic("a box has no name")
-      expect name.text == place.cutout.form.label() and sketch.places.has(place)
+      expect name.text == placed.cutout.form.label() and sketch.cutouts.has(placed)
       expect is_within(name, sketch.shrink, own) and is_within(name, sketch.shrink, sketch.area)
     }
   }

@@ -1,4 +1,4 @@
-// The drawer beside the stage, which has a tab for each part of the design.
+// The drawer beside the stage, which has the tabs of controls for the design.
 import widgets/tabs
 import ../rules/message_fault { MessageFault }
 import ../studio
@@ -8,18 +8,18 @@ import ./make_panel { MakePanel }
 import ./message_panel { MessagePanel }
 import ./shape_panel { ShapePanel }
 
-table Part | label: Str {
-  shape    | "Shape"
-  colors   | "Colors"
-  message  | "Message"
-  make     | "Make"
-  gallery  | "Gallery"
+table DrawerTab | label: Str {
+  shape         | "Shape"
+  colors        | "Colors"
+  message       | "Message"
+  make          | "Make"
+  gallery       | "Gallery"
 }
 
-var open_part = Part.shape
+var chosen_tab = DrawerTab.shape
 
 pub fn open_message() {
-  @open_part = :message
+  @chosen_tab = :message
   Window.focus("words")
 }
 
@@ -29,19 +29,19 @@ pub view Drawer() {
     <tabs.Tabs
       id="parts"
       aria-label="Parts of the design"
-      items={Part.all}
-      selected={@open_part}
-      on.select={@open_part = value}
+      items={DrawerTab.all}
+      selected={@chosen_tab}
+      on.select={@chosen_tab = value}
     >
-      view label(part) {
-        {part.label}
-        if part == :message and MessageFault.too_wide.is_in(studio.balloon) {
+      view label(tab) {
+        {tab.label}
+        if tab == :message and MessageFault.too_wide.is_in(studio.balloon) {
           <span class="badge danger">"Too wide"</span>
         }
       }
     </tabs.Tabs>
     <tabs.Panel id="parts" class="drawer-panel">
-      match @open_part {
+      match @chosen_tab {
         :shape => <ShapePanel/>
         :colors => <ColorsPanel/>
         :message => <MessagePanel/>

@@ -37,8 +37,8 @@ fn describe(flaw: Flaw, layer: Layer, cloth: Cloth) -> Text {
   match flaw {
     :unseen => "Its repeats can't be seen. Each of its rows is one color all the way round."
     :backward => {
-      runs = grid.runs(layer.backward_rows(cloth).map(row => Int(row)))
-      rows = listed(runs.map(((low, high)) => "{row_letter(low)} to {row_letter(high)}"), "and")
+      streaks = grid.streaks(layer.backward_rows(cloth).map(row => Int(row)))
+      rows = listed(streaks.map(((low, high)) => "{row_letter(low)} to {row_letter(high)}"), "and")
       "It won't seem to wind the chosen way on rows {rows}. It takes steps of more than half a repeat there."
     }
     :crowded => {

@@ -3,6 +3,7 @@ import vectors { vec2 }
 import ../rules/envelope { Envelope, steps_per_row }
 import ../rules/shape { Handle, Point }
 import ../studio
+import ../svg { svg_points }
 
 const width = 340.0
 const height = 220.0
@@ -19,10 +20,6 @@ fn under_pointer(event: PointerEvent) -> Point {
 // `side` is 1 for the right of the outline, -1 for the left, and between for a seam in front.
 fn seam_points(envelope: Envelope, side: F64) -> List<Point> {
   envelope.seam.map(point => to_drawing(vec2(point.x * side, point.y) / envelope.crown().y))
-}
-
-pub fn svg_points(points: [Point]) -> Text {
-  points.map(point => "{point.x.to_fixed(2)},{point.y.to_fixed(2)}").join(" ")
 }
 
 pub view Outline() {

@@ -186,7 +186,7 @@ view Tag() {
       "sides {edge_length(template.left).to_fixed(0)} mm"
       if @sight == :flat and studio.plan.run_of(panel).is_strip() {
         run = studio.plan.run_of(panel)
-        side = @flat[run.first..=run.last].sum(part => edge_length(part.left))
+        side = @flat[run.first..=run.last].sum(it => edge_length(it.left))
         <span class="strip">"In strip {run.label()}, with sides of {side.to_fixed(1)} mm"</span>
       }
     } else if brush.tool is some(tool) {
