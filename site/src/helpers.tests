@@ -1,6 +1,6 @@
 // What the tests share.
 import json
-import test_tabs { BrowserTab, open_blank_tab }
+import test_tabs { BrowserTab, css, open_blank_tab, role }
 import ./rules/balloon { Balloon }
 import ./rules/cutting { cutting_list }
 import ./rules/design { Design }
@@ -8,15 +8,6 @@ import ./rules/gallery
 import ./rules/layout { Shopping }
 import ./rules/plan { Plan }
 import ./rules/tissue { SheetSize }
-
-// Opens the page on a saved design. It gets few frames, since each paints the whole balloon.
-pub fn open_room(design: Design = gallery.fiesta) -> BrowserTab {
-  tab = open_blank_tab()
-  tab.store(:local, "design", json.encode(design))
-  tab.visit("/")
-  tab.set_frame_rate(4)
-  tab
-}
 
 // The Gallery's design of that name.
 pub fn example(name: Str) -> Design {
@@ -33,3 +24,77 @@ pub fn plan_of(design: Design) -> Plan { Plan(Balloon(design), design.cuts_strip
 pub fn shopping_for(design: Design) -> Shopping {
   Shopping(cutting_list(plan_of(design)), design.sheet)
 }
+
+// Opens the page on a saved design. It gets few frames, since each paints the whole balloon.
+pub fn open_room(design: Design = gallery.fiesta) -> BrowserTab {
+  tab = open_blank_tab()
+  tab.store(:local, "design", json.encode(design))
+  tab.visit("/")
+  tab.set_frame_rate(4)
+  tab
+}
+
+pub fn open_colors(design: Design = gallery.fiesta) -> BrowserTab {
+  tab = open_room(design: design)
+  tab.click("Colors")
+  tab
+}
+
+pub fn open_pattern(design: Design) -> BrowserTab {
+  tab = open_room(design: design)
+  tab.click("Pattern")
+  tab
+}
+
+pub fn open_printout(design: Design) -> BrowserTab {
+  tab = open_room(design: design)
+  tab.set_printing(true)
+  tab
+}
+
+pub fn saved_design(tab: BrowserTab) -> Design {
+  json.decode<Design>(tab.stored(:local, "design") else panic("nothing is saved"))
+}
+
+pub fn address_of(design: Design) -> Text { "/#balloon={design.to_code()}" }
+
+pub fn copy_link(tab: BrowserTab) -> Text {
+  tab.click("Copy link")
+  tab.copied() else panic("no link was copied")
+}
+
+// Presses Copy link, and returns what a tab has to visit to follow it.
+pub fn copy_address(tab: BrowserTab) -> Text { "/#{copy_link(tab).cut('#').1 else ""}" }
+
+// All the words of the question that's open: its title, its detail and its buttons.
+pub fn question(tab: BrowserTab) -> Text { tab.texts(css("dialog")).join("") }
+
+pub const all_parts: List<Text> = [
+  "Instructions", "Assembly chart", "Cutting list", "Shopping list", "Templates",
+]
+
+pub fn untick_all_but(tab: BrowserTab, kept: Str) {
+  for label in all_parts {
+    if label != kept { tab.click(role(:checkbox, label)) }
+  }
+}
+
+// The numbers in the cutting list's Cut column.
+pub fn cut_counts(tab: BrowserTab) -> List<Int> {
+  tab.texts(css(".cutting tbody td:nth-child(3)")).filter_map(count => count.to_int())
+}
+
+// The name of each box in the printed layouts, as many times as its caption says to stack.
+pub fn names_laid_out(tab: BrowserTab) -> List<Text> {
+  var names = List<Text>()
+  for i, caption in tab.texts(css(".layout figcaption")) {
+    stacked = caption.cut_text("Stack ").1 else "1"
+    sheets = stacked.cut('.').0.to_int() else panic("{caption} has no count")
+    on_each = tab.texts(css(".layout:nth-of-type({i + 1}) text"))
+    for _ in 0..sheets { names.extend(on_each) }
+  }
+
+  names
+}
+
+pub fn millimeters(pixels: F64) -> F64 { pixels * 25.4 / 96.0 }

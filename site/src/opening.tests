@@ -1,14 +1,10 @@
 import random
 import test_tabs { BrowserTab, css, open_blank_tab, open_tab }
-import ./helpers { example, open_room }
+import ./helpers { address_of, copy_address, example, open_room, question }
 
 with test_tabs
 
 const warning = "It replaces the one that you've been designing, in every tab. To keep yours, copy its link first. Undo can bring it back only in this tab, and not after you close or reload it, or make a change in another."
-
-fn link_to(design: Design) -> Text { "/#balloon={design.to_code()}" }
-
-fn question(tab: BrowserTab) -> Text { tab.texts(css("dialog p")).join(" ") }
 
 fn panels(tab: BrowserTab) -> Text {
   summary = tab.texts(css("#summary")).join("")
@@ -19,12 +15,12 @@ test "a link and the Gallery say that they replace the design in every tab, and 
   set_time_limit(2m)
   first = open_room()
   first.type("Rows", "21")
-  second = open_tab(link_to(example("Lantern")))
-  expect question(second) == warning
+  second = open_tab(address_of(example("Lantern")))
+  expect question(second) == "Open the balloon from this link? {warning} Keep mine Open it"
   second.click("Keep mine")
   expect panels(first) == "1,008" and panels(second) == "1,008"
 
-  second.visit(link_to(example("Lantern")))
+  second.visit(address_of(example("Lantern")))
   second.click("Open it")
   expect panels(first) == "192" and panels(second) == "192"
   second.click("Undo")
@@ -32,7 +28,7 @@ test "a link and the Gallery say that they replace the design in every tab, and 
 
   second.click("Gallery")
   second.click("Lantern")
-  expect question(second) == warning
+  expect question(second) == "Open Lantern? {warning} Keep mine Open it"
 }
 
 // What a person may do between "Open it" and trying Undo. "Here" is the tab that asked.
@@ -55,8 +51,8 @@ table warning_of(step: Step) -> Str? {
 
 const mine = Design { segments: 9, rows: 7 }
 
-// It gets few frames, since each paints the whole balloon.
-fn open_still(address: Str = "/") -> BrowserTab {
+// Unlike `open_room`, this leaves the saved design as it is.
+fn open_another_tab(address: Str = "/") -> BrowserTab {
   tab = open_blank_tab()
   tab.set_reduced_motion(true)
   tab.visit(address)
@@ -71,10 +67,10 @@ fn undo_brings_mine_back(tab: BrowserTab) -> Bool {
 }
 
 fn expect_honest_question(is_by_link: Bool, steps: [Step]) {
-  var there = open_still(address: link_to(mine))
-  there.click("Copy link")
-  kept = there.copied() else panic("no link was copied")
-  var here = open_still(address: if is_by_link { link_to(example("First flight")) } else { "/" })
+  var there = open_another_tab(address: address_of(mine))
+  kept = copy_address(there)
+  var here =
+    open_another_tab(address: if is_by_link { address_of(example("First flight")) } else { "/" })
   if not is_by_link {
     here.click("Gallery")
     here.click("First flight")
@@ -89,16 +85,16 @@ fn expect_honest_question(is_by_link: Bool, steps: [Step]) {
       :change_here => here.type("Segments", "{10 + i}")
       :change_there => there.type("Segments", "{10 + i}")
       :look_there => there.click("Laid flat")
-      :open_another => open_still().close()
+      :open_another => open_another_tab().close()
       :reload_here => here.reload()
       :reload_there => there.reload()
       :close_here => {
         here.close()
-        here = open_still()
+        here = open_another_tab()
       }
       :close_there => {
         there.close()
-        there = open_still()
+        there = open_another_tab()
       }
     }
   }
@@ -108,7 +104,7 @@ fn expect_honest_question(is_by_link: Bool, steps: [Step]) {
   expect undo_brings_mine_back(here) == warnings.is_empty()
   if not warnings.is_empty() {
     expect not undo_brings_mine_back(there) and asked.contains("only in this tab")
-    there.visit("/#{kept.cut('#').1 else ""}")
+    there.visit(kept)
     if there.is_visible("Open it") { there.click("Open it") }
   }
 

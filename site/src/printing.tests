@@ -1,5 +1,5 @@
 import test_tabs { BrowserTab, css, open_tab, role, wait }
-import ./helpers { open_room }
+import ./helpers { address_of, millimeters, open_printout, open_room, question }
 import ./rules/design { Design }
 import ./rules/message { Message }
 import ./rules/shape { Shape }
@@ -53,7 +53,7 @@ type Overlay = print_question | link_question | menu | tissue_box | tooltip | to
 fn bring_up(tab: BrowserTab, overlay: Overlay) {
   match overlay {
     :print_question => tab.click("Print")
-    :link_question => tab.visit("/#balloon={plain.to_code()}")
+    :link_question => tab.visit(address_of(plain))
     :menu => tab.click("Add a layer")
     :tissue_box => tab.click("Base tissue: Ivory")
     :tooltip => tab.hover("Paint panels")
@@ -97,18 +97,17 @@ test "templates print at true size, even from a phone" {
 
   // The cap's corners are 18.2 mm from its center, so it's 35.16 mm across its flats. Its box may
   // take in the line's own 0.25 mm.
-  expect 35.1 < cap.width * 25.4 / 96.0 < 35.5
+  expect 35.1 < millimeters(cap.width) < 35.5
 }
 
 test "each row's template is as wide as its seam lengths say, and the ruler is true" {
-  tab = open_room(design: plain)
-  tab.set_printing(true)
-  widths = tab.bounding_boxes(css(".seam-line")).map(box => box.width * 25.4 / 96.0)
+  tab = open_printout(plain)
+  widths = tab.bounding_boxes(css(".seam-line")).map(box => millimeters(box.width))
   tops = tab.texts(css(".seams td:nth-child(3)")).filter_map(top => top.to_float())
 
   // The rows below the widest point are widest at their tops.
   for row in 0..3 { expect -0.1 < widths[row] - tops[row] < 0.4 }
-  expect (tab.bounding_boxes(css(".ruler svg"))[0].width * 25.4 / 96.0).is_near(50.0, 0.05)
+  expect millimeters(tab.bounding_boxes(css(".ruler svg"))[0].width).is_near(50.0, 0.05)
 }
 
 test "every warning says so when a message loses its end" {
@@ -131,7 +130,6 @@ fn write_on_fiesta(words: Str) -> BrowserTab {
   tab
 }
 
-fn question(tab: BrowserTab) -> Text { tab.texts(css("dialog")).join("") }
 fn first_page(tab: BrowserTab) -> Text { tab.texts(css(".leaf:first-child")).join("") }
 fn times_named(character: Str, text: Str) -> Int { text.split_text(character).list().size - 1 }
 

@@ -1,4 +1,5 @@
 import test_tabs { css, open_tab }
+import ./helpers { copy_address }
 
 with test_tabs
 
@@ -6,10 +7,9 @@ with test_tabs
 fn shared_address() -> Text {
   tab = open_tab("/", browser: "friend")
   tab.type("Segments", "20")
-  tab.click("Copy link")
-  link = tab.copied() else panic("no link was copied")
+  address = copy_address(tab)
   tab.close()
-  "/#{link.cut('#').1 else ""}"
+  address
 }
 
 test "a link opens its balloon in another browser, but not again at a reload" {

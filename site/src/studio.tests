@@ -1,6 +1,5 @@
-import json
 import test_tabs { BrowserTab, css, open_blank_tab, open_tab }
-import ./helpers { example, open_room }
+import ./helpers { example, open_room, saved_design }
 import ./rules/grid { Panel }
 import ./rules/layer { Layer }
 import ./rules/message { Message }
@@ -88,7 +87,7 @@ const own_work = Design {
 }
 
 fn parts_changed(tab: BrowserTab) -> Int {
-  kept = json.decode<Design>(tab.stored(:local, "design") else panic("nothing is saved"))
+  kept = saved_design(tab)
   [
     kept.shape == own_work.shape,
     (kept.height_cm, kept.segments, kept.rows)

@@ -1,7 +1,7 @@
 import colors
 import palette
 import test_tabs { BrowserTab, css }
-import ../helpers { example, in_strips, open_room, plan_of }
+import ../helpers { cut_counts, example, in_strips, open_pattern, plan_of }
 import ../rules/balloon { Balloon }
 import ../rules/cutting { cutting_list }
 import ../rules/design { Design }
@@ -24,12 +24,6 @@ const sampler = Design {
   base: :lemon,
   layers: [Layer { motif: :stripes, tissues: [:cherry], repeats: 2, span: Span { high: 0 } }],
   message: Message { words: "L", level: 999 },
-}
-
-fn open_pattern(design: Design) -> BrowserTab {
-  tab = open_room(design: design)
-  tab.click("Pattern")
-  tab
 }
 
 fn without_spaces(texts: [Text]) -> List<Text> { texts.map(text => text.replace(" ", "")) }
@@ -235,7 +229,7 @@ test "the longest cutting list shows every line, however it's sorted" {
 
   tab = open_pattern(Design { segments: 72, rows: 24, layers })
   tab.click(css(".cutting th button", text: "Row"))
-  counts = tab.texts(css(".cutting tbody td:nth-child(3)")).filter_map(count => count.to_int())
+  counts = cut_counts(tab)
   expect counts.size == 24 * 16 + 1 and counts.sum() == 24 * 72 + 1
   expect tab.has_text(css("#cutting-total"), "Cut 1,728 panels")
   expect tab.texts(css(".cutting tbody td:nth-child(2)"))[383..] == ["Z", "Cap"]
@@ -369,8 +363,7 @@ test "the cap follows what's painted on the top row" {
   design.patches[Panel { row: 5, segment }] = paint
   tab = open_pattern(design)
   expect_cap(tab, tissue)
-  counts = tab.texts(css(".cutting tbody td:nth-child(3)")).filter_map(count => count.to_int())
-  expect counts.sum() == 48 + 1 and tab.has_text(css("#cutting-total"), "Cut 48 panels")
+  expect cut_counts(tab).sum() == 48 + 1 and tab.has_text(css("#cutting-total"), "Cut 48 panels")
   tab.click("Colors")
   tab.click("Clear them")
   expect_cap(tab, :lemon)

@@ -1,18 +1,10 @@
-import test_tabs { BoundingBox, BrowserTab, css }
-import ../helpers { example, in_strips, open_room, shopping_for }
+import test_tabs { BoundingBox, css }
+import ../helpers { example, in_strips, millimeters, names_laid_out, open_printout, shopping_for }
 import ../rules/design { Design }
 import ../rules/shape { Shape }
 import ../rules/tissue { SheetSize }
 
 with test_tabs
-
-fn open_printout(design: Design) -> BrowserTab {
-  tab = open_room(design: design)
-  tab.set_printing(true)
-  tab
-}
-
-fn millimeters(pixels: F64) -> F64 { pixels * 25.4 / 96.0 }
 
 test "identical sheets are drawn once, with how many to stack" {
   set_time_limit(2m)
@@ -64,16 +56,7 @@ test "each box is printed to scale, at its place on its own tissue's sheet" {
 test "what fits no sheet is in no drawing" {
   set_time_limit(2m)
   tab = open_printout(Design { ..example("First flight"), height_cm: 150 })
-  var names = List<Text>()
-  for i, caption in tab.texts(css(".layout figcaption")) {
-    stacked = caption.cut_text("Stack ").1 else "1"
-    sheets = stacked.cut('.').0.to_int() else panic("{caption} has no count")
-    for _ in 0..sheets {
-      names.append(tab.texts(css(".layout:nth-of-type({i + 1}) text")))
-    }
-  }
-
-  expect names.sorted().join("") == "AAAAAAAABBBBBBBBCapEEEEEEEEFFFFFFFF"
+  expect names_laid_out(tab).sorted().join("") == "AAAAAAAABBBBBBBBCapEEEEEEEEFFFFFFFF"
 }
 
 // A line of type is a little taller than its letters are.

@@ -1,6 +1,6 @@
 import random
-import test_tabs { BrowserTab, css, role }
-import ../helpers { example, in_strips, open_room }
+import test_tabs { BrowserTab, css }
+import ../helpers { cut_counts, example, in_strips, names_laid_out, open_pattern, untick_all_but }
 import ../rules/design { Design }
 import ../rules/grid { Panel }
 import ../rules/layer { Layer }
@@ -10,8 +10,7 @@ import ../rules/tissue { SheetSize }
 with test_tabs
 
 fn open_both_lists(design: Design) -> BrowserTab {
-  tab = open_room(design: design)
-  tab.click("Pattern")
+  tab = open_pattern(design)
   tab.click("Make")
   tab
 }
@@ -68,14 +67,8 @@ test "the warning goes up the rows, and round each from segment 1" {
   ]
 }
 
-// What the cutting list says between its total and its table, when nothing else is printed.
-fn under_cutting_total(tab: BrowserTab) -> List<Text> {
-  for part in ["Instructions", "Assembly chart", "Shopping list", "Templates"] {
-    if tab.is_checked(role(:checkbox, part)) { tab.click(role(:checkbox, part)) }
-  }
-
-  tab.texts(css("#cutting-total + p"))
-}
+// What the cutting list says between its total and its table.
+fn under_cutting_total(tab: BrowserTab) -> List<Text> { tab.texts(css("#cutting-total + p")) }
 
 test "a total that leaves out panels says so, and so does the cutting list by itself" {
   set_time_limit(3m)
@@ -83,9 +76,9 @@ test "a total that leaves out panels says so, and so does the cutting list by it
   expect listed(tab, ".total")
     == ["Buy 12 sheets, 50 cm wide by 75 cm long. That isn't enough, since 16 panels fit no sheet."]
 
+  untick_all_but(tab, "Cutting list")
   expect under_cutting_total(tab) == ["16 panels fit no sheet of 50 by 75 cm."]
-  counts = tab.texts(css(".cutting tbody td:nth-child(3)")).filter_map(count => count.to_int())
-  expect counts.sum() == 48 + 1
+  expect cut_counts(tab).sum() == 48 + 1
   tab.click("Print")
   expect tab.count(css("dialog[open]")) == 0
 
@@ -108,6 +101,7 @@ test "so do both lists when only the cap is too large" {
   expect listed(tab, ".total")
     == ["Buy 105 sheets, 20 cm wide by 75 cm long. That isn't enough, since the cap fits no sheet."]
 
+  untick_all_but(tab, "Cutting list")
   expect under_cutting_total(tab) == ["The cap fits no sheet of 20 by 75 cm."]
 }
 
@@ -123,21 +117,14 @@ test "when even the cap fits no sheet, there's nothing to buy" {
 
   // An octagon is 1.848 times its radius across, and the crown's radius is 134.4 mm.
   expect misfits.size == 7 and misfits[6] == "Ivory: 1 cap, 259 by 259 mm"
+  untick_all_but(tab, "Cutting list")
   expect under_cutting_total(tab) == ["48 panels and the cap fit no sheet of 20 by 20 cm."]
 }
 
 // How many panels and caps someone would have, after cutting every box in the printed layouts.
 fn cut_by_layouts(tab: BrowserTab) -> (Int, Int) {
-  var panels = 0, caps = 0
-  for i, caption in tab.texts(css(".layout figcaption")) {
-    stacked = caption.cut_text("Stack ").1 else "1."
-    sheets = stacked.cut('.').0.to_int() else panic("{caption} has no count")
-    for name in tab.texts(css(".layout:nth-of-type({i + 1}) text")) {
-      if name == "Cap" { caps += sheets } else { panels += sheets * rows_in(name) }
-    }
-  }
-
-  (panels, caps)
+  names = names_laid_out(tab)
+  (names.filter(name => name != "Cap").sum(name => rows_in(name)), names.count(it => it == "Cap"))
 }
 
 // A name is one row's letter, or two with a dash. These balloons have too few rows to skip I.
@@ -164,7 +151,7 @@ test "both lists tell of just what the layouts would leave someone without" {
   (panels, caps) = cut_by_layouts(tab)
   lacking = design.rows * design.segments - panels
   total = listed(tab, ".total").join("")
-  notes = tab.texts(css("#cutting-total + p"))
+  notes = under_cutting_total(tab)
   if lacking == 0 and caps == 1 {
     expect total.contains(" in all, ") and not total.contains("enough") and notes == []
     return

@@ -1,6 +1,6 @@
 import test_tabs { BoundingBox, BrowserTab, css }
 import vectors { vec2 }
-import ../helpers { example, in_strips, open_room }
+import ../helpers { example, in_strips, millimeters, open_pattern, open_printout }
 import ../rules/balloon { Balloon }
 import ../rules/design { Design }
 import ../rules/stencil { segment_stencil, stencils }
@@ -13,19 +13,13 @@ with test_tabs
 const small = Design { shape: Shape { width: 0, mouth: 100 }, height_cm: 40, segments: 12, rows: 6 }
 const large = Design { shape: Shape { width: 100 }, height_cm: 80, segments: 8, rows: 6 }
 
-fn open_printout(design: Design) -> BrowserTab {
-  tab = open_room(design: design)
-  tab.set_printing(true)
-  tab
-}
-
 // The selector for one template of one page. Both are counted from 0.
 fn drawing(page: Int, position: Int) -> Text {
   "[aria-label='Template sheet {page + 1}'] > g:nth-child({position + 1})"
 }
 
 fn middle_of(box: BoundingBox) -> Point { vec2(box.x + box.width / 2.0, box.y + box.height / 2.0) }
-fn millimeters(pixels: Point) -> Point { pixels * (25.4 / 96.0) }
+fn printed_offset(pixels: Point) -> Point { vec2(millimeters(pixels.x), millimeters(pixels.y)) }
 
 fn expect_polygon(tab: BrowserTab, selector: Str, outline: [Point]) {
   points = tab.attribute(css(selector), "points") else panic("{selector} has no points")
@@ -67,15 +61,15 @@ test "each template is printed at its place on its page" {
     for position, placed in page.stencils {
       seam = tab.bounding_box(css("{drawing(number, position)} .seam-line"))
       planned = vec2(F64(placed.x), F64(placed.y)) + all[placed.stencil].center()
-      expect (millimeters(middle_of(seam) - corner) - planned).length() < 0.2
+      expect (printed_offset(middle_of(seam) - corner) - planned).length() < 0.2
     }
   }
 }
 
 // How far inside `outer` the left, right, top and bottom of `inner` are, in millimeters.
 fn margins(inner: BoundingBox, outer: BoundingBox) -> [F64; 4] {
-  near = millimeters(vec2(inner.x - outer.x, inner.y - outer.y))
-  far = millimeters(vec2(outer.width - inner.width, outer.height - inner.height)) - near
+  near = printed_offset(vec2(inner.x - outer.x, inner.y - outer.y))
+  far = printed_offset(vec2(outer.width - inner.width, outer.height - inner.height)) - near
   [near.x, far.x, near.y, far.y]
 }
 
@@ -100,7 +94,7 @@ test "the smallest cap has room for its caption, with the longest name of a tiss
   tab = open_printout(design)
   caption = tab.bounding_box(css(".caption", text: "Cap, cut 1 in Magenta"))
   room = stencils(Balloon(design).envelope)[6].box.width
-  expect caption.width * 25.4 / 96.0 < F64(room)
+  expect millimeters(caption.width) < F64(room)
 }
 
 test "the printed cutting line is 5 mm outside the seam line" {
@@ -127,7 +121,7 @@ test "a panel's printed notches are level, and point at its seam line from the a
     tips = [vec2(left.x + left.width, middle_of(left).y), vec2(right.x, middle_of(right).y)]
     for side, tip in tips {
       planned = all[row].notches[side] - all[row].center()
-      expect (millimeters(tip - middle_of(seams[row])) - planned).length() < 0.2
+      expect (printed_offset(tip - middle_of(seams[row])) - planned).length() < 0.2
     }
   }
 }
@@ -150,8 +144,7 @@ test "pages that are trimmed to their frames lose none of their template" {
 
 // A template that's spread over several pages has its caption on each.
 fn captions(design: Design) -> List<Text> {
-  tab = open_room(design: design)
-  tab.click("Pattern")
+  tab = open_pattern(design)
   var distinct = List<Text>()
   for caption in tab.texts(css(".caption")) {
     if distinct.last() != caption { distinct.push(caption) }
@@ -178,7 +171,7 @@ test "a row has a template only if some of it is cut singly, and strips share on
 fn levels_of(tab: BrowserTab, parts: Str) -> List<F64> {
   seam = tab.bounding_box(css("{drawing(0, 0)} > .seam-line"))
   boxes = tab.bounding_boxes(css("{drawing(0, 0)} {parts}"))
-  boxes.map(box => millimeters(middle_of(box) - vec2(seam.x, seam.y)).y)
+  boxes.map(box => printed_offset(middle_of(box) - vec2(seam.x, seam.y)).y)
 }
 
 test "the whole segment has each row's letter and notches, and marks 5 mm beyond each seam" {

@@ -1,34 +1,18 @@
 import test_tabs { BrowserTab, css, open_tab, role, wait }
-import ../helpers { example, in_strips, open_room }
+import ../helpers { all_parts, copy_link, example, in_strips, open_pattern, untick_all_but }
 import ../rules/design { Design }
 import ../rules/message { Message }
 
 with test_tabs
 
-const all_five: List<Text> = [
-  "Instructions", "Assembly chart", "Cutting list", "Shopping list", "Templates",
-]
-
 fn box(label: Str) -> Text { role(:checkbox, label) }
-fn ticked(tab: BrowserTab) -> List<Text> { all_five.filter(label => tab.is_checked(box(label))) }
+fn ticked(tab: BrowserTab) -> List<Text> { all_parts.filter(label => tab.is_checked(box(label))) }
 fn headings(tab: BrowserTab) -> List<Text> { tab.texts(css(".leaf h2")) }
 fn leaves(tab: BrowserTab) -> List<Text> { tab.texts(css(".leaf")) }
 
-fn open_pattern(design: Design) -> BrowserTab {
-  tab = open_room(design: design)
-  tab.click("Pattern")
-  tab
-}
-
-fn untick_all_but(tab: BrowserTab, kept: Str) {
-  for label in all_five {
-    if label != kept { tab.click(box(label)) }
-  }
-}
-
 test "five ticked boxes are above the pages, and are never printed" {
   tab = open_pattern(example("First flight"))
-  expect tab.texts(css("#ticks label")) == all_five and ticked(tab) == all_five
+  expect tab.texts(css("#ticks label")) == all_parts and ticked(tab) == all_parts
   (boxes, pages) = (tab.bounding_box(css("#ticks")), tab.bounding_box(css(".booklet")))
   expect tab.is_visible(css("#ticks")) and boxes.y + boxes.height < pages.y
   tab.set_printing(true)
@@ -42,7 +26,7 @@ test "every choice of parts shows just those, in order, and as the whole pattern
   for choice in 1..32 {
     wanted = List.filled_by(5, i => (choice >> i) & 1 == 1)
     for is_wanted in [true, false] {
-      for i, label in all_five {
+      for i, label in all_parts {
         if wanted[i] == is_wanted and tab.is_checked(box(label)) != is_wanted {
           tab.click(box(label))
         }
@@ -75,7 +59,7 @@ test "Fiesta's shopping list is shown alone, with every layout" {
 test "the last ticked box can't be unticked until another is ticked" {
   tab = open_pattern(in_strips("Lantern"))
   untick_all_but(tab, "Cutting list")
-  expect all_five.filter(label => tab.is_disabled(box(label))) == ["Cutting list"]
+  expect all_parts.filter(label => tab.is_disabled(box(label))) == ["Cutting list"]
   tab.click(box("Assembly chart"))
   expect headings(tab) == ["Assembly chart", "Cutting list"]
   expect tab.has_text(css("#cutting-total"), "Cut 192 panels in all, as 96 pieces")
@@ -112,33 +96,28 @@ test "the ticks outlast other views, an edit and Undo, and the Make tab keeps it
   expect ticked(tab) == ["Cutting list", "Templates"]
 }
 
-fn link(tab: BrowserTab) -> Text {
-  tab.click("Copy link")
-  wait(1s)
-  tab.copied() else panic("no link was copied")
-}
-
 test "the ticks aren't saved, linked, undone or shared, and outlast opening another design" {
   set_time_limit(3m)
   tab = open_tab("/")
   tab.click("Pattern")
-  before = link(tab)
+  before = copy_link(tab)
+  wait(1s)
   tab.click(box("Instructions"))
-  expect tab.is_disabled("Undo") and link(tab) == before
+  expect tab.is_disabled("Undo") and copy_link(tab) == before
   expect tab.stored_keys(:local) == []
 
   second = open_tab("/")
   second.click("Pattern")
-  expect ticked(second) == all_five
+  expect ticked(second) == all_parts
   second.click(box("Templates"))
 
   tab.click("Gallery")
   tab.click("Lantern")
-  expect tab.count(css("dialog")) == 0 and ticked(tab) == all_five[1..]
-  expect second.has_text(css("#summary"), "192 panels") and ticked(second) == all_five[..4]
+  expect tab.count(css("dialog")) == 0 and ticked(tab) == all_parts[1..]
+  expect second.has_text(css("#summary"), "192 panels") and ticked(second) == all_parts[..4]
   tab.reload()
   tab.click("Pattern")
-  expect tab.has_text(css("#summary"), "192 panels") and ticked(tab) == all_five
+  expect tab.has_text(css("#summary"), "192 panels") and ticked(tab) == all_parts
 }
 
 test "the boxes work from the keyboard, and so does Ctrl+P while one has the focus" {
@@ -175,7 +154,7 @@ test "the boxes fit a phone, and one that gets the focus comes out from under th
 
 test "the message's warnings head the first page, and no other, whichever part is first" {
   set_time_limit(3m)
-  (kept, words) = (all_five[each(0..5)], each("HI", "HØ", "HØI"))
+  (kept, words) = (all_parts[each(0..5)], each("HI", "HØ", "HØI"))
   tab = open_pattern(Design { segments: 12, rows: 6, message: Message { words } })
   warnings = tab.texts(css("#too-wide, #left-out"))
   untick_all_but(tab, kept)

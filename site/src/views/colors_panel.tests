@@ -1,14 +1,8 @@
 import test_tabs { BrowserTab, css, role }
-import ../helpers { open_room }
+import ../helpers { open_colors, open_room }
 import ../rules/design { Design }
 
 with test_tabs
-
-fn open_colors() -> BrowserTab {
-  tab = open_room()
-  tab.click("Colors")
-  tab
-}
 
 fn add(tab: BrowserTab, motif: Str) {
   tab.click("Add a layer")

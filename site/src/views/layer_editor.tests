@@ -1,16 +1,10 @@
 import test_tabs { BrowserTab, css, role }
-import ../helpers { example, open_room }
+import ../helpers { example, open_colors }
 import ../rules/balloon { Balloon }
 import ../rules/message { Message }
 
 const unseen = "Its repeats can't be seen"
 const backward = "It won't seem to wind the chosen way on rows"
-
-fn open_colors(name: Str) -> BrowserTab {
-  tab = open_room(design: example(name))
-  tab.click("Colors")
-  tab
-}
 
 // The first sentence of each warning that shows.
 fn alerts(tab: BrowserTab) -> List<Text> {
@@ -18,7 +12,7 @@ fn alerts(tab: BrowserTab) -> List<Text> {
 }
 
 test "chevrons that come out as plain bands are warned of" with test_tabs {
-  tab = open_colors("Mesa")
+  tab = open_colors(design: example("Mesa"))
   tab.type("Repeats", "16")
   tab.type("Lean", "4")
   expect alerts(tab) == [unseen]
@@ -30,7 +24,7 @@ test "chevrons that come out as plain bands are warned of" with test_tabs {
 }
 
 test "stripes that fill their repeat can't be seen, and leave no room" with test_tabs {
-  tab = open_colors("Sweetheart")
+  tab = open_colors(design: example("Sweetheart"))
   tab.type("Thickness", "2")
   expect alerts(tab) == [unseen, "This leaves no room for Rose"]
 }
@@ -58,9 +52,7 @@ test "a layer is warned of just when it would look the same with no repeats" (
 fn open_cherry_spiral() -> BrowserTab {
   var design = example("Fiesta")
   design.layers[0] = Layer { ..design.layers[0], tissues: [:cherry], thickness: 1, repeats: 16 }
-  tab = open_room(design: design)
-  tab.click("Colors")
-  tab
+  open_colors(design: design)
 }
 
 test "a spiral that turns back names the rows where it does, of those that it covers"
@@ -98,7 +90,7 @@ test "a spiral is fine with steps of half a repeat, and a solid one only can't b
 test "a layer's warning doesn't make Print ask, and isn't on the pattern" with test_tabs {
   set_time_limit(2m)
   (control, warning) = each(("Lean", "{backward} A to C and E to F"), ("Thickness", unseen))
-  tab = open_colors("First flight")
+  tab = open_colors(design: example("First flight"))
   tab.type(control, "4")
   expect alerts(tab)[0] == warning
   tab.click("Print")
@@ -150,7 +142,7 @@ test "a spiral's warning names both rows of each step of over half a repeat, and
 }
 
 test "stripes with no room aren't told to take more rows" with test_tabs {
-  tab = open_colors("Sweetheart")
+  tab = open_colors(design: example("Sweetheart"))
   tab.type("Thickness", "2")
   expect tab.is_visible("This leaves no room for Rose. Try less thickness or fewer repeats.")
 }

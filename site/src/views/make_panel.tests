@@ -1,6 +1,6 @@
 import codec
 import test_tabs { BrowserTab, css, open_blank_tab, open_tab }
-import ../helpers { example, open_room }
+import ../helpers { copy_address, example, open_room }
 import ../rules/design { Design }
 import ../rules/gallery
 import ../rules/tissue { SheetSize }
@@ -77,13 +77,12 @@ test "the count of pieces follows the switch and the sheets, through a link and 
   tab.type("Sheet length", "30")
   expect pieces(tab) == "690 pieces"
   expect tab.has_text(css("#summary"), "960 panels")
-  tab.click("Copy link")
-  link = tab.copied() else panic("no link was copied")
+  address = copy_address(tab)
   tab.click("Undo")
   expect pieces(tab) == "656 pieces"
   tab.close()
 
-  other = open_tab("/#{link.cut('#').1 else ""}", browser: "friend")
+  other = open_tab(address, browser: "friend")
   other.click("Make")
   expect pieces(other) == "690 pieces" and settings(other) == (true, "50", "30")
 }

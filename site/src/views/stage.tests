@@ -1,6 +1,5 @@
-import json
 import test_tabs { BrowserTab, TestColor, css, wait }
-import ../helpers { in_strips, open_room, plan_of }
+import ../helpers { in_strips, open_room, plan_of, saved_design }
 import ../rules/balloon { Balloon }
 import ../rules/design { Design }
 import ../rules/layer { Layer }
@@ -16,7 +15,7 @@ const striped = Design {
   layers: [Layer { motif: :stripes, tissues: [:cherry, :lemon, :cobalt], repeats: 3 }],
 }
 
-fn open_still() -> BrowserTab {
+fn hold_striped_still() -> BrowserTab {
   tab = open_room(design: striped)
   tab.click("Hold still")
   tab
@@ -29,7 +28,7 @@ fn tag_at(tab: BrowserTab, x: F64, y: F64) -> Text {
 }
 
 test "the balloon shows its tissues, and names the panel under the pointer" {
-  tab = open_still()
+  tab = hold_striped_still()
   expect tag_at(tab, 20.0, 300.0) == "Drag to turn"
   expect tag_at(tab, 444.0, 210.0).starts_with("D5, Lemon")
   expect tag_at(tab, 300.0, 210.0).starts_with("D4, Cherry")
@@ -40,7 +39,7 @@ test "the balloon shows its tissues, and names the panel under the pointer" {
 }
 
 test "a drag or an arrow key turns the balloon, and the message's tab turns it back" {
-  tab = open_still()
+  tab = hold_striped_still()
   tab.point_at(css("#stage"), 444.0, 210.0)
   tab.pointer_down()
   tab.point_at(css("#stage"), 284.0, 210.0)
@@ -54,7 +53,7 @@ test "a drag or an arrow key turns the balloon, and the message's tab turns it b
 }
 
 test "the balloon drifts round only while it's let" {
-  tab = open_still()
+  tab = hold_striped_still()
   wait(5s)
   expect tag_at(tab, 444.0, 210.0).starts_with("D5")
   tab.click("Let it drift")
@@ -63,7 +62,7 @@ test "the balloon drifts round only while it's let" {
 }
 
 test "an interrupted touch doesn't leave the balloon stuck to the pointer" {
-  tab = open_still()
+  tab = hold_striped_still()
   tab.finger_down(css("#stage"), 100.0, 210.0)
   tab.cancel_touch()
   expect tag_at(tab, 444.0, 210.0).starts_with("D5")
@@ -94,7 +93,7 @@ test "for someone who avoids motion, the balloon is still, and is laid flat at o
 }
 
 test "at night the sky is dark and the balloon glows, until day is chosen again" {
-  tab = open_still()
+  tab = hold_striped_still()
   tab.click("Night glow")
   wait(2s)
   expect tab.color_at(css("#stage"), 5.0, 100.0).b < 70
@@ -171,7 +170,7 @@ test "a stroke ends if the picture is put away in the middle of it" {
 }
 
 test "a panel can be painted with only a keyboard" {
-  tab = open_still()
+  tab = hold_striped_still()
   tab.press_in("Paint panels", "enter")
   tab.press_in("Brush: Lemon", "enter")
   tab.press_in("Violet", "enter")
@@ -182,7 +181,7 @@ test "a panel can be painted with only a keyboard" {
 
 test "in every view, the keys reach each panel, and paint or erase just that one" {
   set_time_limit(5m)
-  tab = open_still()
+  tab = hold_striped_still()
   tab.click("Colors")
   tab.click(each("Aloft", "Night glow", "Laid flat"))
   wait(3s)
@@ -210,19 +209,18 @@ test "in every view, the keys reach each panel, and paint or erase just that one
 }
 
 fn painted_panels(tab: BrowserTab) -> List<Text> {
-  kept = json.decode<Design>(tab.stored(:local, "design") else panic("nothing is saved"))
-  kept.patches.keys().map(panel => panel.label()).sorted()
+  saved_design(tab).patches.keys().map(panel => panel.label()).sorted()
 }
 
 test "the balloon turns to follow the keys, and the pointer takes over when it moves" {
-  tab = open_still()
+  tab = hold_striped_still()
   tab.click("Paint panels")
   for _ in 0..4 { tab.press("right") }
   expect tag_at(tab, 444.0, 320.0).starts_with("C8")
 }
 
 test "the keys paint nothing once their panel has been resized away" {
-  tab = open_still()
+  tab = hold_striped_still()
   tab.click("Paint panels")
   for _ in 0..5 { tab.press("right") }
   expect tab.texts(css("#tag"))[0].starts_with("D9")
