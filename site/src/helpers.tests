@@ -1,13 +1,18 @@
 // What the tests share.
 import json
-import test_tabs { BrowserTab, css, open_blank_tab, role }
+import test_tabs { BrowserTab, css, open_blank_tab, open_tab, role }
 import ./rules/balloon { Balloon }
 import ./rules/cutting { cutting_list }
 import ./rules/design { Design }
 import ./rules/gallery
+import ./rules/grid { Panel }
+import ./rules/layer { Layer }
 import ./rules/layout { Shopping }
+import ./rules/level { Span }
+import ./rules/message { Message }
 import ./rules/plan { Plan }
-import ./rules/tissue { SheetSize }
+import ./rules/shape { Shape }
+import ./rules/tissue { SheetSize, Tissue }
 
 // The Gallery's design of that name.
 pub fn example(name: Str) -> Design {
@@ -17,6 +22,33 @@ pub fn example(name: Str) -> Design {
 // The same, with strips on.
 pub fn in_strips(name: Str, length_cm: Int = 75) -> Design {
   Design { ..example(name), cuts_strips: true, sheet: SheetSize { length_cm } }
+}
+
+// A navy L on lemon, over a row that has two cherry panels.
+pub const sampler = Design {
+  shape: Shape { width: 0, mouth: 100 },
+  height_cm: 50,
+  segments: 8,
+  rows: 6,
+  base: :lemon,
+  layers: [Layer { motif: :stripes, tissues: [:cherry], repeats: 2, span: Span { high: 0 } }],
+  message: Message { words: "L", level: 999 },
+}
+
+// This uses every tissue, and no two neighbors are alike.
+pub fn patchwork_tissue(row: Int, segment: Int) -> Tissue {
+  Tissue.all[(5 * row + segment) % Tissue.all.size]
+}
+
+pub fn patchwork() -> Design {
+  var design = Design { ..sampler, segments: 26 }
+  for row in 0..design.rows {
+    for segment in 0..design.segments {
+      design.patches[Panel { row, segment }] = patchwork_tissue(row, segment)
+    }
+  }
+
+  design
 }
 
 pub fn plan_of(design: Design) -> Plan { Plan(Balloon(design), design.cuts_strips, design.sheet) }
@@ -66,6 +98,15 @@ pub fn copy_link(tab: BrowserTab) -> Text {
 // Presses Copy link, and returns what a tab has to visit to follow it.
 pub fn copy_address(tab: BrowserTab) -> Text { "/#{copy_link(tab).cut('#').1 else ""}" }
 
+// The address of a balloon that has 20 segments, as a friend would send it.
+pub fn shared_address() -> Text {
+  tab = open_tab("/", browser: "friend")
+  tab.type("Segments", "20")
+  address = copy_address(tab)
+  tab.close()
+  address
+}
+
 // All the words of the question that's open: its title, its detail and its buttons.
 pub fn question(tab: BrowserTab) -> Text { tab.texts(css("dialog")).join("") }
 
@@ -96,5 +137,7 @@ pub fn names_laid_out(tab: BrowserTab) -> List<Text> {
 
   names
 }
+
+pub fn without_spaces(texts: [Text]) -> List<Text> { texts.map(text => text.replace(" ", "")) }
 
 pub fn millimeters(pixels: F64) -> F64 { pixels * 25.4 / 96.0 }

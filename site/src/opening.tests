@@ -1,6 +1,6 @@
 import random
 import test_tabs { BrowserTab, css, open_blank_tab, open_tab }
-import ./helpers { address_of, copy_address, example, open_room, question }
+import ./helpers { address_of, copy_address, example, open_room, question, shared_address }
 
 with test_tabs
 
@@ -9,6 +9,55 @@ const warning = "It replaces the one that you've been designing, in every tab. T
 fn panels(tab: BrowserTab) -> Text {
   summary = tab.texts(css("#summary")).join("")
   summary.words().list()[4]
+}
+
+test "an example replaces the design, and one undo brings that back" {
+  tab = open_room()
+  tab.click("Shape")
+  tab.type("Rows", "10")
+  tab.click("Gallery")
+  tab.double_click("First flight")
+  tab.click("Open it")
+  expect tab.texts(css("#summary")) == ["A tissue model of 48 panels, 40 cm tall and 36 cm wide"]
+  tab.click("Undo")
+  expect tab.texts(css("#summary")) == ["A tissue model of 480 panels, 80 cm tall and 72 cm wide"]
+}
+
+test "a design isn't lost by picking an example and then leaving" {
+  tab = open_room()
+  tab.type("Rows", "10")
+  tab.click("Gallery")
+  tab.click("First flight")
+  tab.reload()
+  expect tab.value("Rows") == "10"
+}
+
+test "only a design of the person's own is asked about" {
+  tab = open_room()
+  tab.click("Gallery")
+  tab.click("First flight")
+  expect tab.has_text(css("#summary"), " 48 panels") and not tab.is_visible(css("dialog"))
+  tab.click("Shape")
+  tab.type("Rows", "10")
+  tab.click("Gallery")
+  tab.click("Lantern")
+  expect tab.has_text(css("dialog"), "Open Lantern?")
+  tab.click("Keep mine")
+  expect tab.has_text(css("#summary"), " 80 panels") and tab.is_focused("Lantern")
+}
+
+test "a link asks before it replaces someone's own work" {
+  address = shared_address()
+  tab = open_tab("/")
+  tab.type("Segments", "30")
+  tab.visit(address)
+  tab.click("Keep mine")
+  expect tab.value("Segments") == "30"
+  tab.visit(address)
+  tab.click("Open it")
+  expect tab.value("Segments") == "20"
+  tab.click("Undo")
+  expect tab.value("Segments") == "30"
 }
 
 test "a link and the Gallery say that they replace the design in every tab, and what Undo can do" {

@@ -1,5 +1,5 @@
 import test_tabs { BrowserTab, css, open_tab, role, wait }
-import ./helpers { address_of, millimeters, open_printout, open_room, question }
+import ./helpers { address_of, open_room, question }
 import ./rules/design { Design }
 import ./rules/message { Message }
 import ./rules/shape { Shape }
@@ -87,27 +87,6 @@ test "the printout is just the pattern, whatever is open on the page" {
   bring_up(tab, Overlay.all[each(0..Overlay.all.size)])
   expect tab.screen() != bare_page
   expect printout(tab) == pattern
-}
-
-test "templates print at true size, even from a phone" {
-  tab = open_room(design: plain)
-  tab.resize(each(390, 1280), 800)
-  tab.set_printing(true)
-  cap = tab.bounding_boxes(css(".seam-line")).last() else panic("there are no templates")
-
-  // The cap's corners are 18.2 mm from its center, so it's 35.16 mm across its flats. Its box may
-  // take in the line's own 0.25 mm.
-  expect 35.1 < millimeters(cap.width) < 35.5
-}
-
-test "each row's template is as wide as its seam lengths say, and the ruler is true" {
-  tab = open_printout(plain)
-  widths = tab.bounding_boxes(css(".seam-line")).map(box => millimeters(box.width))
-  tops = tab.texts(css(".seams td:nth-child(3)")).filter_map(top => top.to_float())
-
-  // The rows below the widest point are widest at their tops.
-  for row in 0..3 { expect -0.1 < widths[row] - tops[row] < 0.4 }
-  expect millimeters(tab.bounding_boxes(css(".ruler svg"))[0].width).is_near(50.0, 0.05)
 }
 
 test "every warning says so when a message loses its end" {

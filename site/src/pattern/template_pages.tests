@@ -1,6 +1,8 @@
 import test_tabs { BoundingBox, BrowserTab, css }
 import vectors { vec2 }
-import ../helpers { example, in_strips, millimeters, open_pattern, open_printout }
+import ../helpers {
+  example, in_strips, millimeters, open_pattern, open_printout, open_room, sampler,
+}
 import ../rules/balloon { Balloon }
 import ../rules/design { Design }
 import ../rules/stencil { segment_stencil, stencils }
@@ -28,6 +30,22 @@ fn expect_polygon(tab: BrowserTab, selector: Str, outline: [Point]) {
   for i, point in outline {
     expect (vec2(numbers[2 * i], numbers[2 * i + 1]) - point).length() < 0.01
   }
+}
+
+test "there is a template for each row, and one for the cap" {
+  expect open_pattern(sampler).texts(css(".caption")).join("; ")
+    == "Row A, cut 8; Row B, cut 8; Row C, cut 8; Row D, cut 8; Row E, cut 8; Row F, cut 8; Cap, cut 1 in Lemon"
+}
+
+test "a template that is larger than the paper says how its sheets go together" {
+  // The cap is 0.14 of the width, which is 269 mm, so it needs two sheets each way.
+  tab = open_pattern(Design { shape: Shape { width: 100 }, height_cm: 150, segments: 72, rows: 24 })
+  expect tab.texts(css(".tiling")).map(text => "{text.cut('.').0}") == [
+    "Cap: this sheet is 1 of 2 across, and 1 of 2 down",
+    "Cap: this sheet is 2 of 2 across, and 1 of 2 down",
+    "Cap: this sheet is 1 of 2 across, and 2 of 2 down",
+    "Cap: this sheet is 2 of 2 across, and 2 of 2 down",
+  ]
 }
 
 test "each template has its own caption, cutting line and seam line" {
@@ -87,6 +105,29 @@ test "no template runs off its page or into another, and each keeps its letter w
   for row, letter in tab.bounding_boxes(css(".letter")) {
     expect margins(letter, cuts[row]).all(margin => margin > 5.0)
   }
+}
+
+const measured = Design { shape: Shape { width: 0 }, height_cm: 50, segments: 12, rows: 6 }
+
+test "templates print at true size, even from a phone" {
+  tab = open_room(design: measured)
+  tab.resize(each(390, 1280), 800)
+  tab.set_printing(true)
+  cap = tab.bounding_boxes(css(".seam-line")).last() else panic("there are no templates")
+
+  // The cap's corners are 18.2 mm from its center, so it's 35.16 mm across its flats. Its box may
+  // take in the line's own 0.25 mm.
+  expect 35.1 < millimeters(cap.width) < 35.5
+}
+
+test "each row's template is as wide as its seam lengths say, and the ruler is true" {
+  tab = open_printout(measured)
+  widths = tab.bounding_boxes(css(".seam-line")).map(box => millimeters(box.width))
+  tops = tab.texts(css(".seams td:nth-child(3)")).filter_map(top => top.to_float())
+
+  // The rows below the widest point are widest at their tops.
+  for row in 0..3 { expect -0.1 < widths[row] - tops[row] < 0.4 }
+  expect millimeters(tab.bounding_boxes(css(".ruler svg"))[0].width).is_near(50.0, 0.05)
 }
 
 test "the smallest cap has room for its caption, with the longest name of a tissue" {

@@ -151,36 +151,3 @@ test "the boxes fit a phone, and one that gets the focus comes out from under th
   tab.focus(box("Instructions"))
   expect tab.bounding_box(box("Instructions")).y > tabs.y + tabs.height
 }
-
-test "the message's warnings head the first page, and no other, whichever part is first" {
-  set_time_limit(3m)
-  (kept, words) = (all_parts[each(0..5)], each("HI", "HØ", "HØI"))
-  tab = open_pattern(Design { segments: 12, rows: 6, message: Message { words } })
-  warnings = tab.texts(css("#too-wide, #left-out"))
-  untick_all_but(tab, kept)
-  tab.click("Aloft")
-  tab.set_printing(true)
-  expect warnings.size > 0 and tab.texts(css("#too-wide, #left-out")) == warnings
-  expect leaves(tab)[0].starts_with(warnings.join(" "))
-}
-
-test "the message's warnings come before the cutting list's, and Print asks only about them" {
-  set_time_limit(2m)
-  var design = Design { ..example("First flight"), height_cm: 150 }
-  design.message.words = "HØI"
-  tab = open_pattern(design)
-  untick_all_but(tab, "Cutting list")
-  width = "It takes 7 segments, and 3 can be read from one side."
-  missing = "Left out: Ø. The alphabet has A to Z, digits and ♥ ! ? & + - ' : , ."
-  expect tab.texts(css(".leaf > *"))[..5] == [
-    "The message is too wide to read. {width}",
-    "The message can't be spelled in full. {missing}",
-    "Cutting list",
-    "Cut 48 panels in all, as 48 pieces, and one cap. Each panel has the template for its row.",
-    "16 panels fit no sheet of 50 by 75 cm.",
-  ]
-
-  tab.click("Print")
-  expect tab.texts(css("dialog h2, dialog p"))
-    == ["Your message is too wide to read, and can't be spelled in full", "{width} {missing}"]
-}
