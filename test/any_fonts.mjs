@@ -2,11 +2,10 @@
 // Whatever fonts the browser has within README.md's limits, the templates print at true size, no
 // words are lost, and each drawing is on one page with its heading. The fonts, designs and ticks are
 // drawn from a seed, which is the argument.
-import assert from "node:assert/strict";
-import { withTab } from "./chromium.mjs";
-import { parts, tissues } from "./examples.mjs";
-import { assertTrueSize, assertWhole, papers, printMarked } from "./pdf.mjs";
-import { spoiledWords } from "./words.mjs";
+import { checkPrintout } from "./helpers/checks.mjs";
+import { withTab } from "./helpers/chromium.mjs";
+import { parts, tissues } from "./helpers/examples.mjs";
+import { papers } from "./helpers/pdf.mjs";
 
 let seed = Number(process.argv[2] ?? 1);
 function between(least, most) {
@@ -45,18 +44,6 @@ function drawDesign() {
     message: { words: ["", "HI", "HØWWW"][between(0, 2)] },
     sheet: { width_cm: between(20, 150), length_cm: between(20, 150) },
   };
-}
-
-async function checkPrintout(tab, design, ticked, paper) {
-  console.log(`  ${paper.name}: ${ticked.join(", ")}: ${JSON.stringify(design)}`);
-  await tab.open(design);
-  await tab.tickOnly(ticked);
-  assert.deepEqual(await spoiledWords(tab, paper), []);
-
-  const { marks, counts } = await printMarked(tab, paper);
-  assert(counts.sheet > 0);
-  assertWhole(marks, counts, paper);
-  assertTrueSize(marks);
 }
 
 const [a4, letter] = papers;

@@ -2,8 +2,8 @@
 // With forced colors, light and dark, the controls show their tissues, their words and what's
 // chosen. This reads the screen's pixels, since a style doesn't say what the browser paints.
 import assert from "node:assert/strict";
-import { withTab } from "./chromium.mjs";
-import { fiesta, tissues } from "./examples.mjs";
+import { withTab } from "./helpers/chromium.mjs";
+import { fiesta, tissues } from "./helpers/examples.mjs";
 
 const colors = {
   cherry: "#d92b3a", coral: "#f4664f", orange: "#f7931e", lemon: "#ffd530",
@@ -126,8 +126,8 @@ async function checkEveryControl(tab) {
     id, motif: "stripes", tissues: tissues.slice(6 * id, 6 * id + 6), span: { low: 300 * id, high: 300 * id + 200 },
   }));
   await tab.open({ segments: 24, rows: 12, layers, message: { banner: "navy" } });
-  for (const part of ["Shape", "Colors", "Message", "Make"]) {
-    await tab.click(part);
+  for (const drawerTab of ["Shape", "Colors", "Message", "Make"]) {
+    await tab.click(drawerTab);
     await checkArea(tab, ".drawer");
   }
 

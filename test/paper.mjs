@@ -1,10 +1,10 @@
 #!/usr/bin/env node
 // Prints the pattern to a PDF, as the browser's own menu would, and checks where its parts land.
 import assert from "node:assert/strict";
-import { withTab } from "./chromium.mjs";
-import { assertTrueSize, assertWhole, papers, printMarked } from "./pdf.mjs";
+import { assertTrueSize, assertWhole } from "./helpers/checks.mjs";
+import { withTab } from "./helpers/chromium.mjs";
+import { papers, printMarked } from "./helpers/pdf.mjs";
 
-const spiral = { motif: "spiral", tissues: ["cherry", "lemon", "teal", "navy"] };
 const cases = [
   { name: "the smallest balloon", design: { segments: 8, rows: 6, height_cm: 30 } },
   {
@@ -19,7 +19,10 @@ const cases = [
   },
   {
     name: "a chart and a cutting list of several pages",
-    design: { segments: 72, rows: 24, height_cm: 150, layers: [spiral] },
+    design: {
+      segments: 72, rows: 24, height_cm: 150,
+      layers: [{ motif: "spiral", tissues: ["cherry", "lemon", "teal", "navy"] }],
+    },
   },
   {
     name: "strips, and layouts that are drawn in parts",
@@ -30,9 +33,8 @@ const cases = [
   },
 ];
 
-function checkPrintout(marks, counts, paper, warnings) {
-  const marksOf = kind => marks.filter(mark => mark.kind === kind);
-  const pagesOf = kind => marksOf(kind).map(mark => mark.page);
+function assertAllParts(printout, warnings) {
+  const { paper, marks, pagesOf, counts } = printout;
   assert.deepEqual(pagesOf("warning"), Array(warnings).fill(0));
   for (const kind of ["title", "line", "chart", "layout", "ruler", "sheet"]) {
     assert(counts[kind] > 0, `the pattern has no ${kind}`);
@@ -40,12 +42,12 @@ function checkPrintout(marks, counts, paper, warnings) {
 
   // Each leaf begins a page.
   assert.equal(new Set(pagesOf("title")).size, counts.title, "two leaves share a page");
-  for (const title of marksOf("title").slice(1)) {
+  for (const title of marks.filter(mark => mark.kind === "title").slice(1)) {
     assert(paper.height - title.top < 20, `a leaf begins partway down page ${title.page}`);
   }
 
-  assertWhole(marks, counts, paper);
-  assertTrueSize(marks);
+  assertWhole(printout);
+  assertTrueSize(printout);
 }
 
 // How each kind of line is drawn, which the instructions go by.
@@ -69,8 +71,7 @@ await withTab(async tab => {
     for (const paper of papers) {
       console.log(`${paper.name}: ${name}`);
       await tab.open(design);
-      const { marks, counts } = await printMarked(tab, paper);
-      checkPrintout(marks, counts, paper, warnings);
+      assertAllParts(await printMarked(tab, paper), warnings);
     }
   }
 
@@ -79,8 +80,7 @@ await withTab(async tab => {
   await tab.click("Pattern");
   await tab.until(() => document.querySelector("#steps") !== null);
   await tab.run(() => { document.querySelector("#steps").style.width = "250mm"; });
-  const widened = await printMarked(tab, papers[0]);
-  checkPrintout(widened.marks, widened.counts, papers[0], 0);
+  assertAllParts(await printMarked(tab, papers[0]), 0);
 
   // A second Ctrl+P goes to the browser, since the page hears no keys while its question is open.
   await tab.open({ segments: 12, rows: 6, height_cm: 50, message: { words: "HI" } });

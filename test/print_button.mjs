@@ -1,7 +1,7 @@
 #!/usr/bin/env node
 // Print reaches the browser once, with the whole pattern drawn, unless the person says not to.
 import assert from "node:assert/strict";
-import { withTab } from "./chromium.mjs";
+import { withTab } from "./helpers/chromium.mjs";
 
 // Stands in for the printer, and notes what the page shows at each call.
 function recordPrintouts() {

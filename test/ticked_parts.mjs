@@ -1,9 +1,10 @@
 #!/usr/bin/env node
 // A printout has just the ticked parts, and each has the pages that it has in the whole pattern.
 import assert from "node:assert/strict";
-import { withTab } from "./chromium.mjs";
-import { fiesta, lantern, parts, spiral } from "./examples.mjs";
-import { assertLength, papers, printMarked, printPdf, readInk } from "./pdf.mjs";
+import { assertTrueSize, assertWhole } from "./helpers/checks.mjs";
+import { withTab } from "./helpers/chromium.mjs";
+import { fiesta, lantern, parts, spiral } from "./helpers/examples.mjs";
+import { papers, printMarked, printPdf, readInk } from "./helpers/pdf.mjs";
 
 const [a4] = papers;
 
@@ -52,9 +53,9 @@ async function checkFiestaTemplates(tab, paper) {
   await tab.click("Aloft");
   await tab.until(() => document.querySelector("#stage") !== null);
   assertSamePages(readInk(await printPdf(tab, paper)), templates, "from Aloft");
-  const rulers = (await printMarked(tab, paper)).marks.filter(mark => mark.kind === "ruler");
-  assert.deepEqual(rulers.map(ruler => ruler.page), [0, 1, 2, 3, 4, 5, 6, 7]);
-  for (const ruler of rulers) assertLength(ruler.right - ruler.left, 50);
+  const printout = await printMarked(tab, paper);
+  assert.deepEqual(printout.pagesOf("ruler"), [0, 1, 2, 3, 4, 5, 6, 7]);
+  assertTrueSize(printout);
 }
 
 async function checkLantern(tab) {
@@ -73,18 +74,13 @@ async function checkWarnings(tab, part, paper) {
   const design = { segments: 8, rows: 24, height_cm: 100, layers: [spiral], message: { words: "HØI" } };
   await tab.open(design);
   await printOnly(tab, [part], paper);
-  const { marks, counts } = await printMarked(tab, paper);
-  const marksOf = kind => marks.filter(mark => mark.kind === kind);
-  const pagesOf = kind => marksOf(kind).map(mark => mark.page);
+  const printout = await printMarked(tab, paper);
+  const { pagesOf } = printout;
   assert.deepEqual(pagesOf("warning"), [0, 0]);
   assert.equal(pagesOf("title")[0], part === "Templates" ? 1 : 0);
-  for (const [kind, count] of Object.entries(counts)) {
-    assert.equal(marksOf(kind).length, count, `a ${kind} is lost, or split over two pages`);
-  }
-
-  if (part !== "Templates") return;
-  assert.deepEqual(pagesOf("sheet"), pagesOf("title"));
-  for (const sheet of marksOf("sheet")) assertLength(sheet.top - sheet.bottom, 222);
+  if (part === "Templates") assert.deepEqual(pagesOf("sheet"), pagesOf("title"));
+  assertWhole(printout);
+  assertTrueSize(printout);
 }
 
 await withTab(async tab => {

@@ -1,4 +1,4 @@
-// The parts, tissues and designs that several of the scripts beside this one use.
+// The parts, tissues and designs that several of the scripts use.
 export const parts = ["Instructions", "Assembly chart", "Cutting list", "Shopping list", "Templates"];
 export const tissues = [
   "cherry", "coral", "orange", "lemon", "lime", "forest", "teal", "sky",

@@ -1,4 +1,4 @@
-// Finds words that would be hard to read on paper, for the scripts beside this one.
+// Finds words that would be hard to read on paper.
 const pageMarginMm = 12;
 
 // Runs in the page. Returns the words that are off the page, are cut off, or cover something.

@@ -1,5 +1,5 @@
-// Opens the built site in Chromium, for the scripts beside this one. They check what a page test
-// can't see, which is the call of window.print and how the pattern falls onto paper.
+// Opens the built site in Chromium. The scripts check there what a page test can't see: the call of
+// window.print, how the pattern falls onto paper with any fonts, and the screen in forced colors.
 import { spawn, spawnSync } from "node:child_process";
 import { once } from "node:events";
 import { mkdirSync, mkdtempSync, readFile, rmSync, writeFileSync } from "node:fs";

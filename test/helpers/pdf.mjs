@@ -1,4 +1,4 @@
-// Prints to a PDF, as the browser's own menu would, and reads it back for the scripts beside this.
+// Prints to a PDF, as the browser's own menu would, and reads it back.
 import assert from "node:assert/strict";
 import { inflateSync } from "node:zlib";
 
@@ -14,12 +14,15 @@ export async function printPdf(tab, paper) {
   return Buffer.from(data, "base64").toString("latin1");
 }
 
+// Returns the printout's marks, and how many of each kind the page had, in `counts`.
 // The marks stay on the page, so it has to be opened again before it's next printed.
 export async function printMarked(tab, paper) {
   // The page's own listener comes first, and has to have drawn the pattern by now.
   await tab.run(`() => addEventListener("beforeprint", () => window.counts = (${addMarks})())`);
   const pdf = await printPdf(tab, paper);
-  return { marks: readMarks(pdf), counts: await tab.run(() => counts), pages: readPages(pdf).length };
+  const marks = readMarks(pdf);
+  const pagesOf = kind => marks.filter(mark => mark.kind === kind).map(mark => mark.page);
+  return { paper, marks, pagesOf, counts: await tab.run(() => counts), pageCount: readPages(pdf).length };
 }
 
 // A PDF says in plain text where each of its links is. So this puts links on the parts that matter,
@@ -98,43 +101,4 @@ export function readInk(pdf) {
     assert(drawing.includes(" Tj"), "a page is blank");
     return drawing.match(/<\w+> Tj|\S+ Tf|^(\S+ ){4}(?=\S+ \S+ cm$)/gm).join("\n");
   });
-}
-
-export function assertLength(actual, expected) {
-  assert(Math.abs(actual - expected) < 0.2, `${expected} mm is printed as ${actual}`);
-}
-
-// A browser shrinks the whole printout if any part of it is too wide.
-export function assertTrueSize(marks) {
-  for (const { kind, left, bottom, right, top } of marks) {
-    if (kind === "ruler") assertLength(right - left, 50);
-    if (kind === "sheet") {
-      assertLength(right - left, 180);
-      assertLength(top - bottom, 222);
-    }
-  }
-}
-
-// Nothing is lost, split over two pages or parted from the words that say what it is.
-export function assertWhole(marks, counts, paper) {
-  const pagesOf = kind => marks.filter(mark => mark.kind === kind).map(mark => mark.page);
-  for (const [kind, count] of Object.entries(counts)) {
-    assert.equal(pagesOf(kind).length, count, `a ${kind} is lost, or split over two pages`);
-  }
-
-  assert.deepEqual(pagesOf("chartCaption"), pagesOf("chart"));
-  assert.deepEqual(pagesOf("layoutCaption"), pagesOf("layout"));
-
-  // The templates come last, each sheet with its title and ruler.
-  const sheetPages = pagesOf("sheet");
-  assert.deepEqual(sheetPages, sheetPages.map((_, i) => sheetPages[0] + i), "a sheet takes two pages");
-  assert.deepEqual(pagesOf("title").slice(-counts.sheet), sheetPages);
-  assert.deepEqual(pagesOf("ruler"), sheetPages);
-  assert(pagesOf("tiling").every(page => sheetPages.includes(page)));
-
-  // A printer can't reach the paper's very edge.
-  for (const { kind, page, left, bottom, right, top } of marks) {
-    const margin = Math.min(left, bottom, paper.width - right, paper.height - top);
-    assert(margin > 10, `a ${kind} is ${margin} mm from the edge of page ${page}`);
-  }
 }
