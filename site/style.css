@@ -57,8 +57,6 @@
   button[aria-pressed=true] .hint { color: inherit }
 }
 
-@page { size: portrait; margin: 12mm }
-
 @media print {
   /* The pattern's type is in points, so the look's spacing mustn't grow with the browser's font. */
   :root { font-size: 16px }

@@ -1,3 +1,7 @@
+/* rules/paper.stet has the page's measures, and shows how they add up with this margin. The others
+   come from there, as --printable-width and --heading-height. */
+@page { size: portrait; margin: 12mm }
+
 .booklet { background: none }
 .leaf { background: white; color: #222126; font-size: 10pt; line-height: 1.4; print-color-adjust: exact }
 .leaf :global(:is(h2, h3)) { margin: 0 0 2mm; font: 700 17pt/1.15 var(--font-heading); break-after: avoid }
@@ -9,14 +13,21 @@
 #too-wide + :global(h2), #left-out + :global(h2) { margin-top: 4mm }
 
 @media screen {
-  .desk { display: grid; grid-template-columns: minmax(0, 206mm); justify-content: center; gap: 1rem; padding: 4.2rem 0.75rem 2rem }
+  .desk {
+    --leaf-padding: 13mm;
+    display: grid;
+    grid-template-columns: minmax(0, calc(var(--printable-width) + 2 * var(--leaf-padding)));
+    justify-content: center;
+    gap: 1rem;
+    padding: 4.2rem 0.75rem 2rem;
+  }
   .booklet { display: grid; grid-template-columns: minmax(0, 1fr); gap: 1rem }
-  .leaf { padding: min(13mm, 4vw); border-radius: 2px; box-shadow: 0 2px 14px rgb(0 0 0 / 0.4) }
+  .leaf { padding: min(var(--leaf-padding), 4vw); border-radius: 2px; box-shadow: 0 2px 14px rgb(0 0 0 / 0.4) }
 }
 
 @media print {
   /* If anything stuck out past the page's side, the browser would shrink every page to fit it. */
-  .booklet { min-width: 180mm; overflow-x: clip }
-  .leaf { width: 180mm; margin: 0 auto }
+  .booklet { min-width: var(--printable-width); overflow-x: clip }
+  .leaf { width: var(--printable-width); margin: 0 auto }
   .leaf + .leaf { break-before: page }
 }

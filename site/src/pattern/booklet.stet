@@ -1,6 +1,6 @@
 // The sewing pattern, as it's previewed and printed.
 import ../rules/message_fault { message_faults }
-import ../rules/paper { arrange }
+import ../rules/paper { arrange, heading_height, printable_width }
 import ../studio
 import ./chart { Chart }
 import ./cover { Cover }
@@ -15,7 +15,11 @@ live faults = message_faults(studio.balloon)
 pub view Booklet() {
   live parts = tick_boxes.ticks.parts()
 
-  <div class="desk">
+  <div
+    class="desk"
+    style.--printable-width="{printable_width}mm"
+    style.--heading-height="{heading_height}mm"
+  >
     <TickBoxes/>
     <div class="booklet light">
       for part in @parts {

@@ -7,10 +7,10 @@ header > :first-child { flex: 1 }
 .ruler svg { overflow: visible }
 .tiling { width: 100%; margin-bottom: 0.63em; font-size: 0.9em; font-weight: 700 }
 
-/* US Letter has 33 mm above the templates, which is too little for enlarged type. So the header is set at
-   four times its size, which is above any minimum that the browser has, and then scaled down. */
+/* The room above the templates is too little for enlarged type. So the header is set at four times
+   its size, which is above any minimum that the browser has, and then scaled down. */
 @media print {
-  .headroom { height: 30mm; contain: size layout; overflow-y: clip }
+  .headroom { height: var(--heading-height); contain: size layout; overflow-y: clip }
   header { width: 400%; font-size: 400%; scale: 0.25; transform-origin: 0 0 }
 }
 

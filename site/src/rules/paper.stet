@@ -1,10 +1,24 @@
-// Arranges the stencils on pages, at their true size. In the code, a page is always the printer's
-// paper, and a sheet is always tissue.
+// Measures the printed page, and arranges the stencils on pages at their true size. In the code, a
+// page is the printer's paper, and a sheet is tissue.
 import ./stencil { Extent }
 
-// In millimeters, this is the area that both A4 and US Letter can print under a heading.
+// The printed page's measures, in millimeters. One printout has to suit two papers, of which A4 is
+// the narrower and US Letter the shorter.
+const a4_width = 210
+const letter_height = 279
+
+// The Booklet view hands the others to the style sheets. It can't reach `@page`, so booklet.css
+// repeats this one.
+const margin = 12
+
+// Templates and layouts are drawn in this area. A heading or a caption goes above it.
 pub const printable_width = 180
 pub const printable_height = 222
+pub const heading_height = 30
+
+// That leaves 6 mm to spare across A4, and 3 mm down US Letter.
+expect a4_width - (margin + printable_width + margin) == 6
+expect letter_height - (margin + heading_height + printable_height + margin) == 3
 
 const gap = 4
 
