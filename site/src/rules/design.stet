@@ -40,6 +40,11 @@ pub fn Design.add_layer(edit self, motif: Motif) {
   @layers.insert(0, Layer { ..starting_layer(motif), id })
 }
 
+pub fn Design.change_layer(edit self, id: u8, change: fn(edit Layer)) {
+  at = @layers.find_where(layer => layer.id == id) else return
+  change(edit @layers[at])
+}
+
 // Each leaves some panels bare, so that it's plain how layers pile up.
 table starting_layer(motif: Motif) -> Layer {
   :spiral   => Layer { motif, tissues: [:ivory, :magenta], thickness: 2, is_flipped: true }

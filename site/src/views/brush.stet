@@ -1,5 +1,6 @@
 // Painting single panels by hand, over the color rules.
 import icons { Icon }
+import ../rules/design { Design }
 import ../rules/grid { Panel }
 import ../rules/tissue { Tissue }
 import ../studio
@@ -13,16 +14,14 @@ pub table Tool | label: Literal   | hint: Str {
 pub var tool: Tool? = none
 var tissue = Tissue.lemon
 
-pub fn apply(panels: [Panel]) {
+pub fn apply(edit design: Design, panels: [Panel]) {
   chosen = @tool else return
-  studio.adjust(design => {
-    for panel in panels {
-      match chosen {
-        :paint => design.patches[panel] = @tissue
-        :erase => _ = design.patches.swap_remove(panel)
-      }
+  for panel in panels {
+    match chosen {
+      :paint => design.patches[panel] = @tissue
+      :erase => _ = design.patches.swap_remove(panel)
     }
-  })
+  }
 }
 
 pub view BrushTools(on.pick_up) {

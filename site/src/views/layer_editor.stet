@@ -13,16 +13,11 @@ import ../studio
 import ./controls { Slider, Switch, TissuePicker }
 
 fn adjust(id: u8, change: fn(edit Layer)) {
-  studio.adjust(design => {
-    at = design.layers.find_where(layer => layer.id == id) else return
-    change(edit design.layers[at])
-  })
+  studio.adjust(design => design.change_layer(id, change))
 }
 
 fn revise(id: u8, change: fn(edit Layer)) {
-  studio.settle()
-  adjust(id, change)
-  studio.settle()
+  studio.revise(design => design.change_layer(id, change))
 }
 
 fn warnings(layer: Layer, design: Design, cloth: Cloth) -> List<Text> {

@@ -95,7 +95,8 @@ fn follow(event: PointerEvent) {
     @scene.turn_by((from.x - to.x) / (2.0 * min(event.width, event.height)))
   } else {
     @scene.motion = :still
-    brush.apply(current_figure().panels_along(from, to))
+    crossed = current_figure().panels_along(from, to)
+    studio.adjust(design => brush.apply(edit design, crossed))
   }
 }
 
@@ -126,9 +127,7 @@ fn press_arrow(right: Int, up: Int) {
 fn dab() {
   panel = @keyed_panel else return
   @scene.bring_to_front(studio.balloon, panel.segment)
-  studio.settle()
-  brush.apply([panel])
-  studio.settle()
+  studio.revise(design => brush.apply(edit design, [panel]))
 }
 
 pub view Stage() {
