@@ -19,10 +19,8 @@ pub fn Template.top(self) -> [Spot; 2] { [@left[steps_per_row], @right[steps_per
 
 // The notch in the left edge, and then the one in the right.
 pub fn Template.notches(self) -> [Spot; 2] {
-  // Both are the same number of steps up, so they meet when edges that match are joined.
-  claim any step in 1..steps_per_row { result[0] == @left[step] and result[1] == @right[step] }
-
-  // That number is the same for every panel, so a strip's notches meet those of single panels.
+  // Both are the same number of steps up on every panel. So they meet when edges that match are
+  // joined, whether those are a strip's or a single panel's.
   claim result[0] == @left[4] and result[1] == @right[4]
 
   middle = steps_per_row / 2
