@@ -7,18 +7,18 @@ import ./stencil { Extent }
 const a4_width = 210
 const letter_height = 279
 
-// The Booklet view hands the others to the style sheets. It can't reach `@page`, so booklet.css
-// repeats this one.
+// booklet.css repeats this, since the variables that the Booklet view sets can't reach `@page`.
 const margin = 12
 
-// Templates and layouts are drawn in this area. A heading or a caption goes above it.
-pub const printable_width = 180
-pub const printable_height = 222
-pub const heading_height = 30
+// This much is kept clear at each side and at the foot, inside the margin.
+const spare = 3
 
-// That leaves 6 mm to spare across A4, and 3 mm down US Letter.
-expect a4_width - (margin + printable_width + margin) == 6
-expect letter_height - (margin + heading_height + printable_height + margin) == 3
+// Templates and layouts are drawn in what's left, under a heading or a caption.
+pub const heading_height = 30
+pub const printable_width = a4_width - 2 * (margin + spare)
+pub const printable_height = letter_height - 2 * margin - heading_height - spare
+
+expect printable_width == 180 and printable_height == 222
 
 const gap = 4
 
