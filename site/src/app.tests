@@ -10,6 +10,27 @@ test "the page opens on a balloon against the sky" {
   expect sky.b > 200 and sky.r < 120
 }
 
+test "README.md's example has the figures that it gives" {
+  set_time_limit(2m)
+  tab = open_tab("/")
+  tab.click("Gallery")
+  tab.click("First flight")
+  tab.click("Shape")
+  tab.type("Model height", "50")
+  expect tab.texts(css("#summary")) == ["A tissue model of 48 panels, 50 cm tall and 45 cm wide"]
+  tab.click("Make")
+  expect tab.texts(css("#pieces, .total"))
+    == ["48 pieces to cut, and the cap.", "Buy 4 sheets in all, 50 cm wide by 75 cm long."]
+  expect tab.texts(css(".shopping tbody tr"))
+    == ["● Cherry 1", "○ Lemon 1", "▼ Cobalt 1", "· Ivory 1"]
+  tab.click("Print")
+  lines = tab.texts(css(".cutting tbody tr"))
+  expect lines.size == 25 and lines[0] == "● Cherry A 2 1, 5" and lines.has("○ Lemon Cap 1")
+  expect tab.texts(css(".leaf h2")).last() == "Templates, 6 of 6"
+  expect tab.texts(css(".caption")).first() == "Row A, cut 8"
+  expect tab.texts(css(".ruler")).first() == "This should print 50 mm long."
+}
+
 test "every tab fits a small phone" {
   set_time_limit(2m)
   tab = open_room()
