@@ -62,8 +62,6 @@ experimental model of pages.
 
 ## The rules
 
-Only the rules that are marked **Proved** are proved.
-
 ### Seams
 
 - **Proved:** Each panel's right edge is exactly as long as its neighbor's left, step by step, and
@@ -87,12 +85,12 @@ longer than a sheet, and it's never turned. The cap is in no count of panels or 
   tissue.
 - **Proved:** The cap takes the tissue that most panels of the top row have, painting included. A
   tie goes to whichever comes first from segment 1.
-- **Proved:** There's a template for the cap, one for each row that has a single panel, and one that
-  all the strips share, if there are any. No other row has one.
-- **Only tested:** A box really holds its piece, and the strips' template is of a whole segment. The
-  table shows every line, with the rows' letters and with segments written as "1–3, 7". The totals,
-  the counts of pieces and of single panels, the chart's frames and the instructions are right. The
-  cap's template and the instructions name its tissue.
+- **Proved:** There's a template for the cap, one for each row that has a single panel, and one of
+  the whole segment if there are strips, which all share it. No other row has one.
+- **Only tested:** A box really holds its piece. The table shows every line, with the rows' letters
+  and with segments written as "1–3, 7". The totals, the counts of pieces and of single panels, the
+  chart's frames and the instructions are right. The cap's template and the instructions name its
+  tissue.
 - **Only tested:** Laid flat shows and names the strips. With Cut strips on, its rows aren't spread
   apart, so a strip keeps its shape and painting one moves no panel. A tissue that's about as dark
   as the mat has a pale rim there.
@@ -108,10 +106,10 @@ Identical sheets are drawn once, with how many to stack.
 - **Proved:** The tissue counts as enough only if all that's in the cutting list is laid out, and as
   too little only if something fits no sheet. Just what doesn't fit is set aside, and counts as left
   out.
-- **Only tested:** A panel or cap that fits no sheet keeps its template, but is in no drawing. The
-  Make tab and the shopping list warn of it, and Print doesn't ask. Their total then drops "in all"
-  and says that it isn't enough, naming the panels, the cap or both. The cutting list names them
-  too, under its own total.
+- **Only tested:** A panel or cap that fits no sheet stays in the cutting list, with its template,
+  but is in no drawing. The Make tab and the shopping list warn of it, and Print doesn't ask. Their
+  total then drops "in all" and says that it isn't enough, naming the panels, the cap or both. The
+  cutting list names them too, under its own total.
 - **Only tested:** The boxes' sizes, which the proofs take on trust, are right, and so are the total
   and the drawings. No more sheets are used than laying the boxes in lines needs.
 - **Only tested:** A layout is drawn at 1:10, or larger if its names need that to be in 7-point
@@ -132,8 +130,8 @@ Identical sheets are drawn once, with how many to stack.
   nearly as whole panels can.
 - **Only tested:** A layer remembers the count that you asked for, and snaps again when the segments
   change. Each motif colors the right panels, and you can count just the snapped number of repeats.
-  That's tried with every count and number of segments, but only in one tissue, one panel thick,
-  with a lean of 3 and no compensation.
+  The counting is tried with every count and number of segments, but only in one tissue, one panel
+  thick, with a lean of 3 and no compensation.
 
 ### Warnings about a layer
 
@@ -193,8 +191,7 @@ drawings of where to cut each piece, and templates. To leave some out, untick th
   32 px and any minimum font size up to 24 px. Those pages' words keep their size on paper. The
   other parts follow the minimum size, so they may take more pages, but they lose nothing. This is
   tried in PDFs, at the extremes of those sizes and at some between.
-- **Only tested:** A template that's larger than the paper is spread over a grid of pages, to be
-  taped together. A corner page may have just a heading, a ruler and an empty frame.
+- **Only tested:** A template that's larger than the paper is spread over a grid of pages.
 - **Only tested:** On the whole segment's template, dotted lines mark where a strip from or to each
   row is cut. They're the ends that the row's panel would have alone. In a row under 10.5 mm tall
   they have arrowheads but no words.
@@ -232,6 +229,8 @@ drawings of where to cut each piece, and templates. To leave some out, untick th
 - With some settings you may not see as many repeats as the count says. Thin chevrons of two tissues
   with no gap can come out as checks, and get no warning.
 - A message on the top rows may be out of sight, on top of the balloon, and gets no warning.
+- A large template's corner pages may have just a heading, a ruler and an empty frame. They complete
+  the grid that's taped together.
 - Where eight segments curve most sharply, a strip's dotted lines can miss the template's edge by
   1.5 mm.
 - No proof rules out a length or a slant that isn't a finite number, which would stop the

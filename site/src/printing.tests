@@ -1,6 +1,7 @@
 import test_tabs { BrowserTab, css, open_tab, role, wait }
 import ./helpers { address_of, open_room, question }
 import ./rules/design { Design }
+import ./rules/grid { Panel }
 import ./rules/message { Message }
 import ./rules/shape { Shape }
 
@@ -162,6 +163,18 @@ test "spaces and dropped accents aren't asked about" {
   tab.click("Print")
   expect not tab.is_visible(css("dialog"))
   expect first_page(tab).starts_with("The Balloon Sewing Room")
+}
+
+test "letters that are faint or painted over aren't asked about" {
+  set_time_limit(2m)
+  var design = Design { ..plain, base: :navy, message: Message { words: "H", ink: :navy } }
+  for segment in 0..12 { design.patches[Panel { row: 2, segment }] = :black }
+  tab = open_room(design: design)
+  tab.click("Message")
+  expect tab.has_text(css("#verdict"), "Some letters are faint")
+  tab.click("Print")
+  expect not tab.is_visible(css("dialog"))
+    and first_page(tab).starts_with("The Balloon Sewing Room")
 }
 
 test "Print asks again just when another tab has since given the message other faults" {

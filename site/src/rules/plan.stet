@@ -173,6 +173,11 @@ pub fn Plan.needed_stencils(self) -> List<Stencil> {
 
   claim result.any(it => it.form == :cap)
 
+  // The strips' template is of the whole segment.
+  claim every it in result {
+    if it.form is :piece(rows) and rows.is_strip() { rows.row_count() == @flat.size }
+  }
+
   envelope = @balloon.envelope
   singles =
     stencils(envelope).filter(it => not (it.form is :piece(rows) and @singles_in(rows.first) == 0))
